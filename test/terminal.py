@@ -1,0 +1,45 @@
+"""Runs the built program, $PROGRAM, on a pseudo-terminal, for the scripts beside this file."""
+import fcntl
+import os
+import pty
+import select
+import struct
+import subprocess
+import termios
+
+
+class Reducer:
+    def __init__(self, *arguments):
+        self.keyboard, terminal = pty.openpty()
+        fcntl.ioctl(terminal, termios.TIOCSWINSZ, struct.pack("4H", 24, 80, 0, 0))
+        command = [os.environ["PROGRAM"], *arguments]
+        self.process = subprocess.Popen(command, stdin=terminal, stdout=terminal)
+        os.close(terminal)
+
+    def __enter__(self):
+        return self
+
+    def __exit__(self, *_):
+        self.process.kill()
+        self.process.wait()
+        os.close(self.keyboard)
+
+    def press(self, keys, *expected):
+        """Types the keys, and returns the first of the expected texts that's drawn."""
+        os.write(self.keyboard, keys.encode())
+        output = b""
+        while True:
+            for text in expected:
+                if text.encode() in output:
+                    return text
+            assert select.select([self.keyboard], [], [], 30)[0], (expected, output)
+            output += os.read(self.keyboard, 65536)
+
+    def quit(self):
+        os.write(self.keyboard, b"q")
+        try:
+            while os.read(self.keyboard, 65536):
+                pass
+        except OSError:
+            pass  # On Linux, this is how a read says that the program has closed the terminal.
+        assert self.process.wait() == 0

@@ -1,0 +1,137 @@
+// The text that's left, which of it is protected, and how it divides into pieces.
+import ./characters
+
+// The bytes from `start` up to but not including `end`.
+pub data Span { start: Size, end: Size } where start <= end
+
+pub type Unit = line | character
+pub type Count = Size where it >= 1
+
+// How big a cut is, such as 8 lines.
+pub data Grain { unit: Unit, count: Count }
+
+pub type Document { pub readonly bytes: List<u8>, pub readonly is_protected: List<Bool> }
+  claim @is_protected.size == @bytes.size
+
+pub fn Span.size(self) -> Size { @end - @start }
+
+pub fn Span.has(self, at: Int) -> Bool { @start <= at < @end }
+
+pub fn Document.new(take bytes: List<u8>) -> Document {
+  is_protected = List.filled(bytes.size, false)
+  Document { bytes, is_protected }
+}
+
+// A cut has to remove something, and nothing that's protected.
+pub spec fn Document.allows(self, cut: Span) -> Bool {
+  cut.start < cut.end <= @bytes.size and every at in cut.start..cut.end { not @is_protected[at] }
+}
+
+pub fn Document.can_cut(self, cut: Span) -> Bool {
+  claim result == @allows(cut)
+
+  cut.start < cut.end <= @bytes.size and not @is_protected[cut.start..cut.end].has(true)
+}
+
+// Returns the candidate that this cut would leave.
+pub fn without(bytes: [u8], cut: Span) -> List<u8> {
+  require cut.end <= bytes.size
+  claim result == bytes[..cut.start] + bytes[cut.end..]
+
+  var candidate = copy bytes[..cut.start]
+  candidate.extend(bytes[cut.end..])
+  candidate
+}
+
+// Every protected byte of `before` is in `after`, in the same order, and is still protected.
+pub spec fn keeps_protected(before: Document, after: Document, cut: Span) -> Bool {
+  every at in 0..before.bytes.size {
+    moved = if at < cut.start { at } else { at - (cut.end - cut.start) }
+    if before.is_protected[at] {
+      not cut.start <= at < cut.end
+        and 0 <= moved < after.bytes.size
+        and after.bytes[moved] == before.bytes[at]
+        and after.is_protected[moved]
+    }
+  }
+}
+
+pub fn Document.remove(edit self, cut: Span) {
+  proved require @allows(cut)
+  claim @bytes == (old @bytes)[..cut.start] + (old @bytes)[cut.end..]
+  claim keeps_protected(old self, self, cut)
+
+  @bytes.remove_range(cut.start, cut.end)
+  @is_protected.remove_range(cut.start, cut.end)
+}
+
+// Undoes a removal. What comes back is unprotected, as it was when it was cut.
+pub fn Document.put_back(edit self, at: Size, removed: [u8]) {
+  require at <= @bytes.size
+  claim @bytes == (old @bytes)[..at] + removed + (old @bytes)[at..]
+
+  @bytes.replace_range(at, at, copy removed)
+  @is_protected.replace_range(at, at, List.filled(removed.size, false))
+}
+
+pub fn Document.set_protected(edit self, passage: Span, is_protected: Bool) {
+  require passage.end <= @bytes.size
+  claim @bytes == old @bytes
+  claim every at in 0..@bytes.size {
+    @is_protected[at] == if passage.has(at) { is_protected } else { (old @is_protected)[at] }
+  }
+
+  for at in passage.start..passage.end { @is_protected[at] = is_protected }
+}
+
+// Returns the protected passages, in order.
+pub fn Document.passages(self) -> List<Span> {
+  var passages = List<Span>(), at = 0
+  while @is_protected[at..].find(true) is some(skipped) {
+    start = at + skipped
+    at = start + (@is_protected[start..].find(false) else @bytes.size - start)
+    passages.push(Span { start, end: at })
+  }
+
+  passages
+}
+
+// A piece ends where its line or its character does, or where protection begins or ends.
+pub fn Document.is_boundary(self, unit: Unit, at: Int) -> Bool {
+  if at <= 0 or at >= @bytes.size or @is_protected[at - 1] != @is_protected[at] { return true }
+  match unit {
+    :line => @bytes[at - 1] == '\n'
+    :character => characters.is_start(@bytes, at)
+  }
+}
+
+// A piece is an unprotected span from one boundary to the next.
+pub spec fn Document.is_piece(self, unit: Unit, span: Span) -> Bool {
+  @allows(span)
+    and @is_boundary(unit, span.start)
+    and @is_boundary(unit, span.end)
+    and every at in span.start + 1..span.end { not @is_boundary(unit, at) }
+}
+
+// Returns a cut of `grain.count` pieces. It stops early at protected text, and a run of characters
+// stops at the end of its line.
+pub fn Document.cut_from(self, start: Size, grain: Grain) -> Span {
+  proved require start < @bytes.size and not @is_protected[start]
+  claim result.start == start and @allows(result)
+  claim if grain.count == 1 {
+    @is_boundary(grain.unit, result.end)
+      and every at in start + 1..result.end { not @is_boundary(grain.unit, at) }
+  }
+
+  var end = start + 1, pieces = 0
+  while end < @bytes.size and not @is_protected[end] {
+    if @is_boundary(grain.unit, end) {
+      pieces += 1
+      if pieces == grain.count or (grain.unit is :character and @bytes[end - 1] == '\n') { break }
+    }
+
+    end += 1
+  }
+
+  Span { start, end }
+}

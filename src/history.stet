@@ -1,0 +1,103 @@
+// The verdicts so far, and the text that they leave. This is the only module that cuts the text.
+import sha256
+import ./document { Document, Span, keeps_protected, without }
+
+pub table Verdict   | words: Str {
+  same_crash        | "same crash"
+  different_failure | "different failure"
+  pass              | "pass"
+}
+
+// A candidate is known by its contents, since different cuts can leave the same text. It's hashed,
+// so that a thousand trials of a large file don't hold a thousand copies of it.
+pub data Fingerprint { sha256: [u8; 32] }
+
+// `cut` is a span of the text as it was at this trial, and `piece` is what it held.
+pub data Trial { cut: Span, piece: List<u8>, candidate: Fingerprint, verdict: Verdict }
+
+pub type History {
+  pub readonly original: List<u8>,
+  pub readonly text: Document,
+  pub readonly trials: List<Trial> = [],
+}
+  // The text is the original, less just the cuts that brought the same crash back.
+  claim @text.bytes == text_after(@original, @trials)
+  claim is_true_record(@original, @trials)
+
+  // No candidate has two verdicts.
+  claim every later in 0..@trials.size {
+    every earlier in 0..later { @trials[earlier].candidate != @trials[later].candidate }
+  }
+
+pub spec fn text_after(original: [u8], trials: [Trial]) -> [u8] {
+  last = trials.last() else return original
+  before = text_after(original, trials[..trials.size - 1])
+  if last.verdict is not :same_crash or last.cut.end > before.size { return before }
+  before[..last.cut.start] + before[last.cut.end..]
+}
+
+// Each trial has the piece that its cut covered at the time.
+spec fn is_true_record(original: [u8], trials: [Trial]) -> Bool {
+  last = trials.last() else return true
+  earlier = trials[..trials.size - 1]
+  before = text_after(original, earlier)
+  is_true_record(original, earlier)
+    and last.cut.end <= before.size
+    and last.piece == before[last.cut.start..last.cut.end]
+}
+
+pub fn fingerprint(bytes: [u8]) -> Fingerprint { Fingerprint { sha256: sha256.sha256(bytes) } }
+
+pub fn History.new(take original: List<u8>) -> History {
+  claim result.original == original and result.trials.is_empty()
+
+  text = Document.new(original)
+  History { original, text }
+}
+
+// Returns true if what this cut would leave has a verdict, whichever cut led to it then.
+pub fn History.is_judged(self, cut: Span) -> Bool {
+  require cut.end <= @text.bytes.size
+
+  candidate = fingerprint(without(@text.bytes, cut))
+  @trials.any(trial => trial.candidate == candidate)
+}
+
+pub fn History.can_ask(self, cut: Span) -> Bool { @text.can_cut(cut) and not @is_judged(cut) }
+
+pub fn History.record(edit self, cut: Span, verdict: Verdict) {
+  proved require @can_ask(cut)
+  claim @original == old @original
+  claim @trials.size == (old @trials).size + 1 and @trials[..@trials.size - 1] == old @trials
+  claim @trials.last() is some(trial)
+    and trial.cut == cut
+    and trial.verdict == verdict
+    and trial.candidate == fingerprint(without(old @text.bytes, cut))
+  claim if verdict is :same_crash {
+    @text.bytes == without(old @text.bytes, cut) and keeps_protected(old @text, @text, cut)
+  } else {
+    @text == old @text
+  }
+
+  candidate = fingerprint(without(@text.bytes, cut))
+  @trials.push(Trial { cut, piece: copy @text.bytes[cut.start..cut.end], candidate, verdict })
+  if verdict is :same_crash { @text.remove(cut) }
+}
+
+// Forgets the last verdict, and undoes its cut if that was kept.
+pub fn History.take_back(edit self) -> Trial? {
+  claim @original == old @original
+  claim result == (old @trials).last()
+  claim if result is some(trial) { @trials + [trial] == old @trials } else { self == old self }
+
+  trial = try @trials.pop()
+  if trial.verdict is :same_crash { @text.put_back(trial.cut.start, trial.piece) }
+  trial
+}
+
+pub fn History.set_protected(edit self, passage: Span, is_protected: Bool) {
+  require passage.end <= @text.bytes.size
+  claim @original == old @original and @trials == old @trials and @text.bytes == old @text.bytes
+
+  @text.set_protected(passage, is_protected)
+}

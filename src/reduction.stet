@@ -1,0 +1,104 @@
+// A reduction under way: the verdicts so far, and the cut that the tester is being asked about.
+import ./document { Grain, Span, Unit, keeps_protected, without }
+import ./history { History, Trial, Verdict }
+import ./sweep { Sweep, are_tried }
+
+pub type Reduction {
+  pub readonly history: History,
+  // This is none when the reduction is finished.
+  pub readonly question: Span?,
+  pub readonly sweep: Sweep,
+  // Where the sweep was at each trial, so that it can go back with the verdict.
+  pub readonly earlier_sweeps: List<Sweep> = [],
+}
+  claim @earlier_sweeps.size == @history.trials.size
+
+  // The tester is never asked to cut protected text, or about a candidate that has a verdict.
+  claim if @question is some(cut) { @history.text.allows(cut) and not @history.is_judged(cut) }
+
+  // It's finished only when every unprotected piece has been tried for removal from this text.
+  claim if @question is none { is_exhausted(@history) }
+
+spec fn is_exhausted(history: History) -> Bool {
+  are_tried(history, :line, history.text.bytes.size)
+    and are_tried(history, :character, history.text.bytes.size)
+}
+
+fn recheck(unit: Unit) -> Sweep { Sweep { grain: Grain { unit, count: 1 }, is_recheck: true } }
+
+// Moves the sweep on to the next cut that has no verdict, and returns that cut.
+fn propose(history: History, edit sweep: Sweep) -> Span? {
+  claim if result is some(cut) { history.can_ask(cut) } else { is_exhausted(history) }
+
+  loop {
+    if advance(history, edit sweep) is some(cut) { return cut }
+    sweep = sweep.narrower(history.text) else break
+  }
+
+  // Whatever the sweeps did, only these two searches of the whole text can end the reduction.
+  sweep = recheck(:line)
+  if advance(history, edit sweep) is some(cut) { return cut }
+  sweep = recheck(:character)
+  advance(history, edit sweep)
+}
+
+fn advance(history: History, edit sweep: Sweep) -> Span? {
+  cut = try sweep.next_cut(history)
+  sweep.at = cut.start
+  cut
+}
+
+// Returns the cut that's wanted if it can be asked about, and otherwise the sweep's next one.
+fn prefer(wanted: Span?, history: History, edit sweep: Sweep) -> Span? {
+  claim if result is some(cut) { history.can_ask(cut) } else { is_exhausted(history) }
+
+  if wanted is some(cut) and history.can_ask(cut) { cut } else { propose(history, edit sweep) }
+}
+
+pub fn Reduction.new(take original: List<u8>) -> Reduction {
+  claim result.history.original == original and result.history.trials.is_empty()
+
+  history = History.new(original)
+  var sweep = Sweep.first(history.text)
+  question = propose(history, edit sweep)
+  Reduction { history, question, sweep }
+}
+
+// Returns the text that the tester is asked to try.
+pub fn Reduction.candidate(self) -> List<u8>? { without(@history.text.bytes, try @question) }
+
+// Records the verdict on the candidate, and asks the next question.
+pub fn Reduction.judge(edit self, verdict: Verdict) {
+  require @question is not none
+  claim @history.original == old @history.original
+  claim @history.trials[..@history.trials.size - 1] == old @history.trials
+  claim @history.trials.last() is some(trial)
+    and trial.verdict == verdict
+    and (old self).candidate() is some(asked)
+    and trial.candidate == history.fingerprint(asked)
+  claim if verdict is :same_crash {
+    (old self).candidate() == @history.text.bytes
+      and old @question is some(cut)
+      and keeps_protected(old @history.text, @history.text, cut)
+  } else {
+    @history.text == old @history.text
+  }
+
+  cut = @question else panic("a finished reduction has nothing to judge")
+  @earlier_sweeps.push(@sweep)
+  @history.record(cut, verdict)
+  if verdict is :same_crash { @sweep.follow_removal(cut) }
+  @question = propose(@history, edit @sweep)
+}
+
+// Forgets the last verdict, and asks its question again unless that text is now protected.
+pub fn Reduction.take_back(edit self) -> Trial? {
+  claim @history.original == old @history.original
+  claim result == (old @history.trials).last()
+  claim if result is some(trial) { @history.trials + [trial] == old @history.trials }
+
+  trial = try @history.take_back()
+  @sweep = @earlier_sweeps.remove(@earlier_sweeps.size - 1)
+  @question = prefer(trial.cut, @history, edit @sweep)
+  trial
+}

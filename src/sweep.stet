@@ -1,0 +1,102 @@
+// The order in which cuts are proposed. Each sweep goes through the text once, with cuts half the
+// size of the last one's: blocks of lines, single lines, runs of characters and single characters.
+import ./document { Count, Document, Grain, Span, Unit }
+import ./history { History }
+
+// `at` is how far the sweep has come. A cut that's kept can free a piece that was needed before,
+// so the last sweeps are rechecks, of single lines and characters only.
+pub data Sweep { grain: Grain, at: Size = 0, is_recheck: Bool = false }
+
+// Returns about half. It's a power of two, so each block is two whole blocks of the next sweep.
+// If the first of those goes, the second then needs no trial, since the whole block has had one.
+fn half_of(pieces: Size) -> Count {
+  var half = 1
+  while half * 4 <= pieces + 1 { half *= 2 }
+  half
+}
+
+// Returns how many unprotected lines there are, and the size of the longest.
+fn measure_lines(text: Document) -> (Size, Size) {
+  var lines = 0, longest = 0, at = 0
+  while at < text.bytes.size {
+    if text.is_protected[at] {
+      at += 1
+      continue
+    }
+
+    line = text.cut_from(at, Grain { unit: :line, count: 1 })
+    (lines, longest, at) = (lines + 1, max(longest, line.size()), line.end)
+  }
+
+  (lines, longest)
+}
+
+pub fn Sweep.first(text: Document) -> Sweep {
+  (lines, _) = measure_lines(text)
+  Sweep { grain: Grain { unit: :line, count: half_of(lines) } }
+}
+
+// Returns the sweep that follows this one, or none after single characters.
+pub fn Sweep.narrower(self, text: Document) -> Sweep? {
+  grain = match @grain {
+    Grain { unit: :character, count: 1 } => return none
+    Grain { unit: :line, count: 1 } => {
+      (_, longest) = measure_lines(text)
+      Grain { unit: :character, count: if @is_recheck { 1 } else { half_of(longest) } }
+    }
+    Grain { unit, count } => Grain { unit, count: half_of(count) }
+  }
+
+  Sweep { grain, is_recheck: @is_recheck }
+}
+
+// Keeps the sweep's place when a cut is removed from the text.
+pub fn Sweep.follow_removal(edit self, cut: Span) {
+  if @at > cut.start { @at = max(@at - cut.size(), cut.start) }
+}
+
+// Every piece that starts before `end` has been tried for removal from the text as it is now.
+pub spec fn are_tried(history: History, unit: Unit, end: Int) -> Bool {
+  every piece: Span {
+    if piece.start < end and history.text.is_piece(unit, piece) { history.is_judged(piece) }
+  }
+}
+
+// Returns true if `cut` comes right after `previous` and holds the same bytes, so that they leave
+// the same candidate.
+fn repeats(bytes: [u8], previous: Span, cut: Span) -> Bool {
+  require previous.end <= bytes.size and cut.end <= bytes.size
+  claim if result {
+    document.without(bytes, previous) == document.without(bytes, cut)
+  }
+
+  previous.end == cut.start and bytes[previous.start..previous.end] == bytes[cut.start..cut.end]
+}
+
+// Returns the first cut from here on that has no verdict.
+pub fn Sweep.next_cut(self, history: History) -> Span? {
+  claim if result is some(cut) { history.can_ask(cut) }
+  claim if result is none and @at == 0 and @grain.count == 1 {
+    are_tried(history, @grain.unit, history.text.bytes.size)
+  }
+
+  text = history.text
+  var at = @at, previous: Span? = none
+  while at < text.bytes.size {
+    invariant if previous is some(last) { last.end <= text.bytes.size and history.is_judged(last) }
+    invariant if @at == 0 and @grain.count == 1 { are_tried(history, @grain.unit, at) }
+
+    if text.is_protected[at] {
+      at += 1
+      continue
+    }
+
+    // A crash often needs a long run of one character. This saves hashing the text for each.
+    cut = text.cut_from(at, @grain)
+    is_repeat = previous is some(last) and repeats(text.bytes, last, cut)
+    if not is_repeat and not history.is_judged(cut) { return cut }
+    (previous, at) = (cut, cut.end)
+  }
+
+  none
+}

@@ -96,6 +96,15 @@ pub fn Document.passages(self) -> List<Span> {
   passages
 }
 
+// Returns the first stretch of this passage that isn't protected.
+pub fn Document.first_unprotected(self, passage: Span) -> Span? {
+  require passage.end <= @bytes.size
+
+  start = passage.start + try @is_protected[passage.start..passage.end].find(false)
+  size = @is_protected[start..passage.end].find(true) else passage.end - start
+  Span { start, end: start + size }
+}
+
 // A piece ends where its line or its character does, or where protection begins or ends.
 pub fn Document.is_boundary(self, unit: Unit, at: Int) -> Bool {
   if at <= 0 or at >= @bytes.size or @is_protected[at - 1] != @is_protected[at] { return true }

@@ -98,6 +98,10 @@ pub fn History.take_back(edit self) -> Trial? {
 pub fn History.set_protected(edit self, passage: Span, is_protected: Bool) {
   require passage.end <= @text.bytes.size
   claim @original == old @original and @trials == old @trials and @text.bytes == old @text.bytes
+  claim every at in 0..@text.bytes.size {
+    @text.is_protected[at]
+      == if passage.has(at) { is_protected } else { (old @text.is_protected)[at] }
+  }
 
   @text.set_protected(passage, is_protected)
 }

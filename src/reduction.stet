@@ -102,3 +102,32 @@ pub fn Reduction.take_back(edit self) -> Trial? {
   @question = prefer(trial.cut, @history, edit @sweep)
   trial
 }
+
+// The question stays as it is if it can, since the tester may be trying its candidate.
+pub fn Reduction.set_protected(edit self, passage: Span, is_protected: Bool) {
+  require passage.end <= @history.text.bytes.size
+  claim @history.original == old @history.original and @history.trials == old @history.trials
+  claim every at in 0..@history.text.bytes.size {
+    was_protected = (old @history.text.is_protected)[at]
+    @history.text.is_protected[at] == if passage.has(at) { is_protected } else { was_protected }
+  }
+
+  @history.set_protected(passage, is_protected)
+
+  // What's been set free may be large, so the cuts start big again.
+  if not is_protected { @sweep = Sweep.first(@history.text) }
+  @question = prefer(@question, @history, edit @sweep)
+}
+
+pub type AimRefusal = all_protected | already_judged
+
+// Asks next about cutting this passage, or its first unprotected stretch. The sweep waits.
+pub fn Reduction.aim(edit self, passage: Span) {
+  require passage.end <= @history.text.bytes.size
+  claim @history == old @history
+  claim if fails { self == old self }
+
+  cut = @history.text.first_unprotected(passage) else fail AimRefusal.all_protected
+  if @history.is_judged(cut) { fail AimRefusal.already_judged }
+  @question = cut
+}

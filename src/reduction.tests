@@ -58,3 +58,134 @@ test "taking back every verdict retraces the questions" (verdicts: List<Verdict>
 
   expect reduction.take_back() is none
 }
+
+fn span(start: Size, end: Size) -> Span { Span { start, end } }
+
+test "a protected passage is all that's left if everything crashes" {
+  var reduction = start("one\nt KEEP wo\nthree\n")
+  reduction.set_protected(span(6, 10), true)
+  _ = reduction.finish(_ => true)
+  expect reduction.history.text.bytes == "KEEP"
+
+  reduction.set_protected(span(0, 2), false)
+  expect reduction.piece() == "KE"
+}
+
+test "protecting changes the question only if it's in the way" {
+  var reduction = start("a\nb\nc\nd\n")
+  reduction.set_protected(span(6, 8), true)
+  expect reduction.piece() == "a\nb\n"
+  reduction.set_protected(span(2, 4), true)
+  expect reduction.piece() == "a\n"
+}
+
+test "after an aimed cut, the sweep goes on where it was" {
+  var reduction = start("a\nb\nc\nd\n")
+  reduction.judge(:pass)
+  reduction.aim(span(0, 2))
+  expect reduction.piece() == "a\n"
+  reduction.judge(:same_crash)
+  expect reduction.piece() == "c\nd\n"
+}
+
+test "an aim stops at protected text, and isn't taken twice" {
+  var reduction = start("abcdef")
+  reduction.set_protected(span(3, 4), true)
+  expect reduction.aim(span(3, 4)) fails :all_protected
+  reduction.aim(span(1, 6))
+  expect reduction.piece() == "bc"
+  reduction.judge(:different_failure)
+  expect reduction.aim(span(1, 3)) fails :already_judged
+}
+
+test "a verdict can be taken back after its piece was protected" {
+  var reduction = start("a\nb\n")
+  reduction.judge(:pass)
+  reduction.set_protected(span(0, 2), true)
+  expect reduction.take_back() is not none and reduction.piece() == "b\n"
+}
+
+// A plain model of what the tester sees, which keeps whole candidates and not their hashes.
+data Cell { character: Text, is_protected: Bool = false }
+
+type Letter = a | b | accent | newline
+type Step = judge(Verdict) | take_back | protect(u8, u8, Bool) | aim(u8, u8)
+
+table spelled(letter: Letter) -> Str {
+  :a       => "a"
+  :b       => "b"
+  :accent  => "é"
+  :newline => "\n"
+}
+
+fn joined(cells: [Cell]) -> Text { cells.map(cell => cell.character).join("") }
+
+fn cells_of(reduction: Reduction) -> List<Cell> {
+  text = reduction.history.text
+  var cells = List<Cell>(), at = 0
+  for character in (text.bytes.utf8() else panic("a character was split")).chars {
+    cells.push(Cell { character: "{character}", is_protected: text.is_protected[at] })
+    at += character.utf8_size()
+  }
+
+  cells
+}
+
+fn protected_text(cells: [Cell]) -> Text { joined(cells.filter(cell => cell.is_protected)) }
+
+fn some_passage(cells: [Cell], from: u8, to: u8) -> Span {
+  (a, b) = (Int(from) % (cells.size + 1), Int(to) % (cells.size + 1))
+  span(joined(cells[..min(a, b)]).size, joined(cells[..max(a, b)]).size)
+}
+
+// Returns what's left without each unprotected character, and each unprotected part of a line.
+fn single_removals(cells: [Cell]) -> List<Text> {
+  var removals = List<Text>(), line_start = 0
+  for at, cell in cells {
+    if cell.is_protected {
+      line_start = at + 1
+      continue
+    }
+
+    removals.push(joined(cells[..at]) + joined(cells[at + 1..]))
+    if cell.character == "\n" or at + 1 == cells.size or cells[at + 1].is_protected {
+      removals.push(joined(cells[..line_start]) + joined(cells[at + 1..]))
+      line_start = at + 1
+    }
+  }
+
+  removals
+}
+
+test "the rules hold whatever the tester does" (letters: [Letter; 10], steps: List<Step>) {
+  original = letters.map(letter => Text(spelled(letter))).join("")
+  var reduction = start(original), judged = List<(Text, Verdict)>()
+
+  // The passes at the end bring it to a finish.
+  for step in steps + List.filled(60, Step.judge(:pass)) {
+    cells = cells_of(reduction)
+    match step {
+      :judge(verdict) => if reduction.candidate() is some(candidate) {
+        judged.push((candidate.utf8_lossy(), verdict))
+        reduction.judge(verdict)
+      }
+      :take_back => expect reduction.take_back()?.verdict == judged.pop().map(last => last.1)
+      :protect(from, to, is_on) => reduction.set_protected(some_passage(cells, from, to), is_on)
+      :aim(from, to) => reduction.aim(some_passage(cells, from, to)) catch _ {}
+    }
+
+    now = cells_of(reduction)
+    last_crash = judged.last_where(((_, verdict)) => verdict is :same_crash)
+    expect joined(now) == if last_crash is some((text, _)) { text } else { original }
+    expect step is :protect(..) or protected_text(now) == protected_text(cells)
+
+    asked = Set.of(judged.map(((text, _)) => text))
+    if reduction.candidate() is some(candidate) {
+      expect not asked.has(candidate.utf8_lossy())
+    } else {
+      expect single_removals(now).all(text => asked.has(text))
+    }
+  }
+
+  expect reduction.question is none
+}

@@ -62,3 +62,12 @@ pub fn Layout.row_end(self, row: Size) -> Size {
 pub fn Layout.starts_line(self, row: Size) -> Bool {
   row == 0 or @rows[row - 1].line != @rows[row].line
 }
+
+// Returns the row that shows this byte.
+pub fn Layout.row_of(self, at: Size) -> Size { @rows.partition_point(row => row.start <= at) - 1 }
+
+pub fn Layout.line_of(self, at: Size) -> Size { @rows[@row_of(at)].line }
+
+pub fn Layout.line_count(self) -> Size {
+  if @size == 0 { 0 } else { @line_of(@size - 1) }
+}

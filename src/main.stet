@@ -7,6 +7,7 @@ import screen_io { ScreenIo }
 import terminal
 import extra/term_ui as ui
 import ./app { App }
+import ./reduction { Reduction }
 import ./view
 
 // Shrinks FILE, which crashes something, to a tiny input for the bug report.
@@ -37,7 +38,7 @@ fn run_on_screen(edit app: App) -> ui.Ending {
 
 fn reduce_file(file: cli.File) -> ui.Ending {
   original = io.read(file.path()) catch e { fail Failure { message: "can't read {e}" } }
-  var app = App.new(file.text(), original)
+  var app = App.new(file.text(), Reduction.new(original))
   run_on_screen(edit app)
 }
 

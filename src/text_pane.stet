@@ -1,29 +1,36 @@
-// Draws the text, with its line numbers.
+// Draws the text, with its line numbers and the proposed cut.
 import extra/term_ui as ui
 import extra/tui { Frame, Style }
 import ./app { App }
-import ./layout
-
-const muted = Style { dim: true }
+import ./layout { Glyph }
+import ./styles
 
 pub fn show(edit app: App) {
   ui.canvas((edit frame) => {
-    gutter = "{app.bytes.size}".size + 1
-    app.fit(max(frame.columns - gutter, 0))
-    for row in 0..min(frame.rows, app.layout.rows.size) { draw_row(edit frame, app, row, gutter) }
+    gutter = max("{app.layout.line_count()}".size, 3) + 1
+    app.fit(max(frame.columns - gutter, 0), frame.rows)
+    for row in app.top_row..min(app.top_row + frame.rows, app.layout.rows.size) {
+      draw_row(edit frame, app, row, gutter)
+    }
   })
 }
 
+fn style_at(app: App, at: Size, glyph: Glyph) -> Style {
+  if app.reduction.question is some(cut) and cut.has(at) { return styles.cut }
+  Style { dim: glyph.is_stand_in }
+}
+
 fn draw_row(edit frame: Frame, app: App, row: Size, gutter: Size) {
+  y = row - app.top_row
   if app.layout.starts_line(row) {
-    frame.put(0, row, "{app.layout.rows[row].line} ".pad_start(gutter), muted)
+    frame.put(0, y, "{app.layout.rows[row].line} ".pad_start(gutter), styles.muted)
   }
 
-  var at = app.layout.rows[row].start, column = gutter
+  var at = app.layout.rows[row].start, x = gutter
   while at < app.layout.row_end(row) {
-    glyph = layout.glyph_at(app.bytes, at)
-    frame.put(column, row, glyph.text, Style { dim: glyph.is_stand_in })
+    glyph = layout.glyph_at(app.text().bytes, at)
+    frame.put(x, y, glyph.text, style_at(app, at, glyph))
     at += glyph.size
-    column += glyph.columns
+    x += glyph.columns
   }
 }

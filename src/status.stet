@@ -1,0 +1,52 @@
+// The rows above and below the text, which say how far the reduction has come and what it asks.
+import extra/term_ui as ui
+import ./app { App }
+import ./document { Span }
+import ./styles
+import ./sweep { Sweep }
+
+pub fn byte_count(size: Size) -> Text {
+  if size == 1 { "1 byte" } else { "{size.with_commas()} bytes" }
+}
+
+fn stage(sweep: Sweep) -> Text {
+  count = sweep.grain.count.with_commas()
+  verb = if sweep.is_recheck { "rechecking" } else { "cutting" }
+  match sweep.grain.unit {
+    :line if sweep.grain.count == 1 => "{verb} single lines"
+    :line => "{verb} blocks of {count} lines"
+    :character if sweep.grain.count == 1 => "{verb} single characters"
+    :character => "{verb} runs of {count} characters"
+  }
+}
+
+pub fn show_heading(app: App) {
+  sizes =
+    "{app.text().bytes.size.with_commas()} of {byte_count(app.reduction.history.original.size)}"
+  doing = if app.reduction.question is none { "finished" } else { stage(app.reduction.sweep) }
+  progress = "{sizes} · {doing}"
+  ui.row(gap: 2, () => {
+    ui.label(app.title, style: styles.heading, width: :fill)
+    ui.label(progress, width: :fit)
+  })
+}
+
+fn place(app: App, cut: Span) -> Text {
+  (first, last) = (app.layout.line_of(cut.start), app.layout.line_of(cut.end - 1))
+  if first == last { "line {first}" } else { "lines {first} to {last}" }
+}
+
+pub fn show_question(app: App) {
+  trials = app.reduction.history.trials.size
+  if app.reduction.question is some(cut) {
+    question = "Trial {trials + 1} cuts {byte_count(cut.size())} from {place(app, cut)}."
+    ui.text(question, style: styles.heading)
+  } else {
+    ui.text(
+      "Finished after {trials.with_noun("trial", "trials")}: every unprotected line and character was tried.",
+      style: styles.success,
+    )
+  }
+
+  if not app.notice.is_empty() { ui.text(app.notice, style: styles.notice) }
+}

@@ -1,0 +1,15 @@
+// Each style that marks the text differs from the others in more than its color.
+import extra/tui { Style }
+import ./history { Verdict }
+
+pub const heading = Style { bold: true }
+pub const muted = Style { dim: true }
+pub const notice = Style { color: :yellow }
+pub const success = Style { color: :green, bold: true }
+pub const cut = Style { color: :red, reverse: true }
+
+pub table of_verdict(verdict: Verdict) -> Style {
+  :same_crash        => success
+  :different_failure => notice
+  :pass              => muted
+}

@@ -3,12 +3,18 @@ import ./document { Document, Span }
 import ./history { Verdict }
 import ./layout { Layout }
 import ./reduction { Reduction }
+import ./work_folder { Paths }
 
 // How many rows to keep in sight above and below the cut.
 const context_rows = 2
 
+// Whether the work folder matches the reduction.
+pub type Saving = done | due | failed(Text)
+
 pub type App {
   pub readonly title: Text,
+  pub readonly paths: Paths,
+  pub saving: Saving = :done,
   pub readonly reduction: Reduction,
   pub readonly layout: Layout,
   pub readonly top_row: Size = 0,
@@ -16,9 +22,9 @@ pub type App {
   pub readonly notice: Text = "",
 }
 
-pub fn App.new(title: Str, take reduction: Reduction) -> App {
+pub fn App.new(title: Str, take paths: Paths, take reduction: Reduction) -> App {
   layout = Layout.new(reduction.history.text.bytes, 80)
-  App { title, reduction, layout }
+  App { title, paths, reduction, layout }
 }
 
 pub fn App.text(self) -> read Document { @reduction.history.text }
@@ -39,16 +45,24 @@ pub fn App.fit(edit self, columns: Size, rows: Size) {
 fn App.rewrap(edit self) { @layout = Layout.new(@text().bytes, @layout.columns) }
 
 pub fn App.judge(edit self, verdict: Verdict) {
+  // No verdict is taken on a candidate that hasn't been written.
+  claim if old @saving is not :done { @reduction == old @reduction }
+
   @notice.clear()
   if @reduction.question is none { return }
+  if @saving is not :done {
+    return @notice.add("There's no candidate file to judge yet.")
+  }
 
   @reduction.judge(verdict)
+  @saving = :due
   if verdict is :same_crash { @rewrap() }
 }
 
 pub fn App.take_back(edit self) {
   @notice.clear()
   trial = @reduction.take_back() else return @notice.add("There's no verdict to take back.")
+  @saving = :due
   @notice.add("Took back \"{trial.verdict.words}\" on trial {@reduction.history.trials.size + 1}.")
   if trial.verdict is :same_crash { @rewrap() }
 }

@@ -1,4 +1,4 @@
-// reducer FILE
+// reducer FILE [--work DIR]
 //
 // Shrinks an input that crashes something, one trial at a time.
 import cli
@@ -8,25 +8,30 @@ import terminal
 import extra/term_ui as ui
 import ./app { App }
 import ./reduction { Reduction }
+import ./status
 import ./view
+import ./work_folder { WorkFolder }
 
 // Shrinks FILE, which crashes something, to a tiny input for the bug report.
-data Options { file: cli.File }
+data Options {
+  file: cli.File,
+  work: cli.File?,  // where to write the candidates (default: reduced/FILE)
+}
 
-Options is cli.Cli { file as "FILE" }
+Options is cli.Cli { file as "FILE", work as "--work DIR" }
 
 // How long the program has to finish after a signal such as SIGTERM.
 const time_to_stop = 5s
 
+const save_retry_interval = 1s
+
 type Failure { message: LogLine }
 
 // Takes over the terminal, runs the view until it ends, and then puts the terminal back.
-fn run_on_screen(edit app: App) -> ui.Ending {
+fn run_on_screen(show: fn(edit ui.ViewProvider)) -> ui.Ending {
   options = ui.Options { uses_mouse: false, uses_alt: false }
   (ending, received) = terminal.full_screen(time_to_stop, screen => with ScreenIo = screen.io() {
-    ui.run_without_undo(options, (edit provider) => with ui.View = edit provider {
-      view.show(edit app)
-    })
+    ui.run_without_undo(options, show)
   }) catch e {
     fail Failure { message: "can't use the terminal: {e}" }
   }
@@ -36,15 +41,45 @@ fn run_on_screen(edit app: App) -> ui.Ending {
   ending
 }
 
-fn reduce_file(file: cli.File) -> ui.Ending {
+// The view calls this after its keys, so a trial is on disk before it's on the screen.
+fn keep_saved(edit app: App, edit work: WorkFolder) {
+  if app.saving is :due or (app.saving is :failed(_) and ui.every("retry", save_retry_interval)) {
+    app.saving = :done
+    work.save(app.reduction) catch e { app.saving = :failed("{e}") }
+  }
+}
+
+fn reduce_file(file: cli.File, chosen_folder: cli.File?) -> ui.Ending {
   original = io.read(file.path()) catch e { fail Failure { message: "can't read {e}" } }
-  var app = App.new(file.text(), Reduction.new(original))
-  run_on_screen(edit app)
+  name = file.text().cut_last('/').1 else file.text()
+  folder: Path = if chosen_folder is some(chosen) { chosen.path() } else { "reduced/{name}" }
+  var work = WorkFolder.open(folder, file.path(), name) catch e {
+    fail match e {
+      io.Error(reason) => Failure { message: "can't use {reason}" }
+      work_folder.Refusal(refusal) => Failure {
+        message: "{folder} {refusal.message}. Choose another folder with --work.",
+      }
+    }
+  }
+
+  var app = App.new(name, work.paths(), Reduction.new(original))
+  work.save(app.reduction) catch e { fail Failure { message: "can't write {e}" } }
+  ending = run_on_screen((edit provider) => with ui.View = edit provider {
+    view.show(edit app)
+    keep_saved(edit app, edit work)
+  })
+
+  work.save(app.reduction) catch e {
+    fail Failure { message: "the last change wasn't saved: {e}" }
+  }
+
+  Console.print("{status.byte_count(app.text().bytes.size)} left in {app.paths.smallest}")
+  ending
 }
 
 fn main() -> u8 {
   options = cli.read<Options>("reducer") catch e { return cli.report(e) }
-  ending = reduce_file(options.file) catch failure {
+  ending = reduce_file(options.file, options.work) catch failure {
     return io.report(1, "reducer: {failure.message}")
   }
 

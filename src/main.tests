@@ -1,8 +1,11 @@
 // These tests run the real main on a simulated machine, where waiting takes no time.
 import extra/tui
-import server/scenarios { HostProcess, becomes_true, run_command, start_command, write_file }
+import server/scenarios { HostProcess, becomes_true, read_file, run_command }
+import server/scenarios { set_disk_fault, start_command, write_file }
 
 const original = "one\ntwo\nBOOM\nfour\n"
+const candidate = "reduced/crash.txt/candidate.txt"
+const smallest = "reduced/crash.txt/smallest.txt"
 
 fn screen(process: HostProcess) -> Text {
   var pane = tui.Pane.new(80, 24, 0)
@@ -28,11 +31,17 @@ fn quit(process: HostProcess) {
   expect process.wait_for_exit(5s) == 0
 }
 
-// Runs the scene on a machine that has crash.txt.
+fn expect_refusal(arguments: Str, reason: Str) {
+  result = run_command(arguments, has_terminal: true)
+  expect result.exit_code == 1 and result.stderr.contains(reason)
+}
+
+// Runs the scene on a machine that has crash.txt, which must come out of it unchanged.
 fn with_crash_file(scene: fn()) {
   scenarios.run(main, autostart: false, () => {
     write_file("crash.txt", original)
     scene()
+    expect read_file("crash.txt") == original
   })
 }
 
@@ -50,9 +59,75 @@ test "Ctrl-C isn't a success" with scenarios {
 
 test "it says so if the file or the terminal is missing" with scenarios {
   with_crash_file(() => {
-    no_file = run_command("other.txt", has_terminal: true)
-    expect no_file.exit_code == 1 and no_file.stderr.contains("can't read")
+    expect_refusal("other.txt", "can't read")
     no_terminal = run_command("crash.txt")
     expect no_terminal.exit_code == 1 and no_terminal.stderr.contains("can't use the terminal")
+  })
+}
+
+// Judges each candidate file by whether it has BOOM, from this trial to the end.
+fn finish(process: HostProcess, first_trial: Int) {
+  var trial = first_trial
+  while read_file(candidate) is some(text) {
+    process.type_text(if text.contains("BOOM") { "s" } else { "p" })
+    trial += 1
+    expect becomes_true(5s, () => {
+      screen(process).contains("Trial {trial} ") or screen(process).contains("Finished")
+    })
+  }
+}
+
+test "a tester who tries each candidate file ends with just the crash" with scenarios {
+  with_crash_file(() => {
+    process = open("crash.txt", "Try {candidate}")
+    expect read_file(candidate) == "BOOM\nfour\n" and read_file(smallest) == original
+    finish(process, 1)
+    press(process, "", "The result is {smallest}")
+    quit(process)
+    expect read_file(smallest) == "BOOM"
+  })
+}
+
+test "an undo puts the files back too" with scenarios {
+  with_crash_file(() => {
+    process = open("crash.txt --work here", "Try here/candidate.txt")
+    press(process, "s", "Trial 2")
+    expect read_file("here/smallest.txt") == "BOOM\nfour\n"
+    press(process, "u", "Trial 1")
+    expect read_file("here/smallest.txt") == original
+    expect read_file("here/candidate.txt") == "BOOM\nfour\n"
+    quit(process)
+  })
+}
+
+test "no verdict is taken while the candidate can't be written" with scenarios {
+  with_crash_file(() => {
+    process = open("crash.txt", "Trial 1")
+    set_disk_fault(:full)
+    press(process, "s", "Not saved")
+    expect read_file(candidate) is none
+    press(process, "s", "no candidate file to judge")
+
+    set_disk_fault(:ok)
+    press(process, "", "Try {candidate}")
+    expect screen(process).contains("Trial 2") and read_file(candidate) == ""
+    quit(process)
+  })
+}
+
+test "an original in the work folder is refused" with scenarios {
+  with_crash_file(() => {
+    write_file("candidate.txt", original)
+    expect_refusal("candidate.txt --work .", "has the original in it")
+    expect read_file("candidate.txt") == original
+  })
+}
+
+test "two reducers can't share a work folder" with scenarios {
+  with_crash_file(() => {
+    first = open("crash.txt", "Trial 1")
+    expect_refusal("crash.txt", "in use by another reducer")
+    press(first, "s", "Trial 2")
+    quit(first)
   })
 }

@@ -36,6 +36,16 @@ fn place(app: App, cut: Span) -> Text {
   if first == last { "line {first}" } else { "lines {first} to {last}" }
 }
 
+fn show_files(app: App) {
+  if app.saving is :failed(reason) {
+    ui.text("Not saved, and trying again: {reason}", style: styles.error)
+  } else if app.reduction.question is none {
+    ui.text("The result is {app.paths.smallest}")
+  } else {
+    ui.text("Try {app.paths.candidate}")
+  }
+}
+
 pub fn show_question(app: App) {
   trials = app.reduction.history.trials.size
   if app.reduction.question is some(cut) {
@@ -48,5 +58,6 @@ pub fn show_question(app: App) {
     )
   }
 
+  show_files(app)
   if not app.notice.is_empty() { ui.text(app.notice, style: styles.notice) }
 }

@@ -5,6 +5,7 @@ import ./history { Verdict }
 pub const heading = Style { bold: true }
 pub const muted = Style { dim: true }
 pub const notice = Style { color: :yellow }
+pub const error = Style { color: :red, bold: true }
 pub const success = Style { color: :green, bold: true }
 pub const cut = Style { color: :red, reverse: true }
 

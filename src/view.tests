@@ -1,20 +1,25 @@
 // A Session runs the view with no terminal.
 import extra/tui { Frame }
 import ./reduction { Reduction }
+import ./work_folder { Paths }
 
 type Screen { app: App, session: ui.Session }
 
 const four_lines = "one\ntwo\nBOOM\nfour\n"
 
 fn open(text: [u8]) -> Screen {
-  app = App.new("crash.txt", Reduction.new(copy text))
+  paths = Paths { candidate: "work/candidate.txt", smallest: "work/smallest.txt" }
+  app = App.new("crash.txt", paths, Reduction.new(copy text))
   Screen { app, session: ui.Session.new((80, 24)) }
 }
 
-// Types the keys, and returns what's then drawn.
+// Types the keys, and returns what's then drawn. Every save succeeds.
 fn Screen.press(edit self, keys: Str) -> Frame {
   @session.send_keys(keys, uses_alt: false)
-  @session.render((edit provider) => with ui.View = edit provider { show(edit @app) })
+  @session.render((edit provider) => with ui.View = edit provider {
+    @app.saving = :done
+    show(edit @app)
+  })
 }
 
 fn Screen.text_after(edit self, keys: Str) -> Text { @press(keys).text() }

@@ -26,7 +26,8 @@ class Reducer:
 
     def press(self, keys, *expected):
         """Types the keys, and returns the first of the expected texts that's drawn."""
-        os.write(self.keyboard, keys.encode())
+        # Only what has changed is drawn, so Ctrl-L follows, to have the whole screen drawn.
+        os.write(self.keyboard, keys.encode() + b"\x0c")
         output = b""
         while True:
             for text in expected:

@@ -7,12 +7,12 @@ import screen_io { ScreenIo }
 import terminal
 import extra/term_ui as ui
 import ./app { App }
-import ./reduction { Reduction }
 import ./status
 import ./view
 import ./work_folder { WorkFolder }
 
-// Shrinks FILE, which crashes something, to a tiny input for the bug report.
+// Shrinks FILE, which crashes something, to a tiny input for the bug report. Run it again to
+// resume.
 data Options {
   file: cli.File,
   work: cli.File?,  // where to write the candidates (default: reduced/FILE)
@@ -49,11 +49,9 @@ fn keep_saved(edit app: App, edit work: WorkFolder) {
   }
 }
 
-fn reduce_file(file: cli.File, chosen_folder: cli.File?) -> ui.Ending {
-  original = io.read(file.path()) catch e { fail Failure { message: "can't read {e}" } }
-  name = file.text().cut_last('/').1 else file.text()
-  folder: Path = if chosen_folder is some(chosen) { chosen.path() } else { "reduced/{name}" }
-  var work = WorkFolder.open(folder, file.path(), name) catch e {
+// Runs an action on the work folder, and words its failure for the tester.
+fn explain<T: Owned>(folder: Path, action: fn() -> T fails io.Error | work_folder.Refusal) -> T {
+  action() catch e {
     fail match e {
       io.Error(reason) => Failure { message: "can't use {reason}" }
       work_folder.Refusal(refusal) => Failure {
@@ -61,9 +59,17 @@ fn reduce_file(file: cli.File, chosen_folder: cli.File?) -> ui.Ending {
       }
     }
   }
+}
 
-  var app = App.new(name, work.paths(), Reduction.new(original))
-  work.save(app.reduction) catch e { fail Failure { message: "can't write {e}" } }
+fn reduce_file(file: cli.File, chosen_folder: cli.File?) -> ui.Ending {
+  original = io.read(file.path()) catch e { fail Failure { message: "can't read {e}" } }
+  name = file.text().cut_last('/').1 else file.text()
+  folder: Path = if chosen_folder is some(chosen) { chosen.path() } else { "reduced/{name}" }
+  var work = explain(folder, () => WorkFolder.open(folder, file.path(), name))
+  reduction = explain(folder, () => work.load(original))
+  explain(folder, () => work.save(reduction))
+
+  var app = App.new(name, work.paths(), reduction)
   ending = run_on_screen((edit provider) => with ui.View = edit provider {
     view.show(edit app)
     keep_saved(edit app, edit work)

@@ -1,6 +1,6 @@
 // These tests run the real main on a simulated machine, where waiting takes no time.
 import extra/tui
-import server/scenarios { HostProcess, becomes_true, read_file, run_command }
+import server/scenarios { HostProcess, main_host, becomes_true, read_file, run_command }
 import server/scenarios { set_disk_fault, start_command, write_file }
 
 const original = "one\ntwo\nBOOM\nfour\n"
@@ -129,5 +129,63 @@ test "two reducers can't share a work folder" with scenarios {
     expect_refusal("crash.txt", "in use by another reducer")
     press(first, "s", "Trial 2")
     quit(first)
+  })
+}
+
+test "a session resumes after a quit, a signal or a power cut" with scenarios {
+  ending = each("quit", "signal", "power cut")
+  with_crash_file(() => {
+    first = open("crash.txt", "Trial 1")
+    press(first, "sp", "Trial 3")
+    asked = read_file(candidate)
+    match ending {
+      "quit" => quit(first)
+      "signal" => first.signal(:term)
+      else => main_host().power_loss()
+    }
+
+    expect first.wait_for_exit(5s) is not none
+    second = open("crash.txt", "Trial 3")
+    expect read_file(candidate) == asked
+    press(second, "uu", "Trial 1")
+    finish(second, 1)
+    expect read_file(smallest) == "BOOM"
+    quit(second)
+  })
+}
+
+test "whichever write fails, a kill leaves no candidate but the session's" with scenarios {
+  writes = each(0..24)
+  with_crash_file(() => {
+    first = open("crash.txt", "Trial 1")
+    set_disk_fault(:error_after(writes), optional: true)
+    first.type_text("s")
+    scenarios.wait(500ms)
+    was_shown_as_saved = screen(first).contains("Try {candidate}")
+    first.signal(:kill)
+    expect first.wait_for_exit(5s) is not none
+    left = read_file(candidate)
+
+    set_disk_fault(:ok)
+    second = open("crash.txt", "Try {candidate}")
+    expect left is none or left == read_file(candidate)
+    expect screen(second).contains("Trial 2") or not was_shown_as_saved
+    quit(second)
+  })
+}
+
+test "a folder that can't be resumed is left as it is" with scenarios {
+  with_crash_file(() => {
+    quit(open("crash.txt --work work", "Trial 1"))
+    write_file("other.txt", "something else")
+    expect_refusal("other.txt --work work", "has a session for another file")
+
+    write_file("work/session.json", "\{")
+    expect_refusal("crash.txt --work work", "has a damaged session")
+    expect read_file("work/session.json") == "\{" and read_file("work/smallest.txt") == original
+
+    write_file("mine/candidate.txt", "my notes")
+    expect_refusal("crash.txt --work mine", "from no session")
+    expect read_file("mine/candidate.txt") == "my notes"
   })
 }

@@ -1,6 +1,7 @@
 // A reduction under way: the verdicts so far, and the cut that the tester is being asked about.
 import ./document { Grain, Span, Unit, keeps_protected, without }
 import ./history { History, Trial, Verdict }
+import ./session { Session }
 import ./sweep { Sweep, are_tried }
 
 pub type Reduction {
@@ -62,6 +63,25 @@ pub fn Reduction.new(take original: List<u8>) -> Reduction {
   var sweep = Sweep.first(history.text)
   question = propose(history, edit sweep)
   Reduction { history, question, sweep }
+}
+
+// Replays a saved session. Returns none if it has a step that this original doesn't allow.
+pub fn Reduction.resume(take original: List<u8>, session: Session) -> Reduction? {
+  var history = History.new(original), earlier_sweeps = List<Sweep>()
+  for answer in session.answers {
+    if not history.can_ask(answer.cut) { return none }
+    history.record(answer.cut, answer.verdict)
+    earlier_sweeps.push(answer.sweep)
+  }
+
+  for passage in session.protected {
+    if passage.end > history.text.bytes.size { return none }
+    history.set_protected(passage, true)
+  }
+
+  var sweep = session.sweep
+  question = prefer(session.question, history, edit sweep)
+  Reduction { history, question, sweep, earlier_sweeps }
 }
 
 // Returns the text that the tester is asked to try.

@@ -23,10 +23,14 @@ original = Path("crash.json")
 original.write_text(ORIGINAL)
 work = Path("reduced/crash.json")
 
+# The first run is killed.
+with Reducer("crash.json") as reducer:
+    reducer.press("", "Trial 1 ")
+
 # Links that were left in the work folder mustn't lead a write to the original.
-work.mkdir(parents=True)
-os.link(original, work / "smallest.json")
-os.symlink(original.resolve(), work / "candidate.json")
+for name, make_link in [("smallest.json", os.link), ("candidate.json", os.symlink)]:
+    (work / name).unlink()
+    make_link(original.resolve(), work / name)
 
 asked = set()
 with Reducer("crash.json") as reducer:

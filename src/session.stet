@@ -1,0 +1,47 @@
+// The saved form of a reduction. It has the verdicts and none of the text, which is worked out
+// again from the original.
+import codec
+import json { Json }
+import ./document { Span }
+import ./history { Verdict, fingerprint }
+import ./reduction { Reduction }
+import ./sweep { Sweep }
+
+pub data Answer { cut: Span, verdict: Verdict, sweep: Sweep }
+
+// `protected` and `question` are spans of the text that the answers leave.
+pub data Session {
+  original_sha256: Text,
+  answers: List<Answer>,
+  protected: List<Span>,
+  question: Span?,
+  sweep: Sweep,
+}
+
+Session is Json { is_saved = true }
+
+pub type Unusable = damaged | other_original
+
+fn hex_digest(original: [u8]) -> Text { codec.hex(fingerprint(original).sha256) }
+
+pub fn encode(reduction: Reduction) -> Text {
+  history = reduction.history
+  answers = List.filled_by(history.trials.size, at => {
+    trial = history.trials[at]
+    Answer { cut: trial.cut, verdict: trial.verdict, sweep: reduction.earlier_sweeps[at] }
+  })
+
+  json.encode(Session {
+    original_sha256: hex_digest(history.original),
+    answers,
+    protected: history.text.passages(),
+    question: reduction.question,
+    sweep: reduction.sweep,
+  })
+}
+
+pub fn decode(saved: [u8], take original: List<u8>) -> Reduction {
+  session = json.decode_saved<Session>(saved) catch _ { fail Unusable.damaged }
+  if session.original_sha256 != hex_digest(original) { fail Unusable.other_original }
+  Reduction.resume(original, session) else fail Unusable.damaged
+}

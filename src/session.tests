@@ -1,0 +1,52 @@
+const original = "one\ntwo é\nBOOM\nfour\n"
+
+type Step = judge(Verdict) | take_back | protect(u8, u8) | aim(u8, u8)
+
+fn some_passage(reduction: Reduction, from: u8, to: u8) -> Span {
+  positions = reduction.history.text.bytes.size + 1
+  (a, b) = (Int(from) % positions, Int(to) % positions)
+  Span { start: min(a, b), end: max(a, b) }
+}
+
+test "a session resumes exactly where it was" (steps: List<Step>) {
+  var reduction = Reduction.new(copy original.bytes)
+  for step in steps {
+    match step {
+      :judge(verdict) => if reduction.question is not none { reduction.judge(verdict) }
+      :take_back => _ = reduction.take_back()
+      :protect(from, to) => reduction.set_protected(some_passage(reduction, from, to), true)
+      :aim(from, to) => reduction.aim(some_passage(reduction, from, to)) catch _ {}
+    }
+  }
+
+  expect decode(encode(reduction), copy original.bytes) == reduction
+}
+
+fn saved_after_two_trials() -> Text {
+  var reduction = Reduction.new(copy original.bytes)
+  reduction.judge(:pass)
+  reduction.judge(:pass)
+  reduction.set_protected(Span { start: 12, end: 13 }, true)
+  encode(reduction)
+}
+
+test "a session is only for its own original" {
+  expect decode(saved_after_two_trials(), copy "another".bytes) fails :other_original
+}
+
+test "a damaged session is refused" {
+  (good, bad) = each(
+    ("answers", "oops"),
+    (`"end":11`, `"end":99`),                       // A cut that passes the end
+    (`"start":11,"end":21`, `"start":0,"end":11`),  // A candidate with two verdicts
+    (`"end":13`, `"end":99`),                       // A passage that passes the end
+  )
+  expect decode(saved_after_two_trials().replace(good, bad), copy original.bytes) fails :damaged
+}
+
+test "a session that wrongly says it's finished isn't believed" {
+  var session = json.decode<Session>(saved_after_two_trials())
+  session.question = none
+  session.sweep.at = 99
+  expect decode(json.encode(session), copy original.bytes).question is not none
+}

@@ -1,11 +1,12 @@
 // The state of the interface, and what the tester can do to it. There are no ports here.
+import ./cursor { Move }
 import ./document { Document, Span }
 import ./history { Verdict }
 import ./layout { Layout }
 import ./reduction { Reduction }
 import ./work_folder { Paths }
 
-// How many rows to keep in sight above and below the cut.
+// How many rows to keep in sight above and below the cut or the cursor.
 const context_rows = 2
 
 // Whether the work folder matches the reduction.
@@ -18,6 +19,11 @@ pub type App {
   pub readonly reduction: Reduction,
   pub readonly layout: Layout,
   pub readonly top_row: Size = 0,
+  pub readonly page_rows: Size = 0,
+  // Until the tester moves it, the cursor is at the start of the cut.
+  moved_cursor: Size? = none,
+  // Where the selection was begun.
+  anchor: Size? = none,
   // The answer to the last key, if it needs one.
   pub readonly notice: Text = "",
 }
@@ -29,12 +35,23 @@ pub fn App.new(title: Str, take paths: Paths, take reduction: Reduction) -> App 
 
 pub fn App.text(self) -> read Document { @reduction.history.text }
 
-// Wraps the text to the room that the screen has for it, and scrolls to the cut. If that doesn't
-// all fit, its start is shown.
+// Returns what has to be on the screen.
+fn App.focus(self) -> Span {
+  if @moved_cursor is some(at) { return Span { start: at, end: at } }
+  @reduction.question else Span { start: 0, end: 0 }
+}
+
+pub fn App.cursor(self) -> Size { @focus().start }
+
+pub fn App.selection(self) -> Span? { cursor.between(@text().bytes, try @anchor, @cursor()) }
+
+// Wraps the text to the room that the screen has for it, and scrolls to the cut or the cursor. If
+// the cut doesn't all fit, its start is shown.
 pub fn App.fit(edit self, columns: Size, rows: Size) {
   if columns != @layout.columns { @layout = Layout.new(@text().bytes, columns) }
 
-  focus = @reduction.question else Span { start: 0, end: 0 }
+  @page_rows = rows
+  focus = @focus()
   margin = min(context_rows, max(rows - 1, 0) / 2)
   to_show_end = @layout.row_of(max(focus.end - 1, focus.start)) + 1 + margin - rows
   to_show_start = @layout.row_of(focus.start) - margin
@@ -43,6 +60,11 @@ pub fn App.fit(edit self, columns: Size, rows: Size) {
 }
 
 fn App.rewrap(edit self) { @layout = Layout.new(@text().bytes, @layout.columns) }
+
+pub fn App.return_to_cut(edit self) {
+  @notice.clear()
+  (@moved_cursor, @anchor) = (none, none)
+}
 
 pub fn App.judge(edit self, verdict: Verdict) {
   // No verdict is taken on a candidate that hasn't been written.
@@ -54,15 +76,65 @@ pub fn App.judge(edit self, verdict: Verdict) {
     return @notice.add("There's no candidate file to judge yet.")
   }
 
+  @return_to_cut()
   @reduction.judge(verdict)
   @saving = :due
   if verdict is :same_crash { @rewrap() }
 }
 
 pub fn App.take_back(edit self) {
-  @notice.clear()
+  @return_to_cut()
   trial = @reduction.take_back() else return @notice.add("There's no verdict to take back.")
   @saving = :due
   @notice.add("Took back \"{trial.verdict.words}\" on trial {@reduction.history.trials.size + 1}.")
   if trial.verdict is :same_crash { @rewrap() }
+}
+
+pub fn App.move_cursor(edit self, move: Move) {
+  @notice.clear()
+  @moved_cursor = cursor.moved(@text().bytes, @layout, @cursor(), move)
+}
+
+pub fn App.toggle_selection(edit self) {
+  @notice.clear()
+  @moved_cursor = @cursor()
+  @anchor = if @anchor is none and not @text().bytes.is_empty() { @cursor() } else { none }
+}
+
+// Returns what protecting or aiming applies to.
+fn App.passage(self) -> Span {
+  @selection() else cursor.line_around(@text().bytes, @cursor())
+}
+
+// Protects the passage, or sets it free if it's all protected already.
+pub fn App.toggle_protection(edit self) {
+  passage = @passage()
+  if passage.size() == 0 { return }
+
+  is_protecting = @text().first_unprotected(passage) is not none
+  question = @reduction.question
+  (@moved_cursor, @anchor) = (@cursor(), none)
+  @reduction.set_protected(passage, is_protecting)
+  @saving = :due
+  @notice = if is_protecting { "Protected." } else { "No longer protected." }
+  if @reduction.question is not none and @reduction.question != question {
+    @notice.add(" The candidate has changed, so try it again. Esc shows its cut.")
+  }
+}
+
+pub fn App.aim(edit self) {
+  passage = @passage()
+  @reduction.aim(passage) catch refusal {
+    @notice = match refusal {
+      :all_protected => "There's nothing unprotected there to cut."
+      :already_judged => "The candidate that this cut would leave has already been judged."
+    }
+
+    return
+  }
+
+  @return_to_cut()
+  @saving = :due
+  @notice.add("Aimed, so try the new candidate.")
+  if @reduction.question != passage { @notice.add(" The cut stops at protected text.") }
 }

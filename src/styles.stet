@@ -8,6 +8,8 @@ pub const notice = Style { color: :yellow }
 pub const error = Style { color: :red, bold: true }
 pub const success = Style { color: :green, bold: true }
 pub const cut = Style { color: :red, reverse: true }
+pub const protected = Style { color: :green, underline: true }
+pub const selection = Style { color: :white, background: :blue, bold: true, italic: true }
 
 pub table of_verdict(verdict: Verdict) -> Style {
   :same_crash        => success

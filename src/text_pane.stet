@@ -1,4 +1,4 @@
-// Draws the text, with its line numbers and the proposed cut.
+// Draws the text, with its line numbers, the proposed cut, the protected passages and the cursor.
 import extra/term_ui as ui
 import extra/tui { Frame, Style }
 import ./app { App }
@@ -16,6 +16,12 @@ pub fn show(edit app: App) {
 }
 
 fn style_at(app: App, at: Size, glyph: Glyph) -> Style {
+  is_protected = app.text().is_protected[at]
+  if app.selection() is some(selection) and selection.has(at) {
+    return Style { ..styles.selection, underline: is_protected }
+  }
+
+  if is_protected { return styles.protected }
   if app.reduction.question is some(cut) and cut.has(at) { return styles.cut }
   Style { dim: glyph.is_stand_in }
 }
@@ -30,6 +36,7 @@ fn draw_row(edit frame: Frame, app: App, row: Size, gutter: Size) {
   while at < app.layout.row_end(row) {
     glyph = layout.glyph_at(app.text().bytes, at)
     frame.put(x, y, glyph.text, style_at(app, at, glyph))
+    if at == app.cursor() { frame.cursor = (x, y) }
     at += glyph.size
     x += glyph.columns
   }

@@ -60,3 +60,63 @@ test "the text scrolls to the cut" {
   expect screen.cut_after("p").starts_with("line 65↵\nline 66↵")
   expect screen.text_after("").contains("line 63↵")
 }
+
+const down = "\x1b[B"
+const right = "\x1b[C"
+
+fn underlined_text(frame: Frame) -> Text {
+  frame.runs().flat_map(row => row.filter(run => run.style.underline).map(run => run.text)).join("")
+}
+
+test "k protects the cursor's line from every cut, and sets it free again" {
+  var screen = open(four_lines)
+  expect underlined_text(screen.press("{down}{down}k")) == "BOOM↵"
+  expect not screen.text_after("").contains("candidate has changed")
+  expect screen.text_after("sss").contains("Finished") and screen.app.text().bytes == "BOOM\n"
+
+  expect underlined_text(screen.press("k")) == "" and screen.cut_after("") == "BOOM↵"
+}
+
+test "a selection is protected, and the tester is told that the candidate changed" {
+  var screen = open(four_lines)
+  expect underlined_text(screen.press("{right}v{right}k")) == "ne"
+  expect screen.text_after("").contains("The candidate has changed") and screen.cut_after("") == "o"
+}
+
+test "a aims the next cut at the line or the selection" {
+  var screen = open(four_lines)
+  expect screen.cut_after("Ga") == "four↵"
+  expect screen.cut_after("g{down}{right}v{down}a") == "wo↵\nBO"
+  _ = screen.press("s")
+  expect screen.app.text().bytes == "one\ntOM\nfour\n"
+}
+
+test "an aim that can't be taken says why" {
+  var screen = open(four_lines)
+  expect screen.text_after("GapGa").contains("already been judged")
+  expect screen.text_after("ka").contains("nothing unprotected")
+}
+
+test "the screen follows the cursor, until Esc returns to the cut" {
+  var screen = open(List.filled_by(128, n => "line {n + 1}\n").join(""))
+  expect screen.text_after("G").contains("line 128↵")
+  screen.session.send_event(:key(:escape, :plain))
+  expect screen.cut_after("").starts_with("line 1↵")
+}
+
+test "any keys work on any text, at any size" (
+  text: List<u8>,
+  choices: List<u8>,
+  columns: u8,
+  rows: u8,
+) {
+  var screen = open(text)
+  screen.session.resize((columns % 100, rows % 30))
+  _ = screen.press("")
+  for choice in choices.first_items(40) {
+    events = screen.session.active_events().filter(event => event is not :key(:char('q'), _))
+    screen.session.send_event(events[choice % events.size])
+    _ = screen.press("")
+    expect screen.app.cursor() < max(screen.app.text().bytes.size, 1)
+  }
+}

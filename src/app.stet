@@ -12,12 +12,17 @@ const context_rows = 2
 // Whether the work folder matches the reduction.
 pub type Saving = done | due | failed(Text)
 
+pub type Page = text | trials | help
+
 pub type App {
   pub readonly title: Text,
   pub readonly paths: Paths,
   pub saving: Saving = :done,
   pub readonly reduction: Reduction,
+  pub page: Page = :text,
+  // These two are kept so that drawing never has to read the whole text.
   pub readonly layout: Layout,
+  pub readonly passages: List<Span>,
   pub readonly top_row: Size = 0,
   pub readonly page_rows: Size = 0,
   // Until the tester moves it, the cursor is at the start of the cut.
@@ -30,7 +35,8 @@ pub type App {
 
 pub fn App.new(title: Str, take paths: Paths, take reduction: Reduction) -> App {
   layout = Layout.new(reduction.history.text.bytes, 80)
-  App { title, paths, reduction, layout }
+  passages = reduction.history.text.passages()
+  App { title, paths, reduction, layout, passages }
 }
 
 pub fn App.text(self) -> read Document { @reduction.history.text }
@@ -59,7 +65,10 @@ pub fn App.fit(edit self, columns: Size, rows: Size) {
   @top_row = max(min(top, @layout.rows.size - rows), 0)
 }
 
-fn App.rewrap(edit self) { @layout = Layout.new(@text().bytes, @layout.columns) }
+fn App.follow_text_change(edit self) {
+  @layout = Layout.new(@text().bytes, @layout.columns)
+  @passages = @text().passages()
+}
 
 pub fn App.return_to_cut(edit self) {
   @notice.clear()
@@ -79,7 +88,7 @@ pub fn App.judge(edit self, verdict: Verdict) {
   @return_to_cut()
   @reduction.judge(verdict)
   @saving = :due
-  if verdict is :same_crash { @rewrap() }
+  if verdict is :same_crash { @follow_text_change() }
 }
 
 pub fn App.take_back(edit self) {
@@ -87,7 +96,11 @@ pub fn App.take_back(edit self) {
   trial = @reduction.take_back() else return @notice.add("There's no verdict to take back.")
   @saving = :due
   @notice.add("Took back \"{trial.verdict.words}\" on trial {@reduction.history.trials.size + 1}.")
-  if trial.verdict is :same_crash { @rewrap() }
+  if trial.verdict is :same_crash { @follow_text_change() }
+}
+
+pub fn App.toggle_page(edit self, page: Page) {
+  @page = if @page == page { :text } else { page }
 }
 
 pub fn App.move_cursor(edit self, move: Move) {
@@ -115,6 +128,7 @@ pub fn App.toggle_protection(edit self) {
   question = @reduction.question
   (@moved_cursor, @anchor) = (@cursor(), none)
   @reduction.set_protected(passage, is_protecting)
+  @passages = @text().passages()
   @saving = :due
   @notice = if is_protecting { "Protected." } else { "No longer protected." }
   if @reduction.question is not none and @reduction.question != question {

@@ -4,6 +4,7 @@ import ./app { App }
 import ./document { Span }
 import ./styles
 import ./sweep { Sweep }
+import ./trial_list
 
 pub fn byte_count(size: Size) -> Text {
   if size == 1 { "1 byte" } else { "{size.with_commas()} bytes" }
@@ -50,7 +51,10 @@ pub fn show_question(app: App) {
   trials = app.reduction.history.trials.size
   if app.reduction.question is some(cut) {
     question = "Trial {trials + 1} cuts {byte_count(cut.size())} from {place(app, cut)}."
-    ui.text(question, style: styles.heading)
+    ui.row(gap: 2, () => {
+      ui.text(question, style: styles.heading, width: :fill)
+      trial_list.show_marks(app.reduction.history.trials)
+    })
   } else {
     ui.text(
       "Finished after {trials.with_noun("trial", "trials")}: every unprotected line and character was tried.",

@@ -1,37 +1,97 @@
 // What the screen shows, and what each key does.
 import extra/term_ui as ui
-import extra/tui { Key }
+import extra/tui { Key, Run }
 import ./app { App }
 import ./cursor { Move }
+import ./overview
 import ./status
+import ./styles
 import ./text_pane
+import ./trial_list
+
+const help = """
+  Try the candidate file, which is the text without the highlighted cut. Then:
+    s        it's the same crash, so the cut is kept
+    d        it's a different failure
+    p        it passes
+    u        takes back the last verdict, and then the one before
+
+  Arrows, Home, End, PgUp, PgDn, g (top) and G (bottom) move the cursor.
+    v        starts a selection. Without one, k and a take the cursor's line
+    k        keeps it: protects it from every cut, or sets it free again
+    a        aims the next cut at it
+    Esc      goes back to the cut
+
+    h        shows the history of trials
+    q        quits. Start again on the same file to resume
+  """
 
 // This runs again after every key or timer, so change the state only inside a handler, such as
 // `if ui.is_pressed(…)` or `if ui.every(…)`.
 pub fn show(edit app: App) {
   status.show_heading(app)
-  ui.separator()
-  text_pane.show(edit app)
+  overview.show(app)
+  match app.page {
+    :text => text_pane.show(edit app)
+    :trials => trial_list.show_all(app.reduction.history.trials)
+    :help => ui.scroll("help", () => ui.text(help))
+  }
+
   ui.separator()
   status.show_question(app)
+  show_keys(app)
 
   if app.reduction.question is not none { handle_verdicts(edit app) }
-  if ui.is_pressed(:char('u'), help: "undo") { app.take_back() }
-  handle_steering(edit app)
-  if ui.is_pressed(:char('q'), help: "quit") { ui.quit() }
-  ui.key_help()
+  if ui.is_pressed(:char('u')) { app.take_back() }
+  if app.page is :text { handle_steering(edit app) }
+  if app.page is not :text and ui.is_pressed(:escape) { app.page = :text }
+  if ui.is_pressed(:char('h')) { app.toggle_page(:trials) }
+  if ui.is_pressed(:char('?')) { app.toggle_page(:help) }
+  if ui.is_pressed(:char('q')) { ui.quit() }
+}
+
+// Shows one row of keys, each with what it does.
+fn legend(keys: [(Str, Str)]) {
+  var runs = List<Run>()
+  for (key, action) in keys {
+    runs.push(Run { text: key, style: styles.heading })
+    runs.push(Run { text: " {action}   ", style: styles.muted })
+  }
+
+  ui.styled_text(runs)
+}
+
+fn show_keys(app: App) {
+  if app.reduction.question is none {
+    legend([("u", "undo")])
+  } else {
+    legend([("s", "same crash"), ("d", "different failure"), ("p", "pass"), ("u", "undo")])
+  }
+
+  if app.page is :text {
+    legend([
+      ("v", "select"),
+      ("k", "keep"),
+      ("a", "aim"),
+      ("h", "history"),
+      ("?", "help"),
+      ("q", "quit"),
+    ])
+  } else {
+    legend([("Esc", "back to the text"), ("q", "quit")])
+  }
 }
 
 fn handle_verdicts(edit app: App) {
-  if ui.is_pressed(:char('s'), help: "same crash") { app.judge(:same_crash) }
-  if ui.is_pressed(:char('d'), help: "different failure") { app.judge(:different_failure) }
-  if ui.is_pressed(:char('p'), help: "pass") { app.judge(:pass) }
+  if ui.is_pressed(:char('s')) { app.judge(:same_crash) }
+  if ui.is_pressed(:char('d')) { app.judge(:different_failure) }
+  if ui.is_pressed(:char('p')) { app.judge(:pass) }
 }
 
 fn handle_steering(edit app: App) {
-  if ui.is_pressed(:char('v'), help: "select") { app.toggle_selection() }
-  if ui.is_pressed(:char('k'), help: "keep") { app.toggle_protection() }
-  if ui.is_pressed(:char('a'), help: "aim") { app.aim() }
+  if ui.is_pressed(:char('v')) { app.toggle_selection() }
+  if ui.is_pressed(:char('k')) { app.toggle_protection() }
+  if ui.is_pressed(:char('a')) { app.aim() }
   if ui.is_pressed(:escape) { app.return_to_cut() }
 
   moves: List<(Key, Move)> = [

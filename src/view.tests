@@ -104,6 +104,24 @@ test "the screen follows the cursor, until Esc returns to the cut" {
   expect screen.cut_after("").starts_with("line 1↵")
 }
 
+test "the bar shows where the cut and the protected text are" {
+  var screen = open("a\nb\nc\nd\n")
+  expect screen.text_after("Gk").lines()[1] == "▄".repeat(40) + "─".repeat(20) + "═".repeat(20)
+}
+
+test "the latest verdicts are marked, and h lists them all" {
+  var screen = open(four_lines)
+  expect screen.text_after("sdp").contains("●×○")
+  rows = screen.text_after("h").lines().map(line => line.words().list().join(" "))
+  expect rows.has("1 ● same crash 8 bytes one↵two↵") and rows.has("3 ○ pass 5 bytes BOOM↵")
+  expect screen.text_after("h").contains("1 BOOM↵")
+}
+
+test "? explains the keys" {
+  var screen = open(four_lines)
+  expect screen.text_after("?").contains("aims the next cut")
+}
+
 test "any keys work on any text, at any size" (
   text: List<u8>,
   choices: List<u8>,

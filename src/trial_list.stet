@@ -1,0 +1,49 @@
+// Shows the trials that have a verdict: as a row of marks, or in full.
+import extra/term_ui as ui
+import extra/tui { Run }
+import ./history { Trial, Verdict }
+import ./layout
+import ./status
+import ./styles
+
+const marks_shown = 24
+const excerpt_columns = 200
+
+table mark(verdict: Verdict) -> Str {
+  :same_crash        => "●"
+  :different_failure => "×"
+  :pass              => "○"
+}
+
+fn excerpt(piece: [u8]) -> Text {
+  var text = "", at = 0, columns = 0
+  while at < piece.size and columns < excerpt_columns {
+    glyph = layout.glyph_at(piece, at)
+    text.add(glyph.text)
+    (at, columns) = (at + glyph.size, columns + glyph.columns)
+  }
+
+  if at < piece.size { text + "…" } else { text }
+}
+
+// Shows the marks of the latest trials, the newest on the right.
+pub fn show_marks(trials: [Trial]) {
+  runs = trials.last_items(marks_shown)
+    .map(trial => Run { text: mark(trial.verdict), style: styles.of_verdict(trial.verdict) })
+  ui.styled_text(runs, wraps: false, align: :right, width: :fit)
+}
+
+pub fn show_all(trials: [Trial]) {
+  ui.label("Trial    Verdict                  Size  Cut", style: styles.heading)
+  ui.scroll_list("trials", trials.size, follows_end: true, at => {
+    trial = trials[at]
+    verdict = "{mark(trial.verdict)} {trial.verdict.words.pad_end(17)}"
+    runs: List<Run> = [
+      Run { text: "{at + 1}".pad_start(5) + "  " },
+      Run { text: verdict, style: styles.of_verdict(trial.verdict) },
+      Run { text: status.byte_count(trial.piece.size).pad_start(12) + "  ", style: styles.muted },
+      Run { text: excerpt(trial.piece) },
+    ]
+    ui.styled_text(runs, wraps: false)
+  })
+}

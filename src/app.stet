@@ -3,6 +3,7 @@ import ./cursor { Move }
 import ./document { Document, Span }
 import ./history { Verdict }
 import ./layout { Layout }
+import ./practice { Practice }
 import ./reduction { Reduction }
 import ./work_folder { Paths }
 
@@ -12,12 +13,16 @@ const context_rows = 2
 // Whether the work folder matches the reduction.
 pub type Saving = done | due | failed(Text)
 
+pub data Files { paths: Paths, saving: Saving = :done }
+
+// Who gives the verdicts: a tester who tries files, or a built-in parser.
+pub type Mode = real(Files) | practice(Practice)
+
 pub type Page = text | trials | help
 
 pub type App {
   pub readonly title: Text,
-  pub readonly paths: Paths,
-  pub saving: Saving = :done,
+  pub mode: Mode,
   pub readonly reduction: Reduction,
   pub page: Page = :text,
   // These two are kept so that drawing never has to read the whole text.
@@ -33,10 +38,10 @@ pub type App {
   pub readonly notice: Text = "",
 }
 
-pub fn App.new(title: Str, take paths: Paths, take reduction: Reduction) -> App {
+pub fn App.new(title: Str, take mode: Mode, take reduction: Reduction) -> App {
   layout = Layout.new(reduction.history.text.bytes, 80)
   passages = reduction.history.text.passages()
-  App { title, paths, reduction, layout, passages }
+  App { title, mode, reduction, layout, passages }
 }
 
 pub fn App.text(self) -> read Document { @reduction.history.text }
@@ -70,31 +75,54 @@ fn App.follow_text_change(edit self) {
   @passages = @text().passages()
 }
 
+fn App.mark_unsaved(edit self) {
+  if edit @mode is :real(files) { files.saving = :due }
+}
+
+// Stops the practice timer, so that the text holds still while the tester steers.
+fn App.pause(edit self) {
+  if edit @mode is :practice(practice) { practice.is_running = false }
+}
+
 pub fn App.return_to_cut(edit self) {
   @notice.clear()
   (@moved_cursor, @anchor) = (none, none)
 }
 
-pub fn App.judge(edit self, verdict: Verdict) {
-  // No verdict is taken on a candidate that hasn't been written.
-  claim if old @saving is not :done { @reduction == old @reduction }
-
-  @notice.clear()
-  if @reduction.question is none { return }
-  if @saving is not :done {
-    return @notice.add("There's no candidate file to judge yet.")
-  }
-
+fn App.record(edit self, verdict: Verdict) {
   @return_to_cut()
   @reduction.judge(verdict)
-  @saving = :due
+  @mark_unsaved()
   if verdict is :same_crash { @follow_text_change() }
 }
 
+// Takes the tester's verdict.
+pub fn App.judge(edit self, verdict: Verdict) {
+  // No verdict is taken on a candidate that hasn't been written.
+  claim if old @mode is not :real(Files { saving: :done, .. }) { @reduction == old @reduction }
+
+  :real(files) = @mode else return
+  if @reduction.question is none { return }
+  if files.saving is :done {
+    @record(verdict)
+  } else {
+    @notice = "There's no candidate file to judge yet."
+  }
+}
+
+// Has the practice parser judge the candidate.
+pub fn App.run_trial(edit self) {
+  :practice(practice) = @mode else return
+  (verdict, message) = practice.parser.judge(@reduction.candidate() else return)
+  @record(verdict)
+  @notice = "Trial {@reduction.history.trials.size}: {verdict.words} ({message})"
+}
+
 pub fn App.take_back(edit self) {
+  @pause()
   @return_to_cut()
   trial = @reduction.take_back() else return @notice.add("There's no verdict to take back.")
-  @saving = :due
+  @mark_unsaved()
   @notice.add("Took back \"{trial.verdict.words}\" on trial {@reduction.history.trials.size + 1}.")
   if trial.verdict is :same_crash { @follow_text_change() }
 }
@@ -104,11 +132,13 @@ pub fn App.toggle_page(edit self, page: Page) {
 }
 
 pub fn App.move_cursor(edit self, move: Move) {
+  @pause()
   @notice.clear()
   @moved_cursor = cursor.moved(@text().bytes, @layout, @cursor(), move)
 }
 
 pub fn App.toggle_selection(edit self) {
+  @pause()
   @notice.clear()
   @moved_cursor = @cursor()
   @anchor = if @anchor is none and not @text().bytes.is_empty() { @cursor() } else { none }
@@ -121,6 +151,7 @@ fn App.passage(self) -> Span {
 
 // Protects the passage, or sets it free if it's all protected already.
 pub fn App.toggle_protection(edit self) {
+  @pause()
   passage = @passage()
   if passage.size() == 0 { return }
 
@@ -129,15 +160,17 @@ pub fn App.toggle_protection(edit self) {
   (@moved_cursor, @anchor) = (@cursor(), none)
   @reduction.set_protected(passage, is_protecting)
   @passages = @text().passages()
-  @saving = :due
+  @mark_unsaved()
   @notice = if is_protecting { "Protected." } else { "No longer protected." }
   if @reduction.question is not none and @reduction.question != question {
-    @notice.add(" The candidate has changed, so try it again. Esc shows its cut.")
+    @notice.add(" The candidate has changed. Esc shows its cut.")
   }
 }
 
 pub fn App.aim(edit self) {
+  @pause()
   passage = @passage()
+  question = @reduction.question
   @reduction.aim(passage) catch refusal {
     @notice = match refusal {
       :all_protected => "There's nothing unprotected there to cut."
@@ -148,7 +181,8 @@ pub fn App.aim(edit self) {
   }
 
   @return_to_cut()
-  @saving = :due
-  @notice.add("Aimed, so try the new candidate.")
+  @mark_unsaved()
+  @notice.add("Aimed.")
   if @reduction.question != passage { @notice.add(" The cut stops at protected text.") }
+  if @reduction.question != question { @notice.add(" The candidate has changed.") }
 }

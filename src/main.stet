@@ -1,4 +1,5 @@
 // reducer FILE [--work DIR]
+// reducer --practice PARSER [--seed N]
 //
 // Shrinks an input that crashes something, one trial at a time.
 import cli
@@ -6,7 +7,10 @@ import io
 import screen_io { ScreenIo }
 import terminal
 import extra/term_ui as ui
-import ./app { App }
+import ./app { App, Files }
+import ./parsers/parser { Parser }
+import ./practice { Practice }
+import ./reduction { Reduction }
 import ./status
 import ./view
 import ./work_folder { WorkFolder }
@@ -14,16 +18,23 @@ import ./work_folder { WorkFolder }
 // Shrinks FILE, which crashes something, to a tiny input for the bug report. Run it again to
 // resume.
 data Options {
-  file: cli.File,
-  work: cli.File?,  // where to write the candidates (default: reduced/FILE)
+  file: cli.File?,
+  work: cli.File?,    // where to write the candidates (default: reduced/FILE)
+  practice: Parser?,  // watch a built-in buggy parser shrink a made-up input
+  seed: u64?,         // which made-up input (default: a random one)
 }
 
-Options is cli.Cli { file as "FILE", work as "--work DIR" }
+Options is cli.Cli {
+  file as "FILE", work as "--work DIR", practice as "--practice", seed as "--seed N"
+}
 
 // How long the program has to finish after a signal such as SIGTERM.
 const time_to_stop = 5s
 
 const save_retry_interval = 1s
+
+// A random seed is short, so that it can be copied from the screen.
+const random_seeds = 10_000
 
 type Failure { message: LogLine }
 
@@ -43,9 +54,11 @@ fn run_on_screen(show: fn(edit ui.ViewProvider)) -> ui.Ending {
 
 // The view calls this after its keys, so a trial is on disk before it's on the screen.
 fn keep_saved(edit app: App, edit work: WorkFolder) {
-  if app.saving is :due or (app.saving is :failed(_) and ui.every("retry", save_retry_interval)) {
-    app.saving = :done
-    work.save(app.reduction) catch e { app.saving = :failed("{e}") }
+  :real(files) = edit app.mode else return
+  is_retrying = files.saving is :failed(_) and ui.every("retry", save_retry_interval)
+  if files.saving is :due or is_retrying {
+    files.saving = :done
+    work.save(app.reduction) catch e { files.saving = :failed("{e}") }
   }
 }
 
@@ -69,7 +82,7 @@ fn reduce_file(file: cli.File, chosen_folder: cli.File?) -> ui.Ending {
   reduction = explain(folder, () => work.load(original))
   explain(folder, () => work.save(reduction))
 
-  var app = App.new(name, work.paths(), reduction)
+  var app = App.new(name, :real(Files { paths: work.paths() }), reduction)
   ending = run_on_screen((edit provider) => with ui.View = edit provider {
     view.show(edit app)
     keep_saved(edit app, edit work)
@@ -79,13 +92,32 @@ fn reduce_file(file: cli.File, chosen_folder: cli.File?) -> ui.Ending {
     fail Failure { message: "the last change wasn't saved: {e}" }
   }
 
-  Console.print("{status.byte_count(app.text().bytes.size)} left in {app.paths.smallest}")
+  Console.print("{status.byte_count(app.text().bytes.size)} left in {work.paths().smallest}")
   ending
+}
+
+fn practice_with(parser: Parser, seed: u64) -> ui.Ending {
+  reduction = Reduction.new(parser.make_input(seed).into_bytes())
+  var app =
+    App.new("{parser.name} practice, seed {seed}", :practice(Practice.new(parser)), reduction)
+  run_on_screen((edit provider) => with ui.View = edit provider { view.show(edit app) })
 }
 
 fn main() -> u8 {
   options = cli.read<Options>("reducer") catch e { return cli.report(e) }
-  ending = reduce_file(options.file, options.work) catch failure {
+  ending = {
+    match (options.file, options.practice) {
+      (some(file), none) if options.seed is none => reduce_file(file, options.work)
+      (none, some(parser)) if options.work is none => {
+        practice_with(parser, options.seed else u64(Random.below(random_seeds)))
+      }
+      else => {
+        usage =
+          cli.invalid("reducer", "give either FILE [--work DIR] or --practice PARSER [--seed N]")
+        return cli.report(usage)
+      }
+    }
+  } catch failure {
     return io.report(1, "reducer: {failure.message}")
   }
 

@@ -189,3 +189,24 @@ test "a folder that can't be resumed is left as it is" with scenarios {
     expect read_file("mine/candidate.txt") == "my notes"
   })
 }
+
+test "practice finishes by itself, and writes no file" with scenarios {
+  with_crash_file(() => {
+    process = open("--practice csv --seed 7", "csv practice, seed 7")
+    scenarios.wait(60s)
+    press(process, "", "Finished")
+    quit(process)
+    expect main_host().edit_disk(disk => disk.files.size) == 1
+  })
+}
+
+test "a command line has to choose a file or practice" with scenarios {
+  arguments = each(
+    "",
+    "crash.txt --practice csv",
+    "crash.txt --seed 1",
+    "--practice csv --work w",
+    "--practice x",
+  )
+  with_crash_file(() => expect run_command(arguments, has_terminal: true).exit_code == 2)
+}

@@ -1,7 +1,8 @@
 // The rows above and below the text, which say how far the reduction has come and what it asks.
 import extra/term_ui as ui
-import ./app { App }
+import ./app { App, Files }
 import ./document { Span }
+import ./practice { Practice }
 import ./styles
 import ./sweep { Sweep }
 import ./trial_list
@@ -37,13 +38,21 @@ fn place(app: App, cut: Span) -> Text {
   if first == last { "line {first}" } else { "lines {first} to {last}" }
 }
 
-fn show_files(app: App) {
-  if app.saving is :failed(reason) {
+fn show_files(files: Files, is_finished: Bool) {
+  if files.saving is :failed(reason) {
     ui.text("Not saved, and trying again: {reason}", style: styles.error)
-  } else if app.reduction.question is none {
-    ui.text("The result is {app.paths.smallest}")
+  } else if is_finished {
+    ui.text("The result is {files.paths.smallest}")
   } else {
-    ui.text("Try {app.paths.candidate}")
+    ui.text("Try {files.paths.candidate}")
+  }
+}
+
+fn show_timer(practice: Practice) {
+  if practice.is_running {
+    ui.text("The {practice.parser.name} parser judges a candidate every {practice.interval()}.")
+  } else {
+    ui.text("Paused.")
   }
 }
 
@@ -62,6 +71,11 @@ pub fn show_question(app: App) {
     )
   }
 
-  show_files(app)
+  is_finished = app.reduction.question is none
+  match app.mode {
+    :real(files) => show_files(files, is_finished)
+    :practice(practice) => if not is_finished { show_timer(practice) }
+  }
+
   if not app.notice.is_empty() { ui.text(app.notice, style: styles.notice) }
 }

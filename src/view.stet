@@ -24,6 +24,8 @@ const help = """
 
     h        shows the history of trials
     q        quits. Start again on the same file to resume
+
+  In practice a parser judges instead. Space pauses it, and so does steering.
   """
 
 // This runs again after every key or timer, so change the state only inside a handler, such as
@@ -41,7 +43,10 @@ pub fn show(edit app: App) {
   status.show_question(app)
   show_keys(app)
 
-  if app.reduction.question is not none { handle_verdicts(edit app) }
+  if app.reduction.question is not none {
+    if app.mode is :practice(_) { handle_timer(edit app) } else { handle_verdicts(edit app) }
+  }
+
   if ui.is_pressed(:char('u')) { app.take_back() }
   if app.page is :text { handle_steering(edit app) }
   if app.page is not :text and ui.is_pressed(:escape) { app.page = :text }
@@ -64,6 +69,9 @@ fn legend(keys: [(Str, Str)]) {
 fn show_keys(app: App) {
   if app.reduction.question is none {
     legend([("u", "undo")])
+  } else if app.mode is :practice(practice) {
+    toggle = if practice.is_running { "pause" } else { "go on" }
+    legend([("Space", toggle), ("n", "one trial"), ("+", "faster"), ("-", "slower"), ("u", "undo")])
   } else {
     legend([("s", "same crash"), ("d", "different failure"), ("p", "pass"), ("u", "undo")])
   }
@@ -86,6 +94,18 @@ fn handle_verdicts(edit app: App) {
   if ui.is_pressed(:char('s')) { app.judge(:same_crash) }
   if ui.is_pressed(:char('d')) { app.judge(:different_failure) }
   if ui.is_pressed(:char('p')) { app.judge(:pass) }
+}
+
+fn handle_timer(edit app: App) {
+  :practice(practice) = edit app.mode else return
+  if ui.is_pressed(:char(' ')) { practice.is_running = not practice.is_running }
+  if ui.is_pressed(:char('+')) or ui.is_pressed(:char('=')) { practice.speed_up() }
+  if ui.is_pressed(:char('-')) { practice.slow_down() }
+
+  is_stepping = ui.is_pressed(:char('n'))
+  if is_stepping { practice.is_running = false }
+  is_due = practice.is_running and ui.every("trial", practice.interval())
+  if is_stepping or is_due { app.run_trial() }
 }
 
 fn handle_steering(edit app: App) {

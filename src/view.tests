@@ -1,5 +1,8 @@
 // A Session runs the view with no terminal.
 import extra/tui { Frame }
+import ./app { Files }
+import ./parsers/parser { Parser }
+import ./practice { Practice }
 import ./reduction { Reduction }
 import ./work_folder { Paths }
 
@@ -9,7 +12,7 @@ const four_lines = "one\ntwo\nBOOM\nfour\n"
 
 fn open(text: [u8]) -> Screen {
   paths = Paths { candidate: "work/candidate.txt", smallest: "work/smallest.txt" }
-  app = App.new("crash.txt", paths, Reduction.new(copy text))
+  app = App.new("crash.txt", :real(Files { paths }), Reduction.new(copy text))
   Screen { app, session: ui.Session.new((80, 24)) }
 }
 
@@ -17,7 +20,7 @@ fn open(text: [u8]) -> Screen {
 fn Screen.press(edit self, keys: Str) -> Frame {
   @session.send_keys(keys, uses_alt: false)
   @session.render((edit provider) => with ui.View = edit provider {
-    @app.saving = :done
+    if edit @app.mode is :real(files) { files.saving = :done }
     show(edit @app)
   })
 }
@@ -137,4 +140,46 @@ test "any keys work on any text, at any size" (
     _ = screen.press("")
     expect screen.app.cursor() < max(screen.app.text().bytes.size, 1)
   }
+}
+
+fn open_practice(parser: Parser) -> Screen {
+  reduction = Reduction.new(parser.make_input(1).into_bytes())
+  app = App.new("practice", :practice(Practice.new(parser)), reduction)
+  var screen = Screen { app, session: ui.Session.new((80, 24)) }
+  _ = screen.press("")
+  screen
+}
+
+// Types the keys, lets this many quarters of a second pass, and returns the number of verdicts.
+fn Screen.trials_after(edit self, keys: Str, quarters: Size) -> Size {
+  _ = @press(keys)
+  for _ in 0..quarters * 5 {
+    @session.advance(50ms)
+    _ = @press("")
+  }
+
+  @app.reduction.history.trials.size
+}
+
+test "in practice the parser judges on a timer, and the tester doesn't" {
+  var screen = open_practice(:json)
+  expect screen.trials_after("sdp", 0) == 0
+  expect screen.trials_after("", 4) == 4
+  expect screen.trials_after(" ", 4) == 4 and screen.text_after("").contains("Paused")
+  expect screen.trials_after("n", 4) == 5
+  expect screen.trials_after("- ", 4) == 7
+  expect screen.trials_after(" ++ ", 4) == 17
+}
+
+test "steering pauses the practice" {
+  var screen = open_practice(:csv)
+  expect screen.trials_after(each("u", "v", "k", "a", down), 4) == 0
+}
+
+test "a line that's protected in practice outlasts the rest" {
+  var screen = open_practice(:config)
+  _ = screen.press("gk")
+  expect screen.text_after("n".repeat(400)).contains("Finished")
+  expect screen.app.text().bytes.starts_with("# The web service\n")
+    and screen.app.text().bytes.size < 60
 }

@@ -210,3 +210,13 @@ test "a command line has to choose a file or practice" with scenarios {
   )
   with_crash_file(() => expect run_command(arguments, has_terminal: true).exit_code == 2)
 }
+
+test "files that the program under test has changed are put right" with scenarios {
+  with_crash_file(() => {
+    process = open("crash.txt", "Trial 1")
+    write_file(candidate, "reformatted")
+    scenarios.remove_file(smallest)
+    quit(process)
+    expect read_file(candidate) == "BOOM\nfour\n" and read_file(smallest) == original
+  })
+}

@@ -1,7 +1,6 @@
 // The folder that holds the session, the candidate and the smallest crashing text so far. This is
 // the only module that writes files.
 import io
-import ./history { Fingerprint, fingerprint }
 import ./reduction { Reduction }
 import ./session
 
@@ -18,10 +17,7 @@ pub table Refusal | message: LogLine {
 // Where the tester finds the files.
 pub data Paths { candidate: Text, smallest: Text }
 
-// One of the folder's files. `holds` is what this run last wrote to it, if that's still there.
-type Output { name: Text, holds: Fingerprint? = none }
-
-pub type WorkFolder { folder: io.Folder, _lock: io.Lock, candidate: Output, smallest: Output }
+pub type WorkFolder { folder: io.Folder, _lock: io.Lock, candidate: Text, smallest: Text }
 
 // Programs often go by a file's extension, so the candidate has the original's.
 fn extension(file_name: Str) -> Text {
@@ -41,21 +37,19 @@ pub fn WorkFolder.open(path: Path, original: Path, file_name: Str) -> WorkFolder
   WorkFolder {
     folder,
     _lock: lock,
-    candidate: Output { name: "candidate{extension(file_name)}" },
-    smallest: Output { name: "smallest{extension(file_name)}" },
+    candidate: "candidate{extension(file_name)}",
+    smallest: "smallest{extension(file_name)}",
   }
 }
 
 pub fn WorkFolder.paths(self) -> Paths {
-  Paths { candidate: @folder.name_of(@candidate.name), smallest: @folder.name_of(@smallest.name) }
+  Paths { candidate: @folder.name_of(@candidate), smallest: @folder.name_of(@smallest) }
 }
 
 // Resumes the folder's session, or starts one if it has none.
 pub fn WorkFolder.load(self, take original: List<u8>) -> Reduction {
   saved = @folder.read(session_name) catch io.Error { reason: :missing, .. } {
-    if @folder.exists(@candidate.name) or @folder.exists(@smallest.name) {
-      fail Refusal.other_files
-    }
+    if @folder.exists(@candidate) or @folder.exists(@smallest) { fail Refusal.other_files }
 
     return Reduction.new(original)
   }
@@ -68,29 +62,25 @@ pub fn WorkFolder.load(self, take original: List<u8>) -> Reduction {
   }
 }
 
-// A file that's already right is left alone, since the tester may be using it.
-fn Output.write(edit self, folder: io.Folder, bytes: [u8]) {
-  contents = fingerprint(bytes)
-  if @holds == contents { return }
-  @holds = none
-  folder.save(@name, bytes)
-  @holds = contents
+// This reads the file, since the program under test may have changed or removed it.
+fn WorkFolder.holds(self, name: Str, bytes: [u8]) -> Bool {
+  contents = @folder.read(name) catch io.Error { reason: :missing | :link, .. } { return false }
+  contents == bytes
 }
 
-// Brings the files up to date. An old candidate is removed first, so that a failure or a kill
-// can't leave it to be tried in place of the new one. The session is saved next, since the other
-// files can be made again from it.
-pub fn WorkFolder.save(edit self, reduction: Reduction) {
+// Brings the files up to date. One that's right is left alone, since the tester may be using it.
+//
+// An old candidate is removed first, so that a failure or a kill can't leave it to be tried in
+// place of the new one. The session is saved next, since the rest can be made again from it.
+pub fn WorkFolder.save(self, reduction: Reduction) {
   candidate = reduction.candidate()
-  is_current = candidate is some(bytes) and @candidate.holds == fingerprint(bytes)
-  if not is_current {
-    @candidate.holds = none
-    @folder.remove(@candidate.name)
-  }
+  is_current = candidate is some(bytes) and @holds(@candidate, bytes)
+  if not is_current { @folder.remove(@candidate) }
 
   @folder.save(session_name, session.encode(reduction))
-  @smallest.write(@folder, reduction.history.text.bytes)
-  if candidate is some(bytes) { @candidate.write(@folder, bytes) }
+  smallest = reduction.history.text.bytes
+  if not @holds(@smallest, smallest) { @folder.save(@smallest, smallest) }
+  if not is_current and candidate is some(bytes) { @folder.save(@candidate, bytes) }
 }
 
 expect extension("crash.tar.json") == ".json"

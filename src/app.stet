@@ -3,7 +3,7 @@ import ./cursor { Move }
 import ./document { Document, Span }
 import ./history { Verdict }
 import ./layout { Layout }
-import ./practice { Practice }
+import ./practice { Practice, TimerChange }
 import ./reduction { Reduction }
 import ./work_folder { Paths }
 
@@ -22,7 +22,7 @@ pub type Page = text | trials | help
 
 pub type App {
   pub readonly title: Text,
-  pub mode: Mode,
+  pub readonly mode: Mode,
   pub readonly reduction: Reduction,
   pub page: Page = :text,
   // These two are kept so that drawing never has to read the whole text.
@@ -37,6 +37,10 @@ pub type App {
   // The answer to the last key, if it needs one.
   pub readonly notice: Text = "",
 }
+  // Whatever changes the reduction asks for a save, which holds up the next verdict.
+  claim every method {
+    if @reduction != old @reduction and @mode is :real(files) { files.saving is :due }
+  }
 
 pub fn App.new(title: Str, take mode: Mode, take reduction: Reduction) -> App {
   layout = Layout.new(reduction.history.text.bytes, 80)
@@ -75,14 +79,16 @@ fn App.follow_text_change(edit self) {
   @passages = @text().passages()
 }
 
-fn App.mark_unsaved(edit self) {
-  if edit @mode is :real(files) { files.saving = :due }
+pub fn App.set_saving(edit self, take saving: Saving) {
+  if edit @mode is :real(files) { files.saving = saving }
+}
+
+pub fn App.change_timer(edit self, change: TimerChange) {
+  if edit @mode is :practice(practice) { practice.apply(change) }
 }
 
 // Stops the practice timer, so that the text holds still while the tester steers.
-fn App.pause(edit self) {
-  if edit @mode is :practice(practice) { practice.is_running = false }
-}
+fn App.pause(edit self) { @change_timer(:pause) }
 
 pub fn App.return_to_cut(edit self) {
   @notice.clear()
@@ -92,7 +98,7 @@ pub fn App.return_to_cut(edit self) {
 fn App.record(edit self, verdict: Verdict) {
   @return_to_cut()
   @reduction.judge(verdict)
-  @mark_unsaved()
+  @set_saving(:due)
   if verdict is :same_crash { @follow_text_change() }
 }
 
@@ -122,7 +128,7 @@ pub fn App.take_back(edit self) {
   @pause()
   @return_to_cut()
   trial = @reduction.take_back() else return @notice.add("There's no verdict to take back.")
-  @mark_unsaved()
+  @set_saving(:due)
   @notice.add("Took back \"{trial.verdict.words}\" on trial {@reduction.history.trials.size + 1}.")
   if trial.verdict is :same_crash { @follow_text_change() }
 }
@@ -160,7 +166,7 @@ pub fn App.toggle_protection(edit self) {
   (@moved_cursor, @anchor) = (@cursor(), none)
   @reduction.set_protected(passage, is_protecting)
   @passages = @text().passages()
-  @mark_unsaved()
+  @set_saving(:due)
   @notice = if is_protecting { "Protected." } else { "No longer protected." }
   if @reduction.question is not none and @reduction.question != question {
     @notice.add(" The candidate has changed. Esc shows its cut.")
@@ -181,7 +187,7 @@ pub fn App.aim(edit self) {
   }
 
   @return_to_cut()
-  @mark_unsaved()
+  @set_saving(:due)
   @notice.add("Aimed.")
   if @reduction.question != passage { @notice.add(" The cut stops at protected text.") }
   if @reduction.question != question { @notice.add(" The candidate has changed.") }

@@ -58,6 +58,7 @@ pub fn History.new(take original: List<u8>) -> History {
 // Returns true if what this cut would leave has a verdict, whichever cut led to it then.
 pub fn History.is_judged(self, cut: Span) -> Bool {
   require cut.end <= @text.bytes.size
+  claim result == any trial in @trials { trial.candidate == fingerprint(without(@text.bytes, cut)) }
 
   candidate = fingerprint(without(@text.bytes, cut))
   @trials.any(trial => trial.candidate == candidate)

@@ -54,11 +54,11 @@ fn run_on_screen(show: fn(edit ui.ViewProvider)) -> ui.Ending {
 
 // The view calls this after its keys, so a trial is on disk before it's on the screen.
 fn keep_saved(edit app: App, work: WorkFolder) {
-  :real(files) = edit app.mode else return
+  :real(files) = app.mode else return
   is_retrying = files.saving is :failed(_) and ui.every("retry", save_retry_interval)
   if files.saving is :due or is_retrying {
-    files.saving = :done
-    work.save(app.reduction) catch e { files.saving = :failed("{e}") }
+    work.save(app.reduction) catch e { return app.set_saving(:failed("{e}")) }
+    app.set_saving(:done)
   }
 }
 

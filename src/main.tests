@@ -220,3 +220,20 @@ test "files that the program under test has changed are put right" with scenario
     expect read_file(candidate) == "BOOM\nfour\n" and read_file(smallest) == original
   })
 }
+
+test "protecting and aiming rewrite the candidate, and outlast a kill" with scenarios {
+  with_crash_file(() => {
+    first = open("--work here crash.txt", "Trial 1")
+    press(first, "k", "The candidate has changed")
+    expect read_file("here/candidate.txt") == "one\nfour\n"
+    press(first, "Ga", "Aimed")
+    expect read_file("here/candidate.txt") == "one\ntwo\nBOOM\n"
+    first.signal(:kill)
+    expect first.wait_for_exit(5s) is not none
+
+    second = open("--work here crash.txt", "from line 4")
+    press(second, "ss", "Finished")
+    expect read_file("here/smallest.txt") == "one\n" and read_file("here/candidate.txt") is none
+    quit(second)
+  })
+}

@@ -97,15 +97,18 @@ fn handle_verdicts(edit app: App) {
 }
 
 fn handle_timer(edit app: App) {
-  :practice(practice) = edit app.mode else return
-  if ui.is_pressed(:char(' ')) { practice.is_running = not practice.is_running }
-  if ui.is_pressed(:char('+')) or ui.is_pressed(:char('=')) { practice.speed_up() }
-  if ui.is_pressed(:char('-')) { practice.slow_down() }
+  if ui.is_pressed(:char(' ')) { app.change_timer(:toggle) }
+  if ui.is_pressed(:char('+')) or ui.is_pressed(:char('=')) { app.change_timer(:faster) }
+  if ui.is_pressed(:char('-')) { app.change_timer(:slower) }
+  if ui.is_pressed(:char('n')) {
+    app.change_timer(:pause)
+    app.run_trial()
+  }
 
-  is_stepping = ui.is_pressed(:char('n'))
-  if is_stepping { practice.is_running = false }
-  is_due = practice.is_running and ui.every("trial", practice.interval())
-  if is_stepping or is_due { app.run_trial() }
+  is_due = app.mode is :practice(practice)
+    and practice.is_running
+    and ui.every("trial", practice.interval())
+  if is_due { app.run_trial() }
 }
 
 fn handle_steering(edit app: App) {

@@ -20,7 +20,7 @@ fn open(text: [u8]) -> Screen {
 fn Screen.press(edit self, keys: Str) -> Frame {
   @session.send_keys(keys, uses_alt: false)
   @session.render((edit provider) => with ui.View = edit provider {
-    if edit @app.mode is :real(files) { files.saving = :done }
+    @app.set_saving(:done)
     show(edit @app)
   })
 }

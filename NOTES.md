@@ -16,4 +16,23 @@
 5. My original file is never overwritten.
 6. My verdict is about the candidate file that I was given: while that file isn't the trial on the
    screen, no verdict is taken.
-7. Quitting, or being killed, loses no verdict that the screen has shown.
+7. Quitting, or being killed, loses no verdict that the screen has shown, unless it said "Not saved".
+
+## Other rules
+- The input needn't be valid UTF-8. A byte that's no part of a character counts as one, and is
+  shown as `\xff`. Characters that can't be seen are spelled out too.
+- A cut is one unbroken stretch. A block or an aimed cut stops at protected text.
+- The empty text is a candidate like any other.
+- After single characters, lines and characters are rechecked until none is left untried.
+- Protecting leaves the trial as it is, unless its cut is in the way. After text is set free, the
+  cuts start big again.
+- After an aimed cut, the ordinary cuts go on where they were. An aim is refused if its candidate
+  has a verdict.
+- An undo takes back only a verdict. Protection stays as it is.
+- The candidate and the smallest file have the original's extension. There's no candidate file once
+  the reduction is finished.
+- If a save fails, the screen says so and it's tried again each second. If it still fails at the
+  end, the exit code is 1.
+- A work folder is refused, and left as it is, if another reducer is using it, if its session is
+  damaged or is for other contents, or if it has a candidate or a smallest file but no session.
+- Practice writes no files and can't be resumed. Its verdict keys are off, and steering pauses it.

@@ -84,6 +84,8 @@ pub fn Sweep.next_cut(self, history: History) -> Span? {
   var at = @at, previous: Span? = none
   while at < text.bytes.size {
     invariant if previous is some(last) { last.end <= text.bytes.size and history.is_judged(last) }
+
+    // Pieces never overlap, so a search from the start meets each one.
     invariant if @at == 0 and @grain.count == 1 { are_tried(history, @grain.unit, at) }
 
     if text.is_protected[at] {

@@ -237,3 +237,15 @@ test "protecting and aiming rewrite the candidate, and outlast a kill" with scen
     quit(second)
   })
 }
+
+test "quitting with a verdict that couldn't be saved isn't a success" with scenarios {
+  with_crash_file(() => {
+    process = open("crash.txt", "Trial 1")
+    set_disk_fault(:full)
+    press(process, "s", "Not saved")
+    process.type_text("q")
+    expect process.wait_for_exit(5s) == 1
+    set_disk_fault(:ok)
+    quit(open("crash.txt", "Trial 1"))
+  })
+}

@@ -15,6 +15,9 @@ import ./status
 import ./view
 import ./work_folder { WorkFolder }
 
+// Every write goes through a WorkFolder, which can't be opened around the original.
+claim never uses files except [files.read, WorkFolder.open, WorkFolder.save]
+
 // Shrinks FILE, which crashes something, to a tiny input for the bug report. Run it again to
 // resume.
 data Options {

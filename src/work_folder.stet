@@ -29,6 +29,13 @@ fn extension(file_name: Str) -> Text {
 }
 
 pub fn WorkFolder.open(path: Path, original: Path, file_name: Str) -> WorkFolder {
+  // A folder is opened, or made, only once it's known that the original isn't in it.
+  claim before io.Folder.open_or_create(opened) {
+    identical(opened, path) and io.is_within(original, path) returned false
+  }
+
+  claim never uses files except [files.read, io.Folder.open_or_create, io.Folder.lock]
+
   if io.is_within(original, path) { fail Refusal.holds_original }
 
   // A Folder follows no link, so one that's left in there can't lead a write to the original.
@@ -73,6 +80,9 @@ fn WorkFolder.holds(self, name: Str, bytes: [u8]) -> Bool {
 // An old candidate is removed first, so that a failure or a kill can't leave it to be tried in
 // place of the new one. The session is saved next, since the rest can be made again from it.
 pub fn WorkFolder.save(self, reduction: Reduction) {
+  // A file is replaced and never written to, since it may be a hard link to the original.
+  claim never uses files except [files.read, io.Folder.save, io.Folder.remove]
+
   candidate = reduction.candidate()
   is_current = candidate is some(bytes) and @holds(@candidate, bytes)
   if not is_current { @folder.remove(@candidate) }

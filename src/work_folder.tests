@@ -1,0 +1,31 @@
+import file_details
+import system { FakeDisk }
+
+with Fs, Disk, FileInfo, FileControl = FakeDisk.new()
+
+// Here no limits apply, so it's `open` itself that has to see through each name.
+test "a folder that has the original in it is refused, whatever they're called" {
+  Fs.files["work/smallest.txt"] = copy "BOOM".bytes
+  io.make_folders("work/below")
+  io.make_folders("other")
+  file_details.make_symlink("work/smallest.txt", "link.txt")
+  file_details.make_symlink("work", "linked")
+  file_details.make_symlink("work/below", "deep")
+
+  originals: List<Path> = [
+    "work/smallest.txt",
+    "link.txt",
+    "linked/smallest.txt",
+    "other/../work/smallest.txt",
+    "deep/../smallest.txt",
+  ]
+  folders: List<Path> = ["work", "work/", "linked", "other/../work", "work/below/..", "deep/.."]
+  for original in originals {
+    for folder in folders {
+      expect WorkFolder.open(folder, original, "smallest.txt") fails Refusal.holds_original
+    }
+
+    expect WorkFolder.open("other", original, "smallest.txt") succeeds
+    expect WorkFolder.open("work/below", original, "smallest.txt") succeeds
+  }
+}

@@ -42,6 +42,11 @@ pub type App {
     if @reduction != old @reduction and @mode is :real(files) { files.saving is :due }
   }
 
+  // No other key changes what's protected.
+  claim every method except [toggle_protection] {
+    @reduction.history.text.protected_bytes() == (old @reduction.history.text).protected_bytes()
+  }
+
 pub fn App.new(title: Str, take mode: Mode, take reduction: Reduction) -> App {
   layout = Layout.new(reduction.history.text.bytes, 80)
   passages = reduction.history.text.passages()

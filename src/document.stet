@@ -1,4 +1,6 @@
 // The text that's left, which of it is protected, and how it divides into pieces.
+part proofs/document
+
 import ./characters
 
 // The bytes from `start` up to but not including `end`.
@@ -18,6 +20,8 @@ pub fn Span.size(self) -> Size { @end - @start }
 pub fn Span.has(self, at: Int) -> Bool { @start <= at < @end }
 
 pub fn Document.new(take bytes: List<u8>) -> Document {
+  claim result.bytes == bytes and not result.is_protected.has(true)
+
   is_protected = List.filled(bytes.size, false)
   Document { bytes, is_protected }
 }
@@ -56,22 +60,47 @@ pub spec fn keeps_protected(before: Document, after: Document, cut: Span) -> Boo
   }
 }
 
+// The bytes that are marked, in order.
+spec fn marked(bytes: [u8], marks: [Bool]) -> [u8] {
+  last = bytes.last() else return []
+  is_marked = marks.last() else return []
+  earlier = marked(bytes[..bytes.size - 1], marks[..marks.size - 1])
+  if is_marked { earlier + [last] } else { earlier }
+}
+
+// All that's protected, wherever in the text it is now.
+pub spec fn Document.protected_bytes(self) -> [u8] { marked(@bytes, @is_protected) }
+
 pub fn Document.remove(edit self, cut: Span) {
   proved require @allows(cut)
   claim @bytes == (old @bytes)[..cut.start] + (old @bytes)[cut.end..]
+  claim @is_protected == (old @is_protected)[..cut.start] + (old @is_protected)[cut.end..]
   claim keeps_protected(old self, self, cut)
+  claim @protected_bytes() == (old self).protected_bytes()
 
+  proof cut_keeps_marked(@bytes, @is_protected, cut.start, cut.end)
   @bytes.remove_range(cut.start, cut.end)
   @is_protected.remove_range(cut.start, cut.end)
+}
+
+// `after` is `before` with a cut put back, unprotected. Every other byte is protected as it was.
+pub spec fn restores(before: Document, after: Document, cut: Span) -> Bool {
+  cut.end <= after.bytes.size
+    and before.bytes == after.bytes[..cut.start] + after.bytes[cut.end..]
+    and before.is_protected == after.is_protected[..cut.start] + after.is_protected[cut.end..]
+    and every at in cut.start..cut.end { not after.is_protected[at] }
 }
 
 // Undoes a removal. What comes back is unprotected, as it was when it was cut.
 pub fn Document.put_back(edit self, at: Size, removed: [u8]) {
   require at <= @bytes.size
   claim @bytes == (old @bytes)[..at] + removed + (old @bytes)[at..]
+  claim restores(old self, self, Span { start: at, end: at + removed.size })
+  claim @protected_bytes() == (old self).protected_bytes()
 
   @bytes.replace_range(at, at, copy removed)
   @is_protected.replace_range(at, at, List.filled(removed.size, false))
+  proof cut_keeps_marked(@bytes, @is_protected, at, at + removed.size)
 }
 
 pub fn Document.set_protected(edit self, passage: Span, is_protected: Bool) {

@@ -1,6 +1,6 @@
 // The verdicts so far, and the text that they leave. This is the only module that cuts the text.
 import sha256
-import ./document { Document, Span, keeps_protected, without }
+import ./document { Document, Span, keeps_protected, restores, without }
 
 pub table Verdict   | words: Str {
   same_crash        | "same crash"
@@ -29,6 +29,11 @@ pub type History {
     every earlier in 0..later { @trials[earlier].candidate != @trials[later].candidate }
   }
 
+  // Only the tester changes what's protected.
+  claim every method except [set_protected] {
+    @text.protected_bytes() == (old @text).protected_bytes()
+  }
+
 pub spec fn text_after(original: [u8], trials: [Trial]) -> [u8] {
   last = trials.last() else return original
   before = text_after(original, trials[..trials.size - 1])
@@ -50,6 +55,7 @@ pub fn fingerprint(bytes: [u8]) -> Fingerprint { Fingerprint { sha256: sha256.sh
 
 pub fn History.new(take original: List<u8>) -> History {
   claim result.original == original and result.trials.is_empty()
+  claim not result.text.is_protected.has(true)
 
   text = Document.new(original)
   History { original, text }
@@ -90,6 +96,11 @@ pub fn History.take_back(edit self) -> Trial? {
   claim @original == old @original
   claim result == (old @trials).last()
   claim if result is some(trial) { @trials + [trial] == old @trials } else { self == old self }
+  claim if result is some(Trial { verdict: :same_crash, cut, .. }) {
+    restores(old @text, @text, cut)
+  } else {
+    @text == old @text
+  }
 
   trial = try @trials.pop()
   if trial.verdict is :same_crash { @text.put_back(trial.cut.start, trial.piece) }

@@ -1,5 +1,5 @@
 // A reduction under way: the verdicts so far, and the cut that the tester is being asked about.
-import ./document { Grain, Span, Unit, keeps_protected, without }
+import ./document { Grain, Span, Unit, keeps_protected, restores, without }
 import ./history { History, Trial, Verdict }
 import ./session { Session }
 import ./sweep { Sweep, are_tried }
@@ -19,6 +19,11 @@ pub type Reduction {
 
   // It's finished only when every unprotected piece has been tried for removal from this text.
   claim if @question is none { is_exhausted(@history) }
+
+  // What's protected outlasts every verdict, undo and aim, and nothing else becomes protected.
+  claim every method except [set_protected] {
+    @history.text.protected_bytes() == (old @history.text).protected_bytes()
+  }
 
 spec fn is_exhausted(history: History) -> Bool {
   are_tried(history, :line, history.text.bytes.size)
@@ -58,6 +63,7 @@ fn prefer(wanted: Span?, history: History, edit sweep: Sweep) -> Span? {
 
 pub fn Reduction.new(take original: List<u8>) -> Reduction {
   claim result.history.original == original and result.history.trials.is_empty()
+  claim not result.history.text.is_protected.has(true)
 
   history = History.new(original)
   var sweep = Sweep.first(history.text)
@@ -116,6 +122,11 @@ pub fn Reduction.take_back(edit self) -> Trial? {
   claim @history.original == old @history.original
   claim result == (old @history.trials).last()
   claim if result is some(trial) { @history.trials + [trial] == old @history.trials }
+  claim if result is some(Trial { verdict: :same_crash, cut, .. }) {
+    restores(old @history.text, @history.text, cut)
+  } else {
+    @history.text == old @history.text
+  }
 
   trial = try @history.take_back()
   @sweep = @earlier_sweeps.remove(@earlier_sweeps.size - 1)

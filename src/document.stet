@@ -113,10 +113,24 @@ pub fn Document.set_protected(edit self, passage: Span, is_protected: Bool) {
   for at in passage.start..passage.end { @is_protected[at] = is_protected }
 }
 
+// These passages cover just what's protected.
+pub spec fn Document.is_protected_by(self, passages: [Span]) -> Bool {
+  (every passage in passages { passage.end <= @bytes.size }) and every at in 0..@bytes.size {
+    @is_protected[at] == any passage in passages { passage.start <= at < passage.end }
+  }
+}
+
 // Returns the protected passages, in order.
 pub fn Document.passages(self) -> List<Span> {
+  claim @is_protected_by(result)
+
   var passages = List<Span>(), at = 0
   while @is_protected[at..].find(true) is some(skipped) {
+    invariant at <= @bytes.size and every passage in passages { passage.end <= at }
+    invariant every done in 0..at {
+      @is_protected[done] == any passage in passages { passage.start <= done < passage.end }
+    }
+
     start = at + skipped
     at = start + (@is_protected[start..].find(false) else @bytes.size - start)
     passages.push(Span { start, end: at })

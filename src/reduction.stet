@@ -1,7 +1,7 @@
 // A reduction under way: the verdicts so far, and the cut that the tester is being asked about.
 import ./document { Grain, Span, Unit, keeps_protected, restores, without }
 import ./history { History, Trial, Verdict }
-import ./session { Session }
+import ./session { Session, are_answers }
 import ./sweep { Sweep, are_tried }
 
 pub type Reduction {
@@ -73,14 +73,27 @@ pub fn Reduction.new(take original: List<u8>) -> Reduction {
 
 // Replays a saved session. Returns none if it has a step that this original doesn't allow.
 pub fn Reduction.resume(take original: List<u8>, session: Session) -> Reduction? {
+  claim if result is some(resumed) {
+    resumed.history.original == original
+      and are_answers(session.answers, resumed.history.trials, resumed.earlier_sweeps)
+      and resumed.history.text.is_protected_by(session.protected)
+  }
+
   var history = History.new(original), earlier_sweeps = List<Sweep>()
-  for answer in session.answers {
+  for at, answer in session.answers {
+    invariant history.original == old original and not history.text.is_protected.has(true)
+    invariant are_answers(session.answers[..at], history.trials, earlier_sweeps)
+
     if not history.can_ask(answer.cut) { return none }
     history.record(answer.cut, answer.verdict)
     earlier_sweeps.push(answer.sweep)
   }
 
-  for passage in session.protected {
+  for at, passage in session.protected {
+    invariant history.original == old original
+    invariant are_answers(session.answers, history.trials, earlier_sweeps)
+    invariant history.text.is_protected_by(session.protected[..at])
+
     if passage.end > history.text.bytes.size { return none }
     history.set_protected(passage, true)
   }

@@ -3,7 +3,7 @@
 import codec
 import json { Json }
 import ./document { Span }
-import ./history { Verdict, fingerprint }
+import ./history { Trial, Verdict, fingerprint }
 import ./reduction { Reduction }
 import ./sweep { Sweep }
 
@@ -21,6 +21,15 @@ pub data Session {
 Session is Json { is_saved = true }
 
 pub type Unusable = damaged | other_original
+
+// These answers are those trials, in the same order.
+pub spec fn are_answers(answers: [Answer], trials: [Trial], sweeps: [Sweep]) -> Bool {
+  answers.size == trials.size == sweeps.size and every at, answer in answers {
+    answer.cut == trials[at].cut
+      and answer.verdict == trials[at].verdict
+      and answer.sweep == sweeps[at]
+  }
+}
 
 fn hex_digest(original: [u8]) -> Text { codec.hex(fingerprint(original).sha256) }
 

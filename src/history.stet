@@ -41,14 +41,26 @@ pub spec fn text_after(original: [u8], trials: [Trial]) -> [u8] {
   before[..last.cut.start] + before[last.cut.end..]
 }
 
-// Each trial has the piece that its cut covered at the time.
+// Each trial has the piece that its cut covered at the time, and the candidate that this left.
 spec fn is_true_record(original: [u8], trials: [Trial]) -> Bool {
   last = trials.last() else return true
   earlier = trials[..trials.size - 1]
-  before = text_after(original, earlier)
-  is_true_record(original, earlier)
-    and last.cut.end <= before.size
-    and last.piece == before[last.cut.start..last.cut.end]
+  is_true_record(original, earlier) and is_trial_of(text_after(original, earlier), last)
+}
+
+pub spec fn is_trial_of(text: [u8], trial: Trial) -> Bool {
+  cut = trial.cut
+  cut.start < cut.end <= text.size
+    and trial.piece == text[cut.start..cut.end]
+    and trial.candidate.sha256 == sha256.sha256_of(text[..cut.start] + text[cut.end..])
+}
+
+// Picks out any one trial of a true record, for a proof that replays them in order.
+pub proof fn every_trial_is_true(original: [u8], trials: [Trial]) {
+  require is_true_record(original, trials)
+  claim every at, trial in trials { is_trial_of(text_after(original, trials[..at]), trial) }
+
+  if trials.size > 0 { every_trial_is_true(original, trials[..trials.size - 1]) }
 }
 
 pub fn fingerprint(bytes: [u8]) -> Fingerprint { Fingerprint { sha256: sha256.sha256(bytes) } }

@@ -1,6 +1,6 @@
 // A reduction under way: the verdicts so far, and the cut that the tester is being asked about.
 import ./document { Grain, Span, Unit, keeps_protected, restores, without }
-import ./history { History, Trial, Verdict }
+import ./history { History, Trial, Verdict, every_trial_is_true, is_trial_of }
 import ./session { Session, are_answers }
 import ./sweep { Sweep, are_tried }
 
@@ -19,6 +19,7 @@ pub type Reduction {
 
   // It's finished only when every unprotected piece has been tried for removal from this text.
   claim if @question is none { is_exhausted(@history) }
+  claim if @question is none { @sweep == recheck(:character) }
 
   // What's protected outlasts every verdict, undo and aim, and nothing else becomes protected.
   claim every method except [set_protected] {
@@ -36,7 +37,13 @@ fn recheck(unit: Unit) -> Sweep { Sweep { grain: Grain { unit, count: 1 }, is_re
 fn propose(history: History, edit sweep: Sweep) -> Span? {
   claim if result is some(cut) { history.can_ask(cut) } else { is_exhausted(history) }
 
+  // So a finished reduction is still finished when it's resumed.
+  claim if result is none { sweep == recheck(:character) }
+  claim if is_exhausted(history) and old sweep == recheck(:character) { result is none }
+
   loop {
+    invariant if is_exhausted(history) and old sweep == recheck(:character) { sweep == old sweep }
+
     if advance(history, edit sweep) is some(cut) { return cut }
     sweep = sweep.narrower(history.text) else break
   }
@@ -79,10 +86,26 @@ pub fn Reduction.resume(take original: List<u8>, session: Session) -> Reduction?
       and resumed.history.text.is_protected_by(session.protected)
   }
 
+  // What was saved is never refused, and comes back exactly as it was.
+  claim every saved: Reduction {
+    if session.describes(saved, original) { result == saved }
+  }
+
   var history = History.new(original), earlier_sweeps = List<Sweep>()
   for at, answer in session.answers {
     invariant history.original == old original and not history.text.is_protected.has(true)
     invariant are_answers(session.answers[..at], history.trials, earlier_sweeps)
+    invariant every saved: Reduction {
+      if session.describes(saved, old original) { history.trials == saved.history.trials[..at] }
+    }
+
+    prove every saved: Reduction {
+      if session.describes(saved, old original) {
+        is_trial_of(history.text.bytes, saved.history.trials[at])
+      }
+    } by {
+      every_trial_is_true(saved.history.original, saved.history.trials)
+    }
 
     if not history.can_ask(answer.cut) { return none }
     history.record(answer.cut, answer.verdict)
@@ -93,9 +116,16 @@ pub fn Reduction.resume(take original: List<u8>, session: Session) -> Reduction?
     invariant history.original == old original
     invariant are_answers(session.answers, history.trials, earlier_sweeps)
     invariant history.text.is_protected_by(session.protected[..at])
+    invariant every saved: Reduction {
+      if session.describes(saved, old original) { history.trials == saved.history.trials }
+    }
 
     if passage.end > history.text.bytes.size { return none }
     history.set_protected(passage, true)
+  }
+
+  prove every saved: Reduction {
+    if session.describes(saved, old original) { history == saved.history }
   }
 
   var sweep = session.sweep

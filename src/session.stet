@@ -2,6 +2,7 @@
 // again from the original.
 import codec
 import json { Json }
+import sha256
 import ./document { Span }
 import ./history { Trial, Verdict, fingerprint }
 import ./reduction { Reduction }
@@ -31,6 +32,15 @@ pub spec fn are_answers(answers: [Answer], trials: [Trial], sweeps: [Sweep]) -> 
   }
 }
 
+// This session has all that there is to know about that reduction, which is of this original.
+pub spec fn Session.describes(self, reduction: Reduction, original: [u8]) -> Bool {
+  reduction.history.original == original
+    and are_answers(@answers, reduction.history.trials, reduction.earlier_sweeps)
+    and reduction.history.text.is_protected_by(@protected)
+    and @question == reduction.question
+    and @sweep == reduction.sweep
+}
+
 fn hex_digest(original: [u8]) -> Text { codec.hex(fingerprint(original).sha256) }
 
 pub fn encode(reduction: Reduction) -> Text {
@@ -50,7 +60,21 @@ pub fn encode(reduction: Reduction) -> Text {
 }
 
 pub fn decode(saved: [u8], take original: List<u8>) -> Reduction {
+  // A session is resumed only on the original that it names, and with just what it says.
+  claim if succeeds {
+    json.decode_saved<Session>(saved) returns session
+      and session.original_sha256 == codec.hex(sha256.sha256(original))
+      and result.history.original == original
+      and are_answers(session.answers, result.history.trials, result.earlier_sweeps)
+      and result.history.text.is_protected_by(session.protected)
+  }
+
   session = json.decode_saved<Session>(saved) catch _ { fail Unusable.damaged }
   if session.original_sha256 != hex_digest(original) { fail Unusable.other_original }
   Reduction.resume(original, session) else fail Unusable.damaged
+}
+
+// Whatever is saved can be resumed on the same original, and is then exactly as it was.
+pub proof fn resumes_exactly(reduction: Reduction) {
+  claim decode(encode(reduction), reduction.history.original) == reduction
 }

@@ -80,6 +80,10 @@ pub fn Sweep.next_cut(self, history: History) -> Span? {
     are_tried(history, @grain.unit, history.text.bytes.size)
   }
 
+  claim if result is some(cut) and @at == 0 and @grain.count == 1 {
+    history.text.is_piece(@grain.unit, cut)
+  }
+
   text = history.text
   var at = @at, previous: Span? = none
   while at < text.bytes.size {
@@ -87,6 +91,12 @@ pub fn Sweep.next_cut(self, history: History) -> Span? {
 
     // Pieces never overlap, so a search from the start meets each one.
     invariant if @at == 0 and @grain.count == 1 { are_tried(history, @grain.unit, at) }
+    invariant if @at == 0
+        and @grain.count == 1
+        and at < text.bytes.size
+        and not text.is_protected[at] {
+      text.is_boundary(@grain.unit, at)
+    }
 
     if text.is_protected[at] {
       at += 1

@@ -1,6 +1,9 @@
 // A reduction under way: the verdicts so far, and the cut that the tester is being asked about.
+part proofs/reduction
+
 import ./document { Grain, Span, Unit, keeps_protected, restores, without }
 import ./history { History, Trial, Verdict, every_trial_is_true, is_trial_of }
+import ./pieces { is_free_part, is_whole }
 import ./session { Session, are_answers }
 import ./sweep { Sweep, are_tried }
 
@@ -18,14 +21,24 @@ pub type Reduction {
   claim if @question is some(cut) { @history.text.allows(cut) and not @history.is_judged(cut) }
 
   // It's finished only when every unprotected piece has been tried for removal from this text.
-  claim if @question is none { is_exhausted(@history) }
-  claim if @question is none { @sweep == recheck(:character) }
+  claim if @question is none { has_tried_everything(@history) }
+  claim if @question is none { is_exhausted(@history) and @sweep == recheck(:character) }
 
   // What's protected outlasts every verdict, undo and aim, and nothing else becomes protected.
   claim every method except [set_protected] {
     @history.text.protected_bytes() == (old @history.text).protected_bytes()
   }
 
+// Each line and each character has been tried, or each unprotected part of it if some is protected.
+spec fn has_tried_everything(history: History) -> Bool {
+  every unit: Unit, whole: Span, part: Span {
+    if is_whole(history.text.bytes, unit, whole) and is_free_part(history.text, whole, part) {
+      history.is_judged(part)
+    }
+  }
+}
+
+// The same, of the pieces that the code draws.
 spec fn is_exhausted(history: History) -> Bool {
   are_tried(history, :line, history.text.bytes.size)
     and are_tried(history, :character, history.text.bytes.size)

@@ -1,0 +1,18 @@
+// Lemmas for the claims in reduction.stet.
+part of reduction
+
+proof fn exhausted_is_everything(history: History) {
+  about is_exhausted(history)
+
+  require is_exhausted(history)
+
+  claim has_tried_everything(history)
+
+  prove every unit: Unit, whole: Span, part: Span {
+    if is_whole(history.text.bytes, unit, whole) and is_free_part(history.text, whole, part) {
+      history.is_judged(part)
+    }
+  } by {
+    pieces.code_finds_piece(history.text, unit, whole, part)
+  }
+}

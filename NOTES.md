@@ -21,6 +21,9 @@
 ## Other rules
 - The input needn't be valid UTF-8. A byte that's no part of a character counts as one, and is
   shown as `\xff`. Characters that can't be seen are spelled out too.
+- A cut can join stray bytes into a character. Each byte keeps its own protection, and each
+  unprotected part is a piece. A character is drawn as protected, or as cut, if any of its bytes is,
+  and the question says when its cut splits one. The cursor always takes a whole character.
 - A cut is one unbroken stretch. A block or an aimed cut stops at protected text.
 - The empty text is a candidate like any other.
 - After single characters, lines and characters are rechecked until none is left untried.

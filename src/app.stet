@@ -1,4 +1,5 @@
 // The state of the interface, and what the tester can do to it. There are no ports here.
+import ./characters
 import ./cursor { Move }
 import ./document { Document, Span }
 import ./history { Verdict }
@@ -61,7 +62,8 @@ fn App.focus(self) -> Span {
   @reduction.question else Span { start: 0, end: 0 }
 }
 
-pub fn App.cursor(self) -> Size { @focus().start }
+// A cut can start inside a character that an earlier cut made out of stray bytes.
+pub fn App.cursor(self) -> Size { characters.start_of(@text().bytes, @focus().start) }
 
 pub fn App.selection(self) -> Span? { cursor.between(@text().bytes, try @anchor, @cursor()) }
 

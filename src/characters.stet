@@ -7,6 +7,13 @@ pub fn is_start(bytes: [u8], at: Int) -> Bool {
   not is_continuation or [1, 2, 3].all(back => size_at(bytes, at - back) <= back)
 }
 
+// Returns where the character that has this byte starts.
+pub fn start_of(bytes: [u8], at: Size) -> Size {
+  var start = at
+  while start > 0 and not is_start(bytes, start) { start -= 1 }
+  start
+}
+
 // Returns how many bytes the character that starts here takes.
 pub fn size_at(bytes: [u8], at: Int) -> Size {
   if bytes.decode_char(at) is some((_, size)) { size } else { 1 }

@@ -6,11 +6,7 @@ import ./layout { Layout, glyph_at }
 pub type Move = left | right | rows(Int) | row_start | row_end | text_start | text_end
 
 // Returns where the character before this position starts, or 0 if there's none.
-fn before(bytes: [u8], at: Size) -> Size {
-  var start = max(at - 1, 0)
-  while start > 0 and not characters.is_start(bytes, start) { start -= 1 }
-  start
-}
+fn before(bytes: [u8], at: Size) -> Size { characters.start_of(bytes, max(at - 1, 0)) }
 
 fn column_of(bytes: [u8], layout: Layout, cursor: Size) -> Size {
   var at = layout.rows[layout.row_of(cursor)].start, column = 0

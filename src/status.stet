@@ -1,6 +1,7 @@
 // The rows above and below the text, which say how far the reduction has come and what it asks.
 import extra/term_ui as ui
 import ./app { App, Files }
+import ./characters
 import ./document { Span }
 import ./practice { Practice }
 import ./styles
@@ -35,7 +36,11 @@ pub fn show_heading(app: App) {
 
 fn place(app: App, cut: Span) -> Text {
   (first, last) = (app.layout.line_of(cut.start), app.layout.line_of(cut.end - 1))
-  if first == last { "line {first}" } else { "lines {first} to {last}" }
+  lines = if first == last { "line {first}" } else { "lines {first} to {last}" }
+
+  // The highlight can only cover whole characters.
+  is_whole = [cut.start, cut.end].all(at => characters.is_start(app.text().bytes, at))
+  if is_whole { lines } else { "{lines}, splitting a character" }
 }
 
 fn show_files(files: Files, is_finished: Bool) {

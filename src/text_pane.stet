@@ -15,15 +15,20 @@ pub fn show(edit app: App) {
   })
 }
 
+// Every byte counts, since a character that a cut made out of stray bytes may be protected in part,
+// and cut in part.
 fn style_at(app: App, at: Size, glyph: Glyph) -> Style {
-  is_protected = app.text().is_protected[at]
+  end = at + glyph.size
+  is_protected = app.text().is_protected[at..end].has(true)
   if app.selection() is some(selection) and selection.has(at) {
     return Style { ..styles.selection, underline: is_protected }
   }
 
-  if is_protected { return styles.protected }
-  if app.reduction.question is some(cut) and cut.has(at) { return styles.cut }
-  Style { dim: glyph.is_stand_in }
+  if app.reduction.question is some(cut) and cut.start < end and at < cut.end {
+    return Style { ..styles.cut, underline: is_protected }
+  }
+
+  if is_protected { styles.protected } else { Style { dim: glyph.is_stand_in } }
 }
 
 fn draw_row(edit frame: Frame, app: App, row: Size, gutter: Size) {

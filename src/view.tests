@@ -1,6 +1,7 @@
 // A Session runs the view with no terminal.
 import extra/tui { Frame }
 import ./app { Files }
+import ./characters
 import ./parsers/parser { Parser }
 import ./practice { Practice }
 import ./reduction { Reduction }
@@ -139,6 +140,7 @@ test "any keys work on any text, at any size" (
     screen.session.send_event(events[choice % events.size])
     _ = screen.press("")
     expect screen.app.cursor() < max(screen.app.text().bytes.size, 1)
+    expect characters.is_start(screen.app.text().bytes, screen.app.cursor())
   }
 }
 
@@ -182,4 +184,28 @@ test "a line that's protected in practice outlasts the rest" {
   expect screen.text_after("n".repeat(400)).contains("Finished")
   expect screen.app.text().bytes.starts_with("# The web service\n")
     and screen.app.text().bytes.size < 60
+}
+
+// Cutting the x joins the stray bytes on either side of it into an é.
+const parted: [u8] = [0xc3, 'x', 0xa9]
+
+test "a joined character shows both its protected byte and its cut one" {
+  var screen = open(parted)
+  _ = screen.press(each("gvk", "Gvk"))
+  frame = screen.press("g{right}vas")
+  expect screen.app.text().bytes == "é"
+  expect underlined_text(frame) == "é" and ui.highlighted_text(frame) == "é"
+  expect frame.text().contains("cuts 1 byte from line 1, splitting a character.")
+
+  expect underlined_text(screen.press("p")) == "é"
+  expect screen.text_after("").contains("Finished")
+}
+
+test "the cursor takes a whole character, even if the cut starts inside it" {
+  var screen = open(parted)
+  expect screen.press("gvk{right}vas").cursor is not none
+  _ = screen.press("vk")
+  expect screen.app.text().is_protected == [true, true]
+  _ = screen.press("vk")
+  expect screen.app.text().is_protected == [false, false]
 }

@@ -14,8 +14,8 @@
    the final text.
 4. What I protect survives every cut.
 5. My original file is never overwritten.
-6. My verdict is about the candidate file that I was given: while that file isn't the trial on the
-   screen, no verdict is taken.
+6. The reducer has written this trial's candidate file before it takes my verdict on it, also when
+   several keys arrive at once. A file that it finds with just those bytes counts as written.
 7. Quitting, or being killed, loses no verdict that the screen has shown, unless it said "Not saved".
 
 ## Other rules
@@ -34,6 +34,10 @@
 - An undo takes back only a verdict. Protection stays as it is.
 - The candidate and the smallest file have the original's extension. There's no candidate file once
   the reduction is finished.
+- If something else changes or deletes the candidate file, the verdict is still taken, since a program
+  under test may do that to its input. The next save puts the files right.
+- Keys that arrive together are taken in order, each after the save for the one before. A verdict
+  that's refused because a save failed isn't kept for later.
 - If a save fails, the screen says so and it's tried again each second. If it still fails at the
   end, the exit code is 1.
 - A work folder is refused, and left as it is, if another reducer is using it, if its session is

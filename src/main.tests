@@ -249,3 +249,43 @@ test "quitting with a verdict that couldn't be saved isn't a success" with scena
     quit(open("crash.txt", "Trial 1"))
   })
 }
+
+test "a verdict is taken after the program under test has changed its input" with scenarios {
+  is_deleted = each(false, true)
+  with_crash_file(() => {
+    process = open("crash.txt", "Trial 1")
+    if is_deleted { scenarios.remove_file(candidate) } else { write_file(candidate, "reformatted") }
+    press(process, "s", "Trial 2")
+    expect read_file(smallest) == "BOOM\nfour\n" and read_file(candidate) == ""
+    quit(process)
+  })
+}
+
+test "keys that arrive at once have each candidate written in turn" with scenarios {
+  with_crash_file(() => {
+    process = open("crash.txt", "Trial 1")
+    press(process, "ppppp", "Trial 6")
+
+    // Only the fourth candidate has the first of these, and only the fifth has the second.
+    expect scenarios.count_writes_containing("one\nBOOM") == 1
+    expect scenarios.count_writes_containing("two\nfour") == 1
+    quit(process)
+  })
+}
+
+test "a verdict isn't taken behind a key whose candidate couldn't be written" with scenarios {
+  (first_keys, trial) = each(("s", 3), ("d", 3), ("p", 3), ("u", 1), ("Gk", 2), ("gva", 2))
+  verdicts = each("s", "d", "p", "spd")
+  with_crash_file(() => {
+    process = open("crash.txt", "Trial 1")
+    press(process, "p", "Trial 2")
+    set_disk_fault(:full)
+    press(process, "{first_keys}{verdicts}", "no candidate file to judge")
+    expect read_file(candidate) is none
+
+    set_disk_fault(:ok)
+    press(process, "", "Try {candidate}")
+    expect screen(process).contains("Trial {trial} ")
+    quit(process)
+  })
+}

@@ -6,15 +6,15 @@ import ./history { Verdict }
 import ./layout { Layout }
 import ./practice { Practice, TimerChange }
 import ./reduction { Reduction }
-import ./work_folder { Paths }
+import ./work_folder { Paths, Receipt }
 
 // How many rows to keep in sight above and below the cut or the cursor.
 const context_rows = 2
 
 // Whether the work folder matches the reduction.
-pub type Saving = done | due | failed(Text)
+pub type Saving = done(Receipt) | due | failed(Text)
 
-pub data Files { paths: Paths, saving: Saving = :done }
+pub data Files { paths: Paths, saving: Saving }
 
 // Who gives the verdicts: a tester who tries files, or a built-in parser.
 pub type Mode = real(Files) | practice(Practice)
@@ -38,6 +38,17 @@ pub type App {
   // The answer to the last key, if it needs one.
   pub readonly notice: Text = "",
 }
+  claim @mode.is_true_of(@reduction)
+
+  // A verdict is taken one at a time, and only if the files were saved. Practice has no files.
+  claim every method {
+    added = @reduction.history.trials.size - (old @reduction).history.trials.size
+    match old @mode {
+      :real(files) => @mode is :real(_) and added <= if files.saving is :done(_) { 1 } else { 0 }
+      :practice(_) => @mode is :practice(_)
+    }
+  }
+
   // Whatever changes the reduction asks for a save, which holds up the next verdict.
   claim every method {
     if @reduction != old @reduction and @mode is :real(files) { files.saving is :due }
@@ -48,7 +59,18 @@ pub type App {
     @reduction.history.text.protected_bytes() == (old @reduction.history.text).protected_bytes()
   }
 
+// The files count as saved only with a receipt for this very reduction.
+pub spec fn Mode.is_true_of(self, reduction: Reduction) -> Bool {
+  if self is :real(Files { saving: :done(receipt), .. }) { receipt.reduction == reduction }
+}
+
+fn Mode.set_saving(edit self, take saving: Saving) {
+  if edit self is :real(files) { files.saving = saving }
+}
+
 pub fn App.new(title: Str, take mode: Mode, take reduction: Reduction) -> App {
+  proved require mode.is_true_of(reduction)
+
   layout = Layout.new(reduction.history.text.bytes, 80)
   passages = reduction.history.text.passages()
   App { title, mode, reduction, layout, passages }
@@ -87,7 +109,9 @@ fn App.follow_text_change(edit self) {
 }
 
 pub fn App.set_saving(edit self, take saving: Saving) {
-  if edit @mode is :real(files) { files.saving = saving }
+  proved require if saving is :done(receipt) { receipt.reduction == @reduction }
+
+  @mode.set_saving(saving)
 }
 
 pub fn App.change_timer(edit self, change: TimerChange) {
@@ -103,20 +127,30 @@ pub fn App.return_to_cut(edit self) {
 }
 
 fn App.record(edit self, verdict: Verdict) {
+  proved require if @mode is :real(files) { files.saving is :done(_) }
+
   @return_to_cut()
   @reduction.judge(verdict)
-  @set_saving(:due)
+  @mode.set_saving(:due)
   if verdict is :same_crash { @follow_text_change() }
 }
 
 // Takes the tester's verdict.
 pub fn App.judge(edit self, verdict: Verdict) {
   // No verdict is taken on a candidate that hasn't been written.
-  claim if old @mode is not :real(Files { saving: :done, .. }) { @reduction == old @reduction }
+  claim if old @mode is not :real(Files { saving: :done(_), .. }) { @reduction == old @reduction }
+
+  // Once it has been, the verdict is taken as it was given, and is about that candidate.
+  claim if old @mode is :real(Files { saving: :done(receipt), .. })
+      and receipt.reduction.candidate() is some(written) {
+    @reduction.history.trials.last() is some(trial)
+      and trial.verdict == verdict
+      and trial.candidate == history.fingerprint(written)
+  }
 
   :real(files) = @mode else return
   if @reduction.question is none { return }
-  if files.saving is :done {
+  if files.saving is :done(_) {
     @record(verdict)
   } else {
     @notice = "There's no candidate file to judge yet."
@@ -135,7 +169,7 @@ pub fn App.take_back(edit self) {
   @pause()
   @return_to_cut()
   trial = @reduction.take_back() else return @notice.add("There's no verdict to take back.")
-  @set_saving(:due)
+  @mode.set_saving(:due)
   @notice.add("Took back \"{trial.verdict.words}\" on trial {@reduction.history.trials.size + 1}.")
   if trial.verdict is :same_crash { @follow_text_change() }
 }
@@ -172,8 +206,8 @@ pub fn App.toggle_protection(edit self) {
   question = @reduction.question
   (@moved_cursor, @anchor) = (@cursor(), none)
   @reduction.set_protected(passage, is_protecting)
+  @mode.set_saving(:due)
   @passages = @text().passages()
-  @set_saving(:due)
   @notice = if is_protecting { "Protected." } else { "No longer protected." }
   if @reduction.question is not none and @reduction.question != question {
     @notice.add(" The candidate has changed. Esc shows its cut.")
@@ -193,8 +227,8 @@ pub fn App.aim(edit self) {
     return
   }
 
+  @mode.set_saving(:due)
   @return_to_cut()
-  @set_saving(:due)
   @notice.add("Aimed.")
   if @reduction.question != passage { @notice.add(" The cut stops at protected text.") }
   if @reduction.question != question { @notice.add(" The candidate has changed.") }

@@ -18,6 +18,9 @@ import ./work_folder { WorkFolder }
 // Every write goes through a WorkFolder, which can't be opened around the original.
 claim never uses files except [files.read, WorkFolder.open, WorkFolder.save]
 
+// Every verdict goes through the App, which takes the tester's only with a receipt for its files.
+claim never uses Reduction.judge except [App.record]
+
 // Shrinks FILE, which crashes something, to a tiny input for the bug report. Run it again to
 // resume.
 data Options {
@@ -60,8 +63,8 @@ fn keep_saved(edit app: App, work: WorkFolder) {
   :real(files) = app.mode else return
   is_retrying = files.saving is :failed(_) and ui.every("retry", save_retry_interval)
   if files.saving is :due or is_retrying {
-    work.save(app.reduction) catch e { return app.set_saving(:failed("{e}")) }
-    app.set_saving(:done)
+    receipt = work.save(app.reduction) catch e { return app.set_saving(:failed("{e}")) }
+    app.set_saving(:done(receipt))
   }
 }
 
@@ -83,15 +86,15 @@ fn reduce_file(file: cli.File, chosen_folder: cli.File?) -> ui.Ending {
   folder: Path = if chosen_folder is some(chosen) { chosen.path() } else { "reduced/{name}" }
   work = explain(folder, () => WorkFolder.open(folder, file.path(), name))
   reduction = explain(folder, () => work.load(original))
-  explain(folder, () => work.save(reduction))
+  receipt = explain(folder, () => work.save(reduction))
 
-  var app = App.new(name, :real(Files { paths: work.paths() }), reduction)
+  var app = App.new(name, :real(Files { paths: work.paths(), saving: :done(receipt) }), reduction)
   ending = run_on_screen((edit provider) => with ui.View = edit provider {
     view.show(edit app)
     keep_saved(edit app, work)
   })
 
-  work.save(app.reduction) catch e {
+  _ = work.save(app.reduction) catch e {
     fail Failure { message: "the last change wasn't saved: {e}" }
   }
 

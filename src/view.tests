@@ -13,7 +13,7 @@ const four_lines = "one\ntwo\nBOOM\nfour\n"
 
 fn open(text: [u8]) -> Screen {
   paths = Paths { candidate: "work/candidate.txt", smallest: "work/smallest.txt" }
-  app = App.new("crash.txt", :real(Files { paths }), Reduction.new(copy text))
+  app = App.new("crash.txt", :real(Files { paths, saving: :due }), Reduction.new(copy text))
   Screen { app, session: ui.Session.new((80, 24)) }
 }
 
@@ -21,7 +21,7 @@ fn open(text: [u8]) -> Screen {
 fn Screen.press(edit self, keys: Str) -> Frame {
   @session.send_keys(keys, uses_alt: false)
   @session.render((edit provider) => with ui.View = edit provider {
-    @app.set_saving(:done)
+    @app.set_saving(:done(work_folder.pretend_to_save(@app.reduction)))
     show(edit @app)
   })
 }

@@ -19,6 +19,9 @@ pub data Paths { candidate: Text, smallest: Text }
 
 pub type WorkFolder { folder: io.Folder, _lock: io.Lock, candidate: Text, smallest: Text }
 
+// Shows that the files were brought up to date for this reduction. No other module can make one.
+pub type Receipt { pub readonly reduction: ProofOnly<Reduction> }
+
 // Programs often go by a file's extension, so the candidate has the original's.
 fn extension(file_name: Str) -> Text {
   if file_name.cut_last('.') is (stem, some(ending)) and not stem.is_empty() {
@@ -79,7 +82,30 @@ fn WorkFolder.holds(self, name: Str, bytes: [u8]) -> Bool {
 //
 // An old candidate is removed first, so that a failure or a kill can't leave it to be tried in
 // place of the new one. The session is saved next, since the rest can be made again from it.
-pub fn WorkFolder.save(self, reduction: Reduction) {
+pub fn WorkFolder.save(self, reduction: Reduction) -> Receipt {
+  claim if succeeds { result.reduction == reduction }
+
+  // The candidate was the last thing written, or else it was found there and left alone.
+  claim if succeeds and reduction.candidate() is some(asked) {
+    (last io.Folder.save(_, name, bytes) returned _ and name == @candidate and bytes == asked)
+      or (io.Folder.remove never called
+        and any io.Folder.read(_, name) returned bytes { name == @candidate and bytes == asked })
+  }
+
+  claim before io.Folder.remove(_, name) { name == @candidate and io.Folder.save never called }
+
+  // The session is saved, and each file is only ever given what belongs in it.
+  claim if succeeds {
+    any io.Folder.save(_, name) returned _ { name == session_name }
+  }
+
+  claim before io.Folder.save(_, name, bytes, _, durable) {
+    durable
+      and (name == session_name and bytes == session.encode(reduction).bytes
+        or name == @smallest and bytes == reduction.history.text.bytes
+        or name == @candidate and reduction.candidate() is some(asked) and bytes == asked)
+  }
+
   // A file is replaced and never written to, since it may be a hard link to the original.
   claim never uses files except [files.read, io.Folder.save, io.Folder.remove]
 
@@ -91,6 +117,7 @@ pub fn WorkFolder.save(self, reduction: Reduction) {
   smallest = reduction.history.text.bytes
   if not @holds(@smallest, smallest) { @folder.save(@smallest, smallest) }
   if not is_current and candidate is some(bytes) { @folder.save(@candidate, bytes) }
+  Receipt { reduction: proof_only(reduction) }
 }
 
 expect extension("crash.tar.json") == ".json"

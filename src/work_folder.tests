@@ -29,3 +29,8 @@ test "a folder that has the original in it is refused, whatever they're called" 
     expect WorkFolder.open("work/below", original, "smallest.txt") succeeds
   }
 }
+
+// For tests of the screen, which have no disk.
+pub fn pretend_to_save(reduction: Reduction) -> Receipt {
+  Receipt { reduction: proof_only(reduction) }
+}

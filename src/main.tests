@@ -154,15 +154,16 @@ test "a session resumes after a quit, a signal or a power cut" with scenarios {
   })
 }
 
-test "whichever write fails, a kill leaves no candidate but the session's" with scenarios {
-  writes = each(0..24)
+test "whichever write fails, a kill or a power cut leaves no candidate but the session's"
+    with scenarios {
+  (writes, is_power_cut) = (each(0..24), each(false, true))
   with_crash_file(() => {
     first = open("crash.txt", "Trial 1")
     set_disk_fault(:error_after(writes), optional: true)
     first.type_text("s")
     scenarios.wait(500ms)
     was_shown_as_saved = screen(first).contains("Try {candidate}")
-    first.signal(:kill)
+    if is_power_cut { main_host().power_loss() } else { first.signal(:kill) }
     expect first.wait_for_exit(5s) is not none
     left = read_file(candidate)
 

@@ -58,6 +58,18 @@ pub fn WorkFolder.paths(self) -> Paths {
 
 // Resumes the folder's session, or starts one if it has none.
 pub fn WorkFolder.load(self, take original: List<u8>) -> Reduction {
+  claim if succeeds { result.history.original == original }
+
+  // A session that's there is resumed or refused. Starting afresh would save over its verdicts.
+  claim if succeeds {
+    (any io.Folder.read(_, name) returned saved {
+      name == session_name and session.decode(saved, original) == result
+    })
+      or (any io.Folder.read(_, name) failed io.Error { reason: :missing, .. } {
+        name == session_name
+      })
+  }
+
   saved = @folder.read(session_name) catch io.Error { reason: :missing, .. } {
     if @folder.exists(@candidate) or @folder.exists(@smallest) { fail Refusal.other_files }
 

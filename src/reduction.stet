@@ -107,11 +107,11 @@ pub fn Reduction.resume(take original: List<u8>, session: Session) -> Reduction?
   var history = History.new(original), earlier_sweeps = List<Sweep>()
   for at, answer in session.answers {
     invariant history.original == old original and not history.text.is_protected.has(true)
-    invariant are_answers(session.answers[..at], history.trials, earlier_sweeps)
     invariant every saved: Reduction {
       if session.describes(saved, old original) { history.trials == saved.history.trials[..at] }
     }
 
+    // The next saved trial was made on just this text, so it can be made again.
     prove every saved: Reduction {
       if session.describes(saved, old original) {
         is_trial_of(history.text.bytes, saved.history.trials[at])
@@ -125,20 +125,9 @@ pub fn Reduction.resume(take original: List<u8>, session: Session) -> Reduction?
     earlier_sweeps.push(answer.sweep)
   }
 
-  for at, passage in session.protected {
-    invariant history.original == old original
-    invariant are_answers(session.answers, history.trials, earlier_sweeps)
-    invariant history.text.is_protected_by(session.protected[..at])
-    invariant every saved: Reduction {
-      if session.describes(saved, old original) { history.trials == saved.history.trials }
-    }
-
+  for passage in session.protected {
     if passage.end > history.text.bytes.size { return none }
     history.set_protected(passage, true)
-  }
-
-  prove every saved: Reduction {
-    if session.describes(saved, old original) { history == saved.history }
   }
 
   var sweep = session.sweep

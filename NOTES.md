@@ -31,7 +31,8 @@
   cuts start big again.
 - After an aimed cut, the ordinary cuts go on where they were. An aim is refused if its candidate
   has a verdict.
-- An undo takes back only a verdict. Protection stays as it is.
+- An undo takes back only a verdict. Protection stays as it is, and what comes back is unprotected,
+  even in the middle of a passage that was protected since.
 - The candidate and the smallest file have the original's extension. There's no candidate file once
   the reduction is finished.
 - If something else changes or deletes the candidate file, the verdict is still taken, since a program

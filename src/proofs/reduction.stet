@@ -8,7 +8,7 @@ proof fn exhausted_is_everything(history: History) {
 
   claim has_tried_everything(history)
 
-  // Each piece that the rule names is one that the code draws, and so has tried.
+  // Each piece that the rule names is one that the code draws, and so it has been tried.
   prove every unit: Unit, whole: Span, part: Span {
     if is_whole(history.text.bytes, unit, whole) and is_free_part(history.text, whole, part) {
       history.is_judged(part)

@@ -37,9 +37,12 @@ pub spec fn is_free_part(text: Document, whole: Span, part: Span) -> Bool {
     and every at in part.start..part.end { not text.is_protected[at] }
 }
 
+// No list in a running program is longer. A proof's lists have no limit, but a Span has.
+const max_list_size = 1 << 48
+
 // No byte escapes these definitions by being in no line, or in no character.
 pub proof fn every_byte_is_in_a_line(bytes: List<u8>, at: Size) {
-  require at < bytes.size
+  require at < bytes.size <= max_list_size
   claim any line: Span { is_line(bytes, line) and line.start <= at < line.end }
 
   start = if bytes[..at].find_last('\n') is some(found) { found + 1 } else { 0 }
@@ -48,7 +51,7 @@ pub proof fn every_byte_is_in_a_line(bytes: List<u8>, at: Size) {
 }
 
 pub proof fn every_byte_is_in_a_character(bytes: List<u8>, at: Size) {
-  require at < bytes.size
+  require at < bytes.size <= max_list_size
   claim any character: Span {
     is_character(bytes, character) and character.start <= at < character.end
   }

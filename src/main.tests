@@ -290,3 +290,41 @@ test "a verdict isn't taken behind a key whose candidate couldn't be written" wi
     quit(process)
   })
 }
+
+const work_files: [Str] = ["session.json", "smallest.txt", "candidate.txt"]
+
+fn move_folder(from: Path, to: Path) {
+  main_host().run_function(() => io.rename(from, to) catch e { panic("{e}") })
+}
+
+fn delete_folder(path: Path) {
+  main_host().run_function(() => io.remove_tree(path) catch e { panic("{e}") })
+}
+
+fn copy_work_folder(from: Str, to: Str) {
+  for name in work_files {
+    if read_file("{from}/{name}") is some(text) { write_file("{to}/{name}", text) }
+  }
+}
+
+test "the named candidate is this trial's after its folder is replaced by a copy" with scenarios {
+  with_crash_file(() => {
+    process = open("crash.txt", "Trial 1")
+    move_folder("reduced", "moved")
+    copy_work_folder("moved/crash.txt", "reduced/crash.txt")
+    press(process, "p", "Trial 2")
+    expect screen(process).contains("Try {candidate}") and read_file(candidate) == "one\ntwo\n"
+    quit(process)
+  })
+}
+
+test "no verdict is lost when the work folder is deleted during a run" with scenarios {
+  with_crash_file(() => {
+    first = open("crash.txt", "Trial 1")
+    press(first, "s", "Trial 2")
+    delete_folder("reduced")
+    press(first, "p", "Trial 3")
+    quit(first)
+    quit(open("crash.txt", "Trial 3"))
+  })
+}

@@ -1,7 +1,8 @@
 // These tests run the real main on a simulated machine, where waiting takes no time.
 import extra/tui
 import server/scenarios { HostProcess, main_host, becomes_true, read_file, run_command }
-import server/scenarios { set_disk_fault, start_command, write_file }
+import server/scenarios { read_file_bytes, set_disk_fault, start_command, write_file }
+import ./session
 
 const original = "one\ntwo\nBOOM\nfour\n"
 const candidate = "reduced/crash.txt/candidate.txt"
@@ -326,5 +327,69 @@ test "no verdict is lost when the work folder is deleted during a run" with scen
     press(first, "p", "Trial 3")
     quit(first)
     quit(open("crash.txt", "Trial 3"))
+  })
+}
+
+type Mishap = nothing | deleted | moved | emptied | replaced_by_copy | replaced_by_backup
+
+table Key    | typed: Str {
+  same_crash | "s"
+  pass       | "p"
+  undo       | "u"
+}
+
+fn contents_of(folder: Str) -> List<Text?> { work_files.map(name => read_file("{folder}/{name}")) }
+
+// Does something to the folder `work` behind the reducer's back.
+fn befall(mishap: Mishap) {
+  if mishap is :nothing { return }
+  delete_folder("moved")
+  move_folder("work", "moved")
+  match mishap {
+    :nothing | :moved => {}
+    :deleted => delete_folder("moved")
+    :emptied => write_file("work/notes.txt", "mine")
+    :replaced_by_copy => copy_work_folder("moved", "work")
+    :replaced_by_backup => copy_work_folder("backup", "work")
+  }
+}
+
+test "whatever befalls the folder, the named files are this trial's or nothing is written" (
+  steps: [(Mishap, Key); 5],
+) with scenarios {
+  with_crash_file(() => {
+    process = open("crash.txt --work work", "Trial 1")
+    var model = Reduction.new(copy original.bytes)
+    copy_work_folder("work", "backup")
+
+    for (mishap, key) in steps {
+      match key {
+        :undo => if model.take_back() is none { continue }
+        _ if model.question is none => continue
+        :same_crash => model.judge(:same_crash)
+        :pass => model.judge(:pass)
+      }
+
+      saved = contents_of("work")
+      befall(mishap)
+      found = contents_of("work")
+      process.type_text(key.typed)
+      scenarios.wait(500ms)
+
+      // Another session is left as it is, and this one waits until it has gone.
+      if mishap is :replaced_by_backup and found != saved {
+        process.type_text("s")
+        scenarios.wait(3s)
+        expect screen(process).contains("Not saved") and contents_of("work") == found
+        delete_folder("work")
+      }
+
+      press(process, "", if model.question is none { "is work/smallest" } else { "Try work/" })
+      expect read_file_bytes("work/candidate.txt") == model.candidate()
+      expect read_file_bytes("work/smallest.txt") == model.history.text.bytes
+      expect read_file("work/session.json") == session.encode(model)
+    }
+
+    quit(process)
   })
 }

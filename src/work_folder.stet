@@ -17,7 +17,13 @@ pub table Refusal | message: LogLine {
 // Where the tester finds the files.
 pub data Paths { candidate: Text, smallest: Text }
 
-pub type WorkFolder { folder: io.Folder, _lock: io.Lock, candidate: Text, smallest: Text }
+pub type WorkFolder {
+  path: Path,
+  folder: io.Folder,
+  _lock: io.Lock,
+  candidate: Text,
+  smallest: Text,
+}
 
 // Shows that the files were brought up to date for this reduction. No other module can make one.
 pub type Receipt { pub readonly reduction: ProofOnly<Reduction> }
@@ -45,6 +51,7 @@ pub fn WorkFolder.open(path: Path, original: Path, file_name: Str) -> WorkFolder
   folder = io.Folder.open_or_create(path)
   lock = folder.lock(0s) catch io.Error { reason: :busy, .. } { fail Refusal.in_use }
   WorkFolder {
+    path,
     folder,
     _lock: lock,
     candidate: "candidate{extension(file_name)}",
@@ -116,6 +123,19 @@ pub fn WorkFolder.save(self, reduction: Reduction) -> Receipt {
       and (name == session_name and bytes == session.encode(reduction).bytes
         or name == @smallest and bytes == reduction.history.text.bytes
         or name == @candidate and reduction.candidate() is some(asked) and bytes == asked)
+  }
+
+  // The tester goes by the path. So once all is written, that has to lead to the folder it went to.
+  claim if succeeds {
+    last io.stat(path) returned some(named)
+      and last io.Folder.stat(_, name) returned some(written)
+      and identical(path, @path)
+      and name == ""
+      and named.is_same_file(written)
+  }
+
+  claim if succeeds {
+    after io.Folder.save(_, _) returned _ { io.stat called }
   }
 
   // A file is replaced and never written to, since it may be a hard link to the original.

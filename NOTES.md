@@ -43,4 +43,7 @@
   end, the exit code is 1.
 - A work folder is refused, and left as it is, if another reducer is using it, if its session is
   damaged or is for other contents, or if it has a candidate or a smallest file but no session.
+- If the work folder is moved, deleted or replaced during a run, the next save makes it again, or
+  takes over an up-to-date copy. One that has another session, even an older one, is left as it is,
+  and saves fail until it's gone.
 - Practice writes no files and can't be resumed. Its verdict keys are off, and steering pauses it.

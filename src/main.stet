@@ -59,7 +59,7 @@ fn run_on_screen(show: fn(edit ui.ViewProvider)) -> ui.Ending {
 }
 
 // The view calls this after its keys, so a trial is on disk before it's on the screen.
-fn keep_saved(edit app: App, work: WorkFolder) {
+fn keep_saved(edit app: App, edit work: WorkFolder) {
   :real(files) = app.mode else return
   is_retrying = files.saving is :failed(_) and ui.every("retry", save_retry_interval)
   if files.saving is :due or is_retrying {
@@ -84,14 +84,14 @@ fn reduce_file(file: cli.File, chosen_folder: cli.File?) -> ui.Ending {
   original = io.read(file.path()) catch e { fail Failure { message: "can't read {e}" } }
   name = file.text().cut_last('/').1 else file.text()
   folder: Path = if chosen_folder is some(chosen) { chosen.path() } else { "reduced/{name}" }
-  work = explain(folder, () => WorkFolder.open(folder, file.path(), name))
+  var work = explain(folder, () => WorkFolder.open(folder, file.path(), name))
   reduction = explain(folder, () => work.load(original))
   receipt = explain(folder, () => work.save(reduction))
 
   var app = App.new(name, :real(Files { paths: work.paths(), saving: :done(receipt) }), reduction)
   ending = run_on_screen((edit provider) => with ui.View = edit provider {
     view.show(edit app)
-    keep_saved(edit app, work)
+    keep_saved(edit app, edit work)
   })
 
   _ = work.save(app.reduction) catch e {

@@ -12,6 +12,11 @@ pub table Refusal | message: LogLine {
   other_files     | "has a candidate or a smallest file that's from no session"
   other_original  | "has a session for another file, or for this one before it changed"
   damaged         | "has a damaged session"
+  replaced        | "has been replaced by one that has another session"
+}
+
+Refusal is Shown {
+  fn text(self) -> LogLine { "the work folder {@message}" }
 }
 
 // Where the tester finds the files.
@@ -19,10 +24,13 @@ pub data Paths { candidate: Text, smallest: Text }
 
 pub type WorkFolder {
   path: Path,
+  original: Path,
   folder: io.Folder,
   _lock: io.Lock,
   candidate: Text,
   smallest: Text,
+  // Tells a copy of this folder from one that has another session.
+  last_saved: Text? = none,
 }
 
 // Shows that the files were brought up to date for this reduction. No other module can make one.
@@ -37,7 +45,7 @@ fn extension(file_name: Str) -> Text {
   }
 }
 
-pub fn WorkFolder.open(path: Path, original: Path, file_name: Str) -> WorkFolder {
+fn open_and_lock(path: Path, original: Path) -> (io.Folder, io.Lock) {
   // A folder is opened, or made, only once it's known that the original isn't in it.
   claim before io.Folder.open_or_create(opened) {
     identical(opened, path) and io.is_within(original, path) returned false
@@ -50,8 +58,16 @@ pub fn WorkFolder.open(path: Path, original: Path, file_name: Str) -> WorkFolder
   // A Folder follows no link, so one that's left in there can't lead a write to the original.
   folder = io.Folder.open_or_create(path)
   lock = folder.lock(0s) catch io.Error { reason: :busy, .. } { fail Refusal.in_use }
+  (folder, lock)
+}
+
+pub fn WorkFolder.open(path: Path, original: Path, file_name: Str) -> WorkFolder {
+  claim never uses files except [open_and_lock]
+
+  (folder, lock) = open_and_lock(path, original)
   WorkFolder {
     path,
+    original,
     folder,
     _lock: lock,
     candidate: "candidate{extension(file_name)}",
@@ -61,6 +77,15 @@ pub fn WorkFolder.open(path: Path, original: Path, file_name: Str) -> WorkFolder
 
 pub fn WorkFolder.paths(self) -> Paths {
   Paths { candidate: @folder.name_of(@candidate), smallest: @folder.name_of(@smallest) }
+}
+
+// Returns none if the folder has no session, and nothing else that a save would overwrite.
+fn WorkFolder.session_in(self, folder: io.Folder) -> List<u8>? {
+  folder.read(session_name) catch io.Error { reason: :missing, .. } {
+    if folder.exists(@candidate) or folder.exists(@smallest) { fail Refusal.other_files }
+
+    return none
+  }
 }
 
 // Resumes the folder's session, or starts one if it has none.
@@ -77,18 +102,25 @@ pub fn WorkFolder.load(self, take original: List<u8>) -> Reduction {
       })
   }
 
-  saved = @folder.read(session_name) catch io.Error { reason: :missing, .. } {
-    if @folder.exists(@candidate) or @folder.exists(@smallest) { fail Refusal.other_files }
-
-    return Reduction.new(original)
-  }
-
+  saved = @session_in(@folder) else return Reduction.new(original)
   session.decode(saved, original) catch unusable {
     fail match unusable {
       :damaged => Refusal.damaged
       :other_original => Refusal.other_original
     }
   }
+}
+
+// Returns false once the folder that's open has been moved, deleted or replaced.
+fn WorkFolder.is_in_place(self) -> Bool {
+  io.stat(@path) is some(named) and @folder.stat() is some(held) and named.is_same_file(held)
+}
+
+// Changes to the folder that's at the path now, or makes one, unless that would lose its work.
+fn WorkFolder.reopen(edit self) {
+  (folder, lock) = open_and_lock(@path, @original)
+  if @session_in(folder) is some(found) and found.utf8() != @last_saved { fail Refusal.replaced }
+  (@folder, @_lock) = (folder, lock)
 }
 
 // This reads the file, since the program under test may have changed or removed it.
@@ -101,7 +133,7 @@ fn WorkFolder.holds(self, name: Str, bytes: [u8]) -> Bool {
 //
 // An old candidate is removed first, so that a failure or a kill can't leave it to be tried in
 // place of the new one. The session is saved next, since the rest can be made again from it.
-pub fn WorkFolder.save(self, reduction: Reduction) -> Receipt {
+pub fn WorkFolder.save(edit self, reduction: Reduction) -> Receipt {
   claim if succeeds { result.reduction == reduction }
 
   // The candidate was the last thing written, or else it was found there and left alone.
@@ -111,7 +143,7 @@ pub fn WorkFolder.save(self, reduction: Reduction) -> Receipt {
         and any io.Folder.read(_, name) returned bytes { name == @candidate and bytes == asked })
   }
 
-  claim before io.Folder.remove(_, name) { name == @candidate and io.Folder.save never called }
+  claim before io.Folder.remove(_, name) { name == old @candidate and io.Folder.save never called }
 
   // The session is saved, and each file is only ever given what belongs in it.
   claim if succeeds {
@@ -121,8 +153,8 @@ pub fn WorkFolder.save(self, reduction: Reduction) -> Receipt {
   claim before io.Folder.save(_, name, bytes, _, durable) {
     durable
       and (name == session_name and bytes == session.encode(reduction).bytes
-        or name == @smallest and bytes == reduction.history.text.bytes
-        or name == @candidate and reduction.candidate() is some(asked) and bytes == asked)
+        or name == old @smallest and bytes == reduction.history.text.bytes
+        or name == old @candidate and reduction.candidate() is some(asked) and bytes == asked)
   }
 
   // The tester goes by the path. So once all is written, that has to lead to the folder it went to.
@@ -139,16 +171,22 @@ pub fn WorkFolder.save(self, reduction: Reduction) -> Receipt {
   }
 
   // A file is replaced and never written to, since it may be a hard link to the original.
-  claim never uses files except [files.read, io.Folder.save, io.Folder.remove]
+  claim never uses files except [files.read, open_and_lock, io.Folder.save, io.Folder.remove]
+
+  if not @is_in_place() { @reopen() }
 
   candidate = reduction.candidate()
   is_current = candidate is some(bytes) and @holds(@candidate, bytes)
   if not is_current { @folder.remove(@candidate) }
 
-  @folder.save(session_name, session.encode(reduction))
+  encoded = session.encode(reduction)
+  @folder.save(session_name, encoded)
+  @last_saved = encoded
+
   smallest = reduction.history.text.bytes
   if not @holds(@smallest, smallest) { @folder.save(@smallest, smallest) }
   if not is_current and candidate is some(bytes) { @folder.save(@candidate, bytes) }
+  if not @is_in_place() { fail io.error(@path, :changed) }
   Receipt { reduction: proof_only(reduction) }
 }
 

@@ -189,3 +189,19 @@ test "the rules hold whatever the tester does" (letters: [Letter; 10], steps: Li
 
   expect reduction.question is none
 }
+
+// Returns a text of 256 lines, of which only the last is needed.
+fn long_log() -> Text { List.filled_by(255, n => "line {n}\n").join("") + "BOOM" }
+
+fn has_boom(text: [u8]) -> Bool { text.contains("BOOM") }
+
+test "text that's been set free goes in big cuts, even after an undo" {
+  var reduction = start(long_log())
+  lines = span(0, long_log().size - "BOOM".size)
+  reduction.set_protected(lines, true)
+  _ = reduction.finish(has_boom)
+  reduction.set_protected(lines, false)
+  _ = reduction.take_back()
+  expect reduction.finish(has_boom).size < 40
+  expect reduction.history.text.bytes == "BOOM"
+}

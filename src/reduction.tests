@@ -205,3 +205,39 @@ test "text that's been set free goes in big cuts, even after an undo" {
   expect reduction.finish(has_boom).size < 40
   expect reduction.history.text.bytes == "BOOM"
 }
+
+type Steer = answer | answer_all | undo | protect(u8, u8) | set_free(u8, u8) | aim(u8, u8)
+
+// Returns the passage between two places, each counted in 255ths of the text.
+fn Reduction.share(self, from: u8, to: u8) -> Span {
+  size = @history.text.bytes.size
+  span(Int(min(from, to)) * size / 255, Int(max(from, to)) * size / 255)
+}
+
+fn Reduction.steer(edit self, step: Steer) {
+  match step {
+    :answer => if @candidate() is some(text) {
+      @judge(if has_boom(text) { :same_crash } else { :pass })
+    }
+    :answer_all => _ = @finish(has_boom)
+    :undo => _ = @take_back()
+    :protect(from, to) => @set_protected(@share(from, to), true)
+    :set_free(from, to) => @set_protected(@share(from, to), false)
+    :aim(from, to) => @aim(@share(from, to)) catch _ {}
+  }
+}
+
+test "however it was steered, a text with nothing protected takes a few dozen more trials" (
+  steps: [Steer; 8],
+  answers: u8,
+  undos: u8,
+) {
+  var reduction = start(long_log())
+  for step in steps { reduction.steer(step) }
+  reduction.steer(:set_free(0, 255))
+  for _ in 0..answers % 8 { reduction.steer(:answer) }
+  for _ in 0..undos % 16 { reduction.steer(:undo) }
+
+  expect reduction.finish(has_boom).size < 40
+  expect reduction.history.text.bytes == "BOOM"
+}

@@ -28,7 +28,7 @@
 - The empty text is a candidate like any other.
 - After single characters, lines and characters are rechecked until none is left untried.
 - Protecting leaves the trial as it is, unless its cut is in the way. After text is set free, the
-  cuts start big again.
+  cuts start big again, also if verdicts are then taken back.
 - After an aimed cut, the ordinary cuts go on where they were. An aim is refused if its candidate
   has a verdict.
 - An undo takes back only a verdict. Protection stays as it is, and what comes back is unprotected,

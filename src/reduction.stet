@@ -190,8 +190,13 @@ pub fn Reduction.set_protected(edit self, passage: Span, is_protected: Bool) {
 
   @history.set_protected(passage, is_protected)
 
-  // What's been set free may be large, so the cuts start big again.
-  if not is_protected { @sweep = Sweep.first(@history.text) }
+  // What's been set free may be large, so the cuts start big again. It stays free after an undo, so
+  // that goes for the sweeps which an undo returns to as well.
+  if not is_protected {
+    @sweep = Sweep.first(@history.text)
+    for edit earlier in @earlier_sweeps { earlier.restart(@sweep) }
+  }
+
   @question = prefer(@question, @history, edit @sweep)
 }
 

@@ -50,6 +50,11 @@ pub fn Sweep.narrower(self, text: Document) -> Sweep? {
   Sweep { grain, is_recheck: @is_recheck }
 }
 
+// Goes back to `first`, unless the cuts are bigger than that and so have still to come to it.
+pub fn Sweep.restart(edit self, first: Sweep) {
+  if @grain.unit is :character or @grain.count <= first.grain.count { self = first }
+}
+
 // Keeps the sweep's place when a cut is removed from the text.
 pub fn Sweep.follow_removal(edit self, cut: Span) {
   if @at > cut.start { @at = max(@at - cut.size(), cut.start) }

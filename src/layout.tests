@@ -27,6 +27,12 @@ test "characters that can't be seen are spelled out" {
     == ["1:→   \\u\{1b}\\u\{200b}\\xff\\r↵"]
 }
 
+test "so are blanks that count as letters or symbols, and a skin tone, which merges with an emoji" {
+  code = each("115f", "3164", "ffa0", "2800", "1d159", "1f3fb", "1f3ff")
+  character = Char.of(u32(code.parse_digits(16) else panic("hex"))) else panic("a character")
+  expect shown_rows("👍{character}", 80) == ["1:👍\\u\{{code}}"]
+}
+
 test "the width changes nothing but where the rows break" (bytes: List<u8>, columns: u8) {
   without_numbers = shown_rows(bytes, columns).map(row => Text(row.cut(':').1 else ""))
   on_wide_screen = shown_rows(bytes, Size.largest()).map(row => Text(row.cut(':').1 else ""))

@@ -14,6 +14,12 @@ fn stand_in(text: Str, size: Size) -> Glyph {
   Glyph { text, size, columns: text.char_count(), is_stand_in: true }
 }
 
+fn is_visible(character: Char) -> Bool {
+  // Unicode doesn't mark these: two blank symbols, and the skin tones, which merge with an emoji.
+  if character is '\u{2800}' | '\u{1d159}' | '\u{1f3fb}'..='\u{1f3ff}' { return false }
+  unicode.is_printable(character) and not unicode.is_default_ignorable(character)
+}
+
 pub fn glyph_at(bytes: [u8], at: Size) -> Glyph {
   (character, size) = bytes.decode_char(at) else return stand_in("\\x{bytes[at].hex(2)}", 1)
   if character == '\n' { return stand_in("↵", size) }
@@ -21,7 +27,7 @@ pub fn glyph_at(bytes: [u8], at: Size) -> Glyph {
   if character == '\r' { return stand_in("\\r", size) }
 
   columns = unicode.char_width(character)
-  if columns <= 0 or not unicode.is_printable(character) {
+  if columns <= 0 or not is_visible(character) {
     return stand_in("\\u\{{Int(character).hex(1)}}", size)
   }
 

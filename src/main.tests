@@ -393,3 +393,15 @@ test "whatever befalls the folder, the named files are this trial's or nothing i
     quit(process)
   })
 }
+
+test "a session that the built program wrote is resumed, and its files are made again"
+    with scenarios {
+  with_crash_file(() => {
+    write_file("work/session.json", session.sample)
+    result = run_command("crash.txt --work work")
+    expect result.stderr.contains("can't use the terminal")
+    expect read_file_bytes("work/session.json") == session.sample
+    expect read_file("work/smallest.txt") == "one\ntwo\nBOOM\n"
+    expect read_file("work/candidate.txt") == "e\ntwo\nBOOM\n"
+  })
+}

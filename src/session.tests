@@ -50,3 +50,28 @@ test "a session that wrongly says it's finished isn't believed" {
   session.sweep.at = 99
   expect decode(json.encode(session), copy original.bytes).question is not none
 }
+
+// The built program wrote this for `four_lines`, after each kind of verdict, a keep and an aim.
+pub const sample: [u8] = embed "session_sample.json"
+const four_lines = "one\ntwo\nBOOM\nfour\n"
+
+test "a session with any one number changed is refused, or can be undone and finished" {
+  digits = List
+    .filled_by(sample.size, at => at)
+    .filter(at => sample[at].is_digit() and sample[at - 1] == ':')
+  start = digits[each(0..digits.size)]
+  end = sample.skip(start, ascii_set("0123456789"))
+  number = each("-1", "0", "1", "3", "18", "19", "72057594037927936", "9223372036854775807")
+  changed = concat([sample[..start], number, sample[end..]])
+
+  var reduction = decode(changed, copy four_lines.bytes) catch :damaged { return }
+  kept = reduction.history.text.is_protected.count(mark => mark)
+  for _ in 0..each(0..=4) { _ = reduction.take_back() }
+  while reduction.question is not none { reduction.judge(:same_crash) }
+
+  text = reduction.history.text
+  expect text.is_protected.count(mark => mark) == kept
+  for at, is_protected in text.is_protected {
+    expect is_protected or reduction.history.is_judged(Span { start: at, end: at + 1 })
+  }
+}

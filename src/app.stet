@@ -54,6 +54,11 @@ pub type App {
     if @reduction != old @reduction and @mode is :real(files) { files.saving is :due }
   }
 
+  // Steering and drawing neither add a verdict nor lose one.
+  claim every method except [record, judge, run_trial, take_back] {
+    @reduction.history.trials == (old @reduction).history.trials
+  }
+
   // No other key changes what's protected.
   claim every method except [toggle_protection] {
     @reduction.history.text.protected_bytes() == (old @reduction.history.text).protected_bytes()

@@ -139,9 +139,23 @@ pub fn Document.passages(self) -> List<Span> {
   passages
 }
 
+// `stretch` is in the passage, has only protected text before it there, and goes as far as it can.
+pub spec fn Document.is_first_unprotected(self, passage: Span, stretch: Span) -> Bool {
+  passage.start <= stretch.start
+    and stretch.end <= passage.end <= @bytes.size
+    and @allows(stretch)
+    and (stretch.end == passage.end or @is_protected[stretch.end])
+    and every at in passage.start..stretch.start { @is_protected[at] }
+}
+
 // Returns the first stretch of this passage that isn't protected.
 pub fn Document.first_unprotected(self, passage: Span) -> Span? {
   require passage.end <= @bytes.size
+  claim if result is some(stretch) {
+    @is_first_unprotected(passage, stretch)
+  } else {
+    every at in passage.start..passage.end { @is_protected[at] }
+  }
 
   start = passage.start + try @is_protected[passage.start..passage.end].find(false)
   size = @is_protected[start..passage.end].find(true) else passage.end - start

@@ -208,6 +208,15 @@ pub fn Reduction.aim(edit self, passage: Span) {
   claim @history == old @history
   claim if fails { self == old self }
 
+  // It's taken just when the passage has a stretch to ask about, and that's then the question.
+  claim if succeeds {
+    @question is some(cut) and @history.text.is_first_unprotected(passage, cut)
+  }
+
+  claim every cut: Span {
+    if fails and @history.text.is_first_unprotected(passage, cut) { @history.is_judged(cut) }
+  }
+
   cut = @history.text.first_unprotected(passage) else fail AimRefusal.all_protected
   if @history.is_judged(cut) { fail AimRefusal.already_judged }
   @question = cut

@@ -143,6 +143,13 @@ pub fn WorkFolder.save(edit self, reduction: Reduction) -> Receipt {
         and any io.Folder.read(_, name) returned bytes { name == @candidate and bytes == asked })
   }
 
+  // The smallest text was written, or else it was found there.
+  claim if succeeds {
+    text = reduction.history.text.bytes
+    (any io.Folder.save(_, name, bytes) returned _ { name == @smallest and bytes == text })
+      or (any io.Folder.read(_, name) returned bytes { name == @smallest and bytes == text })
+  }
+
   claim before io.Folder.remove(_, name) { name == old @candidate and io.Folder.save never called }
 
   // The session is saved, and each file is only ever given what belongs in it.

@@ -405,3 +405,19 @@ test "a session that the built program wrote is resumed, and its files are made 
     expect read_file("work/candidate.txt") == "e\ntwo\nBOOM\n"
   })
 }
+
+test "a work folder that's been made again isn't taken from another reducer" with scenarios {
+  with_crash_file(() => {
+    first = open("crash.txt", "Trial 1")
+    delete_folder("reduced")
+    second = open("crash.txt", "Trial 1")
+    press(first, "s", "Not saved")
+    press(second, "p", "Trial 2")
+    quit(second)
+    scenarios.wait(3s)
+    expect screen(first).contains("another session")
+    expect read_file(candidate) == "one\ntwo\n" and read_file(smallest) == original
+    first.type_text("q")
+    expect first.wait_for_exit(5s) == 1
+  })
+}

@@ -34,3 +34,12 @@ test "a folder that has the original in it is refused, whatever they're called" 
 pub fn pretend_to_save(reduction: Reduction) -> Receipt {
   Receipt { reduction: proof_only(reduction) }
 }
+
+test "a save doesn't follow the path to a folder that has the original in it" {
+  Fs.files["mine/smallest.txt"] = copy "BOOM".bytes
+  var work = WorkFolder.open("work", "mine/smallest.txt", "smallest.txt")
+  io.remove_tree("work")
+  file_details.make_symlink("mine", "work")
+  expect work.save(Reduction.new(copy "BOOM".bytes)) fails Refusal.holds_original
+  expect io.list_names("mine") == ["smallest.txt"]
+}

@@ -6,6 +6,17 @@
 - **Is a verdict that was taken back still "judged"?** Here it isn't, so that its candidate can be
   asked about again. Otherwise a wrong key could never be corrected.
 - **Should the first trial confirm that the original crashes?** Here the tester's word is taken.
+- **Should a verdict be refused if the candidate file has changed?** Here it's taken. So if a program
+  rewrites its input and the tester runs it twice, the verdict is about other text, with no warning.
+- **Should an undo keep a protected passage in one piece?** Here it needn't. Cut the x from "BOxOM",
+  protect "BOOM" and undo, and the x is back in the middle, unprotected.
+- **Is a renamed original the same one?** Here it is, if the contents and `--work` are. With another
+  extension it keeps verdicts that may depend on the old one, leaves the old candidate behind, and
+  overwrites any candidate or smallest file that has the new one. It could be refused instead.
+- **Should the files have the original's permissions?** Here they have the usual ones for new files,
+  so others may be able to read the copies of a private input, and a script's can't be run.
+- **Should a held key, or Alt with a letter, give a verdict?** Here each repeat gives one, and Alt-s
+  counts as Esc and then s. The alternative is to drop them, and so lose keys that are typed ahead.
 
 ## Rules that must always hold
 1. A cut is kept only if I said that the same crash came back.
@@ -44,6 +55,6 @@
 - A work folder is refused, and left as it is, if another reducer is using it, if its session is
   damaged or is for other contents, or if it has a candidate or a smallest file but no session.
 - If the work folder is moved, deleted or replaced during a run, the next save makes it again, or
-  takes over an up-to-date copy. One that has another session, even an older one, is left as it is,
-  and saves fail until it's gone.
+  takes over an up-to-date copy. Quitting saves too, but being killed doesn't. A folder that has
+  another session, even an older one, is left as it is, and saves fail until it's gone.
 - Practice writes no files and can't be resumed. Its verdict keys are off, and steering pauses it.

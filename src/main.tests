@@ -1,4 +1,5 @@
 // These tests run the real main on a simulated machine, where waiting takes no time.
+import file_details
 import extra/tui
 import server/scenarios { HostProcess, main_host, becomes_true, read_file, run_command }
 import server/scenarios { read_file_bytes, set_disk_fault, start_command, write_file }
@@ -419,5 +420,79 @@ test "a work folder that's been made again isn't taken from another reducer" wit
     expect read_file(candidate) == "one\ntwo\n" and read_file(smallest) == original
     first.type_text("q")
     expect first.wait_for_exit(5s) == 1
+  })
+}
+
+fn mode_of(path: Path) -> Int? {
+  main_host().run_function(() => {
+    (file_details.metadata(path, follow: false) catch e { panic("{e}") })?.mode
+  })
+}
+
+fn set_mode(path: Path, mode: Int) {
+  main_host().run_function(() => file_details.chmod(path, mode) catch e { panic("{e}") })
+}
+
+fn set_umask(mask: Int) {
+  main_host().edit_disk(disk => { disk.default_umask = mask })
+}
+
+fn replace_by_hard_link(at: Path, to: Path) {
+  main_host()
+    .run_function(
+      () => {
+        io.remove(at)
+        file_details.make_hard_link(to, at)
+      } catch e {
+        panic("{e}")
+      }
+    )
+}
+
+test "the copies have the original's permissions, and the owner can write them" with scenarios {
+  (given, umask, expected) = each(
+    (0o600, 0o022, 0o600),
+    (0o755, 0o022, 0o755),
+    (0o640, 0o022, 0o640),
+    (0o444, 0o022, 0o644),
+    (0o755, 0o077, 0o700),
+  )
+  with_crash_file(() => {
+    set_mode("crash.txt", given)
+    set_umask(umask)
+    process = open("crash.txt", "Trial 1")
+    for (key, trial) in [("", 1), ("s", 2), ("p", 3), ("u", 2), ("u", 1)] {
+      press(process, key, "Trial {trial} ")
+      expect mode_of(candidate) == expected and mode_of(smallest) == expected
+    }
+
+    quit(process)
+  })
+}
+
+test "resuming gives the original's permissions to the files that are there" with scenarios {
+  with_crash_file(() => {
+    first = open("crash.txt", "Trial 1")
+    press(first, "p", "Trial 2")
+    quit(first)
+    set_mode("crash.txt", 0o600)
+
+    second = open("crash.txt", "Trial 2")
+    expect mode_of(candidate) == 0o600 and read_file(candidate) == "one\ntwo\n"
+    expect mode_of(smallest) == 0o600 and read_file(smallest) == original
+    quit(second)
+  })
+}
+
+test "a hard link doesn't carry new permissions to the original" with scenarios {
+  with_crash_file(() => {
+    set_mode("crash.txt", 0o444)
+    quit(open("crash.txt", "Trial 1"))
+    replace_by_hard_link(smallest, "crash.txt")
+
+    process = open("crash.txt", "Trial 1")
+    expect mode_of(smallest) == 0o644 and read_file(smallest) == original
+    expect mode_of("crash.txt") == 0o444
+    quit(process)
   })
 }

@@ -496,3 +496,62 @@ test "a hard link doesn't carry new permissions to the original" with scenarios 
     quit(process)
   })
 }
+
+type Mode = Int where 0 <= it <= 0o777
+
+type Tampering =
+  | nothing
+  | chmod_copies(Mode)
+  | chmod_original(Mode)
+  | link_smallest
+  | delete_folder
+  | restart(umask: Mode)
+
+test "whatever their permissions were, the copies get those that the original had at the start" (
+  first_mode: Mode,
+  steps: [(Tampering, Key); 5],
+) with scenarios {
+  with_crash_file(() => {
+    // The owner has to be able to read the original, and to use a new folder.
+    var mode = first_mode | 0o400, umask = 0o022
+    set_mode("crash.txt", mode)
+    var process = open("crash.txt", "Trial 1"), mode_at_start = mode
+
+    for (tampering, key) in steps {
+      match tampering {
+        :nothing => {}
+        :chmod_copies(bits) => {
+          if mode_of(candidate) is not none { set_mode(candidate, bits) }
+          write_file("mine.txt", "mine")
+          set_mode("mine.txt", bits)
+          replace_by_hard_link(smallest, "mine.txt")
+          scenarios.remove_file("mine.txt")
+        }
+        :chmod_original(bits) => {
+          mode = bits | 0o400
+          set_mode("crash.txt", mode)
+        }
+        :link_smallest => replace_by_hard_link(smallest, "crash.txt")
+        :delete_folder => delete_folder("reduced")
+        :restart(mask) => {
+          quit(process)
+          (umask, mode_at_start) = (mask & 0o077, mode)
+          set_umask(umask)
+          process = open("crash.txt", "crash.txt")
+        }
+      }
+
+      // Protecting a line and setting it free leads to a save, even if the key does nothing.
+      process.type_text("{key.typed}vkvk")
+      scenarios.wait(500ms)
+      if read_file(smallest) == "" { break }
+
+      expected = (mode_at_start | 0o600) & ~umask
+      expect mode_of(smallest) == expected and mode_of("crash.txt") == mode
+      expect mode_of(candidate)
+        == if screen(process).contains("Finished") { none } else { expected }
+    }
+
+    quit(process)
+  })
+}

@@ -164,6 +164,10 @@ pub fn WorkFolder.save(edit self, reduction: Reduction) -> Receipt {
         or name == old @candidate and reduction.candidate() is some(asked) and bytes == asked)
   }
 
+  // That call keeps the permissions of the file that it replaces, so the text mustn't go through
+  // it.
+  claim before io.Folder.save(_, name) { name == session_name }
+
   // The tester goes by the path. So once all is written, that has to lead to the folder it went to.
   claim if succeeds {
     last io.stat(path) returned some(named)

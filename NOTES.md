@@ -13,8 +13,9 @@
 - **Is a renamed original the same one?** Here it is, if the contents and `--work` are. With another
   extension it keeps verdicts that may depend on the old one, leaves the old candidate behind, and
   overwrites any candidate or smallest file that has the new one. It could be refused instead.
-- **Should the files have the original's permissions?** Here they have the usual ones for new files,
-  so others may be able to read the copies of a private input, and a script's can't be run.
+- **Should the copies have the original's group too?** Here they get just its nine permission bits,
+  and the group of any new file. If the original is 0640 for another group, or has an ACL, then the
+  group's bits apply to other people.
 - **Should a held key, or Alt with a letter, give a verdict?** Here each repeat gives one, and Alt-s
   counts as Esc and then s. The alternative is to drop them, and so lose keys that are typed ahead.
 
@@ -24,10 +25,12 @@
 3. It says "finished" only when every unprotected line and character has been tried for removal from
    the final text.
 4. What I protect survives every cut.
-5. My original file is never overwritten.
+5. My original is never changed, in its contents or its permissions.
 6. The reducer has written this trial's candidate file before it takes my verdict on it, also when
    several keys arrive at once. A file that it finds with just those bytes counts as written.
 7. Quitting, or being killed, loses no verdict that the screen has shown, unless it said "Not saved".
+8. No copy of my text is ever written with a permission for the group or for others that my original
+   lacks.
 
 ## Other rules
 - The input needn't be valid UTF-8. A byte that's no part of a character counts as one, and is
@@ -46,6 +49,9 @@
   even in the middle of a passage that was protected since.
 - The candidate and the smallest file have the original's extension. There's no candidate file once
   the reduction is finished.
+- Both have the original's nine permission bits, as they were when the reducer started, plus read and
+  write for the owner, less the umask. Any save replaces a file that has others, so a resume does it
+  before the first trial is shown. session.json has none of the text, and has the usual permissions.
 - If something else changes or deletes the candidate file, the verdict is still taken, since a program
   under test may do that to its input. The next save puts the files right.
 - Keys that arrive together are taken in order, each after the save for the one before. A verdict

@@ -1,6 +1,10 @@
 // The folder that holds the session, the candidate and the smallest crashing text so far. This is
 // the only module that writes files.
+import file_changes { PendingFile, SaveOptions }
+import file_details
 import io
+import system { OpenFile }
+import unix { FileInfo }
 import ./reduction { Reduction }
 import ./session
 
@@ -25,6 +29,8 @@ pub data Paths { candidate: Text, smallest: Text }
 pub type WorkFolder {
   path: Path,
   original: Path,
+  // As it was when the reducer started.
+  original_mode: Int,
   folder: io.Folder,
   _lock: io.Lock,
   candidate: Text,
@@ -32,6 +38,7 @@ pub type WorkFolder {
   // Tells a copy of this folder from one that has another session.
   last_saved: Text? = none,
 }
+  claim every method { @original_mode == old @original_mode }
 
 // Shows that the files were brought up to date for this reduction. No other module can make one.
 pub type Receipt { pub readonly reduction: ProofOnly<Reduction> }
@@ -62,12 +69,20 @@ fn open_and_lock(path: Path, original: Path) -> (io.Folder, io.Lock) {
 }
 
 pub fn WorkFolder.open(path: Path, original: Path, file_name: Str) -> WorkFolder {
-  claim never uses files except [open_and_lock]
+  claim never uses files except [files.read, open_and_lock]
+  claim if succeeds {
+    last file_details.metadata(named, follows) returned some(found)
+      and identical(named, original)
+      and follows
+      and result.original_mode == found.mode
+  }
 
+  details = file_details.metadata(original, follow: true) else fail io.error(original, :missing)
   (folder, lock) = open_and_lock(path, original)
   WorkFolder {
     path,
     original,
+    original_mode: details.mode,
     folder,
     _lock: lock,
     candidate: "candidate{extension(file_name)}",
@@ -123,10 +138,55 @@ fn WorkFolder.reopen(edit self) {
   (@folder, @_lock) = (folder, lock)
 }
 
-// This reads the file, since the program under test may have changed or removed it.
-fn WorkFolder.holds(self, name: Str, bytes: [u8]) -> Bool {
-  contents = @folder.read(name) catch io.Error { reason: :missing | :link, .. } { return false }
-  contents == bytes
+// How a copy of the text is made: with the original's permissions, plus read and write for the
+// owner. The system takes away the umask.
+fn WorkFolder.copy_options(self) -> SaveOptions {
+  SaveOptions { mode: (@original_mode & 0o777) | 0o600, overwrite: :any_file }
+}
+
+// Returns the permissions that this copy would get if it were written now. The program may not ask
+// for the umask, so this looks at an empty draft, which is then dropped.
+fn WorkFolder.new_mode(self, name: Str) -> Int {
+  claim never uses files except [files.read, file_changes.with_uncommitted_file_in]
+
+  file_changes.with_uncommitted_file_in(@folder, name, @copy_options(), draft => {
+    match FileInfo.stat_of(draft.file) {
+      :ok(details) => details.mode
+      :failed(reason) => fail @folder.error(name, reason)
+    }
+  })
+}
+
+// This looks at the file, since the program under test may have changed or removed it.
+fn WorkFolder.is_up_to_date(self, name: Str, bytes: [u8]) -> Bool {
+  contents = @folder.read(name) catch io.Error { reason: :missing | :link | :denied, .. } {
+    return false
+  }
+
+  contents == bytes and file_details.metadata_in(@folder, name)?.mode == @new_mode(name)
+}
+
+// Replaces the file by a new one, which has its permissions before it has any of the text.
+fn WorkFolder.write_copy(self, name: Str, bytes: [u8]) {
+  // The file is given just these bytes, by the commit that's durable.
+  claim before file_changes.with_uncommitted_file_in(_, replaced) { replaced == name }
+  claim before OpenFile.write_at(_, at, written) { at == 0 and written == bytes }
+  claim before PendingFile.commit(_) { OpenFile.write_at returned _ }
+  claim if succeeds { PendingFile.commit returned _ }
+  claim never uses files except [
+    files.read,
+    file_changes.with_uncommitted_file_in,
+    OpenFile.write_at,
+    PendingFile.commit,
+  ]
+
+  // The call below refuses a link too, but only says that access is denied.
+  if @folder.stat(name)?.kind == :link { fail @folder.error(name, :link) }
+
+  file_changes.with_uncommitted_file_in(@folder, name, @copy_options(), draft => {
+    draft.file.write_at(0, bytes) catch reason { fail @folder.error(name, reason) }
+    draft.commit()
+  })
 }
 
 // Brings the files up to date. One that's right is left alone, since the tester may be using it.
@@ -138,7 +198,9 @@ pub fn WorkFolder.save(edit self, reduction: Reduction) -> Receipt {
 
   // The candidate was the last thing written, or else it was found there and left alone.
   claim if succeeds and reduction.candidate() is some(asked) {
-    (last io.Folder.save(_, name, bytes) returned _ and name == @candidate and bytes == asked)
+    (last WorkFolder.write_copy(_, name, bytes) returned _
+        and name == @candidate
+        and bytes == asked)
       or (io.Folder.remove never called
         and any io.Folder.read(_, name) returned bytes { name == @candidate and bytes == asked })
   }
@@ -146,27 +208,34 @@ pub fn WorkFolder.save(edit self, reduction: Reduction) -> Receipt {
   // The smallest text was written, or else it was found there.
   claim if succeeds {
     text = reduction.history.text.bytes
-    (any io.Folder.save(_, name, bytes) returned _ { name == @smallest and bytes == text })
+    (any WorkFolder.write_copy(_, name, bytes) returned _ { name == @smallest and bytes == text })
       or (any io.Folder.read(_, name) returned bytes { name == @smallest and bytes == text })
   }
 
-  claim before io.Folder.remove(_, name) { name == old @candidate and io.Folder.save never called }
+  claim before io.Folder.remove(_, name) {
+    name == old @candidate and io.Folder.save never called and WorkFolder.write_copy never called
+  }
 
   // The session is saved, and each file is only ever given what belongs in it.
   claim if succeeds {
     any io.Folder.save(_, name) returned _ { name == session_name }
   }
 
-  claim before io.Folder.save(_, name, bytes, _, durable) {
-    durable
-      and (name == session_name and bytes == session.encode(reduction).bytes
-        or name == old @smallest and bytes == reduction.history.text.bytes
-        or name == old @candidate and reduction.candidate() is some(asked) and bytes == asked)
+  claim before WorkFolder.write_copy(_, name, bytes) {
+    name == old @smallest and bytes == reduction.history.text.bytes
+      or name == old @candidate and reduction.candidate() is some(asked) and bytes == asked
   }
 
-  // That call keeps the permissions of the file that it replaces, so the text mustn't go through
-  // it.
-  claim before io.Folder.save(_, name) { name == session_name }
+  // This call keeps the permissions of the file that it replaces, so it's never given the text.
+  claim before io.Folder.save(_, name, bytes, _, durable) {
+    durable and name == session_name and bytes == session.encode(reduction).bytes
+  }
+
+  // No copy is made with a permission for the group or for others that the original lacks, and none
+  // inherits any from the file that it replaces.
+  claim before file_changes.with_uncommitted_file_in(_, _, options) {
+    options.overwrite is :any_file and (options.mode & 0o077 & ~(old @original_mode)) == 0
+  }
 
   // The tester goes by the path. So once all is written, that has to lead to the folder it went to.
   claim if succeeds {
@@ -178,16 +247,24 @@ pub fn WorkFolder.save(edit self, reduction: Reduction) -> Receipt {
   }
 
   claim if succeeds {
-    after io.Folder.save(_, _) returned _ { io.stat called }
+    (after io.Folder.save(_, _) returned _ { io.stat called })
+      and (after WorkFolder.write_copy(_, _) returned _ { io.stat called })
   }
 
   // A file is replaced and never written to, since it may be a hard link to the original.
-  claim never uses files except [files.read, open_and_lock, io.Folder.save, io.Folder.remove]
+  claim never uses files except [
+    files.read,
+    open_and_lock,
+    io.Folder.save,
+    io.Folder.remove,
+    WorkFolder.new_mode,
+    WorkFolder.write_copy,
+  ]
 
   if not @is_in_place() { @reopen() }
 
   candidate = reduction.candidate()
-  is_current = candidate is some(bytes) and @holds(@candidate, bytes)
+  is_current = candidate is some(bytes) and @is_up_to_date(@candidate, bytes)
   if not is_current { @folder.remove(@candidate) }
 
   encoded = session.encode(reduction)
@@ -195,8 +272,8 @@ pub fn WorkFolder.save(edit self, reduction: Reduction) -> Receipt {
   @last_saved = encoded
 
   smallest = reduction.history.text.bytes
-  if not @holds(@smallest, smallest) { @folder.save(@smallest, smallest) }
-  if not is_current and candidate is some(bytes) { @folder.save(@candidate, bytes) }
+  if not @is_up_to_date(@smallest, smallest) { @write_copy(@smallest, smallest) }
+  if not is_current and candidate is some(bytes) { @write_copy(@candidate, bytes) }
   if not @is_in_place() { fail io.error(@path, :changed) }
   Receipt { reduction: proof_only(reduction) }
 }

@@ -43,3 +43,10 @@ test "a save doesn't follow the path to a folder that has the original in it" {
   expect work.save(Reduction.new(copy "BOOM".bytes)) fails Refusal.holds_original
   expect io.list_names("mine") == ["smallest.txt"]
 }
+
+test "a link in place of the smallest file is refused as one" {
+  Fs.files["crash.txt"] = copy "BOOM".bytes
+  var work = WorkFolder.open("work", "crash.txt", "crash.txt")
+  file_details.make_symlink("../crash.txt", "work/smallest.txt")
+  expect work.save(Reduction.new(copy "BOOM".bytes)) fails io.Error { reason: :link, .. }
+}

@@ -555,3 +555,26 @@ test "whatever their permissions were, the copies get those that the original ha
     quit(process)
   })
 }
+
+const escape = "\x1b"
+
+test "Alt with a letter does nothing" with scenarios {
+  with_crash_file(() => {
+    process = open("crash.txt", "Trial 1")
+    before = (screen(process), contents_of("reduced/crash.txt"))
+    for letter in "sdpkq".chars {
+      process.type_text("{escape}{letter}")
+      scenarios.wait(500ms)
+      expect process.exit_code() is none
+      expect (screen(process), contents_of("reduced/crash.txt")) == before
+    }
+
+    process.type_text(escape)
+    scenarios.wait(500ms)
+    press(process, "s", "Trial 2")
+    process.type_text("{escape}u")
+    scenarios.wait(500ms)
+    expect screen(process).contains("Trial 2") and read_file(smallest) == "BOOM\nfour\n"
+    quit(process)
+  })
+}

@@ -578,3 +578,51 @@ test "Alt with a letter does nothing" with scenarios {
     quit(process)
   })
 }
+
+// Esc and O begin a key such as an arrow, so Alt-O can't be followed at once by another key.
+const letters = "abcdefghijklmnopqrstuvwxyzABCDEFGHIJKLMNPQRSTUVWXYZé"
+const letter_keys = "sdpuvkagGhn"
+const other_keys: [Str] = ["?", " ", "+", "-", "\x1b[B", "\x1b[C", "\x1bOA", "\x1b[F", "\x1b[6~"]
+
+type Stroke = letter(u8) | alt(u8) | other(u8) | escape_and_other(u8) | escape_and_alt(u8)
+
+fn one_of(text: Str, choice: u8) -> Text { "{text.char_list()[choice % text.char_count()]}" }
+
+// Returns what the terminal sends, and the keys among it that count.
+fn Stroke.typed(self) -> (Text, List<Text>) {
+  match self {
+    :letter(choice) => (one_of(letter_keys, choice), [one_of(letter_keys, choice)])
+    :alt(choice) => (escape + one_of(letters, choice), [])
+    :escape_and_alt(choice) => (escape + escape + one_of(letters, choice), [escape])
+    :other(choice) | :escape_and_other(choice) => {
+      key: Text = other_keys[choice % other_keys.size]
+      if self is :other(_) { (key, [key]) } else { (escape + key, [escape, key]) }
+    }
+  }
+}
+
+// Returns the screen and the files after a fresh run in which these arrive one at a time.
+fn outcome(is_practice: Bool, inputs: [Text]) -> (Text, List<Text?>) {
+  process = open(if is_practice { "--practice csv --seed 7" } else { "crash.txt" }, "Trial")
+  if is_practice { press(process, "u", "Paused") }
+  for input in inputs {
+    process.type_text(input)
+    scenarios.wait(100ms)
+  }
+
+  result = (screen(process), contents_of("reduced/crash.txt"))
+  quit(process)
+  delete_folder("reduced")
+  result
+}
+
+test "keys that are typed ahead do what they would one by one, without the Alt-letters" (
+  is_practice: Bool,
+  strokes: [Stroke; 8],
+) with scenarios {
+  with_crash_file(() => {
+    all_at_once = strokes.map(stroke => stroke.typed().0).join("")
+    one_by_one = strokes.flat_map(stroke => stroke.typed().1)
+    expect outcome(is_practice, [all_at_once]) == outcome(is_practice, one_by_one)
+  })
+}

@@ -16,8 +16,6 @@
 - **Should the copies have the original's group too?** Here they get just its nine permission bits,
   and the group of any new file. If the original is 0640 for another group, or has an ACL, then the
   group's bits apply to other people.
-- **Should a held key, or Alt with a letter, give a verdict?** Here each repeat gives one, and Alt-s
-  counts as Esc and then s. The alternative is to drop them, and so lose keys that are typed ahead.
 
 ## Rules that must always hold
 1. A cut is kept only if I said that the same crash came back.
@@ -56,6 +54,9 @@
   under test may do that to its input. The next save puts the files right.
 - Keys that arrive together are taken in order, each after the save for the one before. A verdict
   that's refused because a save failed isn't kept for later.
+- Each repeat of a held key is a verdict, since it can't be told from typing ahead.
+- Esc with a key right behind it that isn't a letter counts as both keys, and so does Alt-? or
+  Alt-Space. Alt-Shift-O is how a terminal begins an arrow, so a key right behind it is part of it.
 - If a save fails, the screen says so and it's tried again each second. If it still fails at the
   end, the exit code is 1.
 - A work folder is refused, and left as it is, if another reducer is using it, if its session is

@@ -8,6 +8,7 @@ import screen_io { ScreenIo }
 import terminal
 import extra/term_ui as ui
 import ./app { App, Files }
+import ./keyboard
 import ./parsers/parser { Parser }
 import ./practice { Practice }
 import ./reduction { Reduction }
@@ -48,7 +49,7 @@ type Failure { message: LogLine }
 fn run_on_screen(show: fn(edit ui.ViewProvider)) -> ui.Ending {
   options = ui.Options { uses_mouse: false, uses_alt: false }
   (ending, received) = terminal.full_screen(time_to_stop, screen => with ScreenIo = screen.io() {
-    ui.run_without_undo(options, show)
+    with ScreenIo = keyboard.WithAltLetters {} { ui.run_without_undo(options, show) }
   }) catch e {
     fail Failure { message: "can't use the terminal: {e}" }
   }

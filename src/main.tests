@@ -582,7 +582,9 @@ test "Alt with a letter does nothing" with scenarios {
 // Esc and O begin a key such as an arrow, so Alt-O can't be followed at once by another key.
 const letters = "abcdefghijklmnopqrstuvwxyzABCDEFGHIJKLMNPQRSTUVWXYZé"
 const letter_keys = "sdpuvkagGhn"
-const other_keys: [Str] = ["?", " ", "+", "-", "\x1b[B", "\x1b[C", "\x1bOA", "\x1b[F", "\x1b[6~"]
+
+// Space comes twice, so that the practice timer has no time to run.
+const other_keys: [Str] = ["?", "  ", "+", "-", "\x1b[B", "\x1b[C", "\x1bOA", "\x1b[F", "\x1b[6~"]
 
 type Stroke = letter(u8) | alt(u8) | other(u8) | escape_and_other(u8) | escape_and_alt(u8)
 
@@ -607,7 +609,7 @@ fn outcome(is_practice: Bool, inputs: [Text]) -> (Text, List<Text?>) {
   if is_practice { press(process, "u", "Paused") }
   for input in inputs {
     process.type_text(input)
-    scenarios.wait(100ms)
+    scenarios.wait(2s)
   }
 
   result = (screen(process), contents_of("reduced/crash.txt"))
@@ -624,5 +626,25 @@ test "keys that are typed ahead do what they would one by one, without the Alt-l
     all_at_once = strokes.map(stroke => stroke.typed().0).join("")
     one_by_one = strokes.flat_map(stroke => stroke.typed().1)
     expect outcome(is_practice, [all_at_once]) == outcome(is_practice, one_by_one)
+  })
+}
+
+test "Alt does nothing if its letter comes a moment late, or the practice timer comes between"
+    with scenarios {
+  (arguments, gap) = (each("crash.txt", "--practice csv --seed 7"), each(5ms, 30ms))
+  with_crash_file(() => {
+    process = open(arguments, "Trial")
+    process.type_text("++++")
+    for _ in 0..20 {
+      process.type_text(escape)
+      scenarios.wait(gap)
+      process.type_text("q")
+      scenarios.wait(7ms)
+    }
+
+    scenarios.wait(1s)
+    expect process.exit_code() is none
+    process.type_text("{escape}\x03")
+    expect process.wait_for_exit(5s) == 130
   })
 }

@@ -648,3 +648,57 @@ test "Alt does nothing if its letter comes a moment late, or the practice timer 
     expect process.wait_for_exit(5s) == 130
   })
 }
+
+fn warning(trial: Int) -> Text {
+  "Trial {trial}'s file was changed. If you ran it after that, press u and try again."
+}
+
+test "a verdict on a candidate that was changed is taken, with a warning" with scenarios {
+  with_crash_file(() => {
+    process = open("crash.txt", "Trial 1")
+    write_file(candidate, "other\n")
+    press(process, "s", "Trial 2 ")
+    expect screen(process).contains(warning(1)) and read_file(smallest) == "BOOM\nfour\n"
+
+    press(process, "u", "Trial 1 ")
+    expect read_file(candidate) == "BOOM\nfour\n"
+    write_file(candidate, "BOOM\nfour\n")
+    press(process, "s", "Trial 2 ")
+    expect not screen(process).contains("was changed")
+
+    scenarios.remove_file(candidate)
+    press(process, "p", warning(2))
+    quit(process)
+
+    resumed = open("crash.txt", "Trial 3 ")
+    expect not screen(resumed).contains("was changed")
+    quit(resumed)
+  })
+}
+
+test "the warning shows on the finished screen" with scenarios {
+  with_crash_file(() => {
+    write_file("x.txt", "x")
+    process = open("x.txt --work work", "Trial 1")
+    write_file("work/candidate.txt", "y")
+    press(process, "p", "Finished")
+    expect screen(process).contains(warning(1)) and read_file("work/smallest.txt") == "x"
+    quit(process)
+  })
+}
+
+test "the warning is seen beside a failed save, on any page, and outlasts it" with scenarios {
+  page = each("", "h", "?")
+  with_crash_file(() => {
+    process = open("crash.txt", "Trial 1")
+    write_file(candidate, "other\n")
+    set_disk_fault(:full)
+    press(process, "{page}s", "Not saved")
+    expect screen(process).contains(warning(1))
+
+    set_disk_fault(:ok)
+    press(process, "", "Try {candidate}")
+    expect screen(process).contains(warning(1))
+    quit(process)
+  })
+}

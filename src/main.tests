@@ -3,6 +3,7 @@ import file_details
 import extra/tui
 import server/scenarios { HostProcess, main_host, becomes_true, read_file, run_command }
 import server/scenarios { read_file_bytes, set_disk_fault, start_command, write_file }
+import ./history { Verdict }
 import ./session
 
 const original = "one\ntwo\nBOOM\nfour\n"
@@ -699,6 +700,68 @@ test "the warning is seen beside a failed save, on any page, and outlasts it" wi
     set_disk_fault(:ok)
     press(process, "", "Try {candidate}")
     expect screen(process).contains(warning(1))
+    quit(process)
+  })
+}
+
+type Damage =
+  | nothing
+  | rewritten(List<u8>)
+  | written_again
+  | lengthened
+  | chmod(Mode)
+  | deleted
+  | made_a_link
+  | made_a_folder
+  | made_a_pipe
+
+// Does something to work/candidate.txt, which has these bytes.
+fn damage_candidate(damage: Damage, bytes: [u8]) {
+  main_host()
+    .run_function(
+      () => {
+        if damage is not :nothing | :chmod(_) { io.remove("work/candidate.txt") }
+        match damage {
+          :nothing | :deleted => {}
+          :rewritten(other) => io.save("work/candidate.txt", other)
+          :written_again => io.save("work/candidate.txt", bytes)
+          :lengthened => io.save("work/candidate.txt", concat([bytes, "\n"]))
+          :chmod(mode) => file_details.chmod("work/candidate.txt", mode)
+          :made_a_link => file_details.make_symlink("../crash.txt", "work/candidate.txt")
+          :made_a_folder => io.make_folders("work/candidate.txt")
+          :made_a_pipe => file_details.make_pipe("work/candidate.txt", 0o644)
+        }
+      } catch e {
+        panic("{e}")
+      }
+    )
+}
+
+test "every verdict is taken, with a warning just if the named file isn't the candidate" (
+  steps: [(Mishap, Damage, Verdict); 4],
+) with scenarios {
+  with_crash_file(() => {
+    process = open("crash.txt --work work", "Trial 1")
+    var model = Reduction.new(copy original.bytes)
+
+    for at, (mishap, damage, verdict) in steps {
+      asked = model.candidate() else break
+      copy_work_folder("work", "backup")
+      befall(mishap)
+      if read_file("work/candidate.txt") is not none { damage_candidate(damage, asked) }
+      is_intact = main_host().run_function(() => {
+        (file_details.open_regular_file("work/candidate.txt").read_all() == asked) catch _ { false }
+      })
+
+      process.type_text(verdict.name[..1])
+      scenarios.wait(500ms)
+      model.judge(verdict)
+      expect screen(process).contains(warning(at + 1)) == not is_intact
+      expect screen(process).contains("was changed") == not is_intact
+      expect read_file_bytes("work/candidate.txt") == model.candidate()
+      expect read_file_bytes("work/smallest.txt") == model.history.text.bytes
+    }
+
     quit(process)
   })
 }

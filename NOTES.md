@@ -6,8 +6,6 @@
 - **Is a verdict that was taken back still "judged"?** Here it isn't, so that its candidate can be
   asked about again. Otherwise a wrong key could never be corrected.
 - **Should the first trial confirm that the original crashes?** Here the tester's word is taken.
-- **Should a verdict be refused if the candidate file has changed?** Here it's taken. So if a program
-  rewrites its input and the tester runs it twice, the verdict is about other text, with no warning.
 - **Should an undo keep a protected passage in one piece?** Here it needn't. Cut the x from "BOxOM",
   protect "BOOM" and undo, and the x is back in the middle, unprotected.
 - **Is a renamed original the same one?** Here it is, if the contents and `--work` are. With another
@@ -50,8 +48,12 @@
 - Both have the original's nine permission bits, as they were when the reducer started, plus read and
   write for the owner, less the umask. Any save replaces a file that has others, so a resume does it
   before the first trial is shown. session.json has none of the text, and has the usual permissions.
-- If something else changes or deletes the candidate file, the verdict is still taken, since a program
-  under test may do that to its input. The next save puts the files right.
+- A verdict is taken even if the file that the screen names is missing, can't be read, is a link or
+  has other bytes, since a program under test may do that to its input. The next screen then warns,
+  with that trial's number. Like any notice, the warning isn't saved, and goes at the next verdict,
+  undo or steering key, even one that was typed ahead.
+- Every save puts the files right. So a change isn't warned of if a save comes before the verdict, as
+  one does after protecting or aiming.
 - Keys that arrive together are taken in order, each after the save for the one before. A verdict
   that's refused because a save failed isn't kept for later.
 - Each repeat of a held key is a verdict, since it can't be told from typing ahead.

@@ -140,8 +140,9 @@ fn App.record(edit self, verdict: Verdict) {
   if verdict is :same_crash { @follow_text_change() }
 }
 
-// Takes the tester's verdict.
-pub fn App.judge(edit self, verdict: Verdict) {
+// Takes the tester's verdict, even if the file no longer has the candidate, since the program under
+// test may rewrite its input.
+pub fn App.judge(edit self, verdict: Verdict, is_file_intact: Bool) {
   // No verdict is taken on a candidate that hasn't been written.
   claim if old @mode is not :real(Files { saving: :done(_), .. }) { @reduction == old @reduction }
 
@@ -153,10 +154,17 @@ pub fn App.judge(edit self, verdict: Verdict) {
       and trial.candidate == history.fingerprint(written)
   }
 
+  // A verdict that's taken leaves a notice just if its file had changed.
+  claim if @reduction != old @reduction { @notice.is_empty() == is_file_intact }
+
   :real(files) = @mode else return
   if @reduction.question is none { return }
   if files.saving is :done(_) {
     @record(verdict)
+    if not is_file_intact {
+      trial = @reduction.history.trials.size
+      @notice = "Trial {trial}'s file was changed. If you ran it after that, press u and try again."
+    }
   } else {
     @notice = "There's no candidate file to judge yet."
   }

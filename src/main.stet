@@ -91,7 +91,7 @@ fn reduce_file(file: cli.File, chosen_folder: cli.File?) -> ui.Ending {
 
   var app = App.new(name, :real(Files { paths: work.paths(), saving: :done(receipt) }), reduction)
   ending = run_on_screen((edit provider) => with ui.View = edit provider {
-    view.show(edit app)
+    view.show(edit app, shown => work.has_candidate(shown))
     keep_saved(edit app, edit work)
   })
 
@@ -107,7 +107,7 @@ fn practice_with(parser: Parser, seed: u64) -> ui.Ending {
   reduction = Reduction.new(parser.make_input(seed).into_bytes())
   var app =
     App.new("{parser.name} practice, seed {seed}", :practice(Practice.new(parser)), reduction)
-  run_on_screen((edit provider) => with ui.View = edit provider { view.show(edit app) })
+  run_on_screen((edit provider) => with ui.View = edit provider { view.show(edit app, _ => false) })
 }
 
 fn main() -> u8 {

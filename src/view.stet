@@ -4,6 +4,7 @@ import extra/tui { Key, Run }
 import ./app { App }
 import ./cursor { Move }
 import ./overview
+import ./reduction { Reduction }
 import ./status
 import ./styles
 import ./text_pane
@@ -30,7 +31,8 @@ const help = """
 
 // This runs again after every key or timer, so change the state only inside a handler, such as
 // `if ui.is_pressed(…)` or `if ui.every(…)`.
-pub fn show(edit app: App) {
+// At each verdict, `has_candidate` says whether the tester's file is as it was written.
+pub fn show(edit app: App, has_candidate: fn(Reduction) -> Bool) {
   status.show_heading(app)
   overview.show(app)
   match app.page {
@@ -44,7 +46,11 @@ pub fn show(edit app: App) {
   show_keys(app)
 
   if app.reduction.question is not none {
-    if app.mode is :practice(_) { handle_timer(edit app) } else { handle_verdicts(edit app) }
+    if app.mode is :practice(_) {
+      handle_timer(edit app)
+    } else {
+      handle_verdicts(edit app, has_candidate)
+    }
   }
 
   if ui.is_pressed(:char('u')) { app.take_back() }
@@ -90,10 +96,10 @@ fn show_keys(app: App) {
   }
 }
 
-fn handle_verdicts(edit app: App) {
-  if ui.is_pressed(:char('s')) { app.judge(:same_crash) }
-  if ui.is_pressed(:char('d')) { app.judge(:different_failure) }
-  if ui.is_pressed(:char('p')) { app.judge(:pass) }
+fn handle_verdicts(edit app: App, has_candidate: fn(Reduction) -> Bool) {
+  if ui.is_pressed(:char('s')) { app.judge(:same_crash, has_candidate(app.reduction)) }
+  if ui.is_pressed(:char('d')) { app.judge(:different_failure, has_candidate(app.reduction)) }
+  if ui.is_pressed(:char('p')) { app.judge(:pass, has_candidate(app.reduction)) }
 }
 
 fn handle_timer(edit app: App) {

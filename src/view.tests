@@ -4,7 +4,6 @@ import ./app { Files }
 import ./characters
 import ./parsers/parser { Parser }
 import ./practice { Practice }
-import ./reduction { Reduction }
 import ./work_folder { Paths }
 
 type Screen { app: App, session: ui.Session }
@@ -22,7 +21,7 @@ fn Screen.press(edit self, keys: Str) -> Frame {
   @session.send_keys(keys, uses_alt: false)
   @session.render((edit provider) => with ui.View = edit provider {
     @app.set_saving(:done(work_folder.pretend_to_save(@app.reduction)))
-    show(edit @app)
+    show(edit @app, _ => true)
   })
 }
 

@@ -157,13 +157,34 @@ fn WorkFolder.new_mode(self, name: Str) -> Int {
   })
 }
 
-// This looks at the file, since the program under test may have changed or removed it.
-fn WorkFolder.is_up_to_date(self, name: Str, bytes: [u8]) -> Bool {
-  contents = @folder.read(name) catch io.Error { reason: :missing | :link | :denied, .. } {
-    return false
+// This reads the file, since the program under test may have changed or removed it. One that can't
+// be read, for whatever reason, counts as changed.
+fn holds(folder: io.Folder, name: Str, bytes: [u8]) -> Bool {
+  contents = folder.read(name, max_bytes: bytes.size) catch _ { return false }
+  contents == bytes
+}
+
+// Returns whether the file that the tester was told to try has just this reduction's candidate.
+pub fn WorkFolder.has_candidate(self, reduction: Reduction) -> Bool {
+  // The tester goes by the path, which may no longer lead to the folder that's open.
+  claim before io.Folder.read(folder, _) {
+    any io.Folder.open_to_read(path) returned opened {
+      identical(path, @path) and identical(opened, folder)
+    }
   }
 
-  contents == bytes and file_details.metadata_in(@folder, name)?.mode == @new_mode(name)
+  claim if result {
+    any io.Folder.read(_, name) returned bytes {
+      name == @candidate and reduction.candidate() == bytes
+    }
+  }
+
+  folder = io.Folder.open_to_read(@path) catch _ { return false }
+  reduction.candidate() is some(bytes) and holds(folder, @candidate, bytes)
+}
+
+fn WorkFolder.is_up_to_date(self, name: Str, bytes: [u8]) -> Bool {
+  holds(@folder, name, bytes) and file_details.metadata_in(@folder, name)?.mode == @new_mode(name)
 }
 
 // Replaces the file by a new one, which has its permissions before it has any of the text.

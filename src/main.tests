@@ -765,3 +765,50 @@ test "every verdict is taken, with a warning just if the named file isn't the ca
     quit(process)
   })
 }
+
+fn files_in(folder: Path) -> List<(Text, List<u8>)> {
+  main_host()
+    .run_function(
+      () => {
+        io.list_names(folder).map(name => (copy name, io.read("{folder}/{name}")))
+      } catch e {
+        panic("{e}")
+      }
+    )
+}
+
+// Runs a copy of the original under this name, which the folder w has to refuse.
+fn expect_other_extension(name: Str, reason: Str) {
+  write_file(name, original)
+  before = files_in("w")
+  expect_refusal("{name} --work w", reason)
+  expect files_in("w") == before
+}
+
+test "the same contents under another extension are refused" with scenarios {
+  with_crash_file(() => {
+    first = open("crash.txt --work w", "Trial 1")
+    press(first, "p", "Trial 2")
+    quit(first)
+    write_file("w/smallest.json", "mine")
+    for name in ["c.json", "c.TXT", "c"] { expect_other_extension(name, ".txt") }
+
+    write_file("d.txt", original)
+    quit(open("d.txt --work w", "Trial 2"))
+  })
+}
+
+// The built program wrote this after one pass, when sessions didn't have an extension.
+const older_session = `{"original_sha256":"abd786913678887c36ef45ff0b643dda3a19dc7c8dc1698e929abc90d478016f","answers":[{"cut":{"start":0,"end":8},"verdict":"pass","sweep":{"grain":{"unit":"line","count":2},"at":0,"is_recheck":false}}],"protected":[],"question":{"start":8,"end":18},"sweep":{"grain":{"unit":"line","count":2},"at":8,"is_recheck":false}}`
+
+test "older work resumes under any extension, and is then for that one" with scenarios {
+  (resumed_as, reason) = each(("c.txt", ".txt"), ("c.csv", ".csv"), ("c", "no extension"))
+  with_crash_file(() => {
+    write_file("w/session.json", older_session)
+    write_file("w/candidate.txt", "one\ntwo\n")
+    write_file("w/smallest.txt", original)
+    write_file(resumed_as, original)
+    quit(open("{resumed_as} --work w", "Trial 2"))
+    expect_other_extension("c.json", reason)
+  })
+}

@@ -812,3 +812,39 @@ test "older work resumes under any extension, and is then for that one" with sce
     expect_other_extension("c.json", reason)
   })
 }
+
+const names_and_extensions: [(Str, Str)] = [
+  ("c.txt", ".txt"),
+  ("d.json.txt", ".txt"),
+  ("c.TXT", ".TXT"),
+  ("c.tx", ".tx"),
+  ("c.txt.json", ".json"),
+  ("c.é", ".é"),
+  ("c.", "."),
+  ("c", ""),
+  (".txt", ""),
+  ("in.txt/c", ""),
+]
+
+test "of any two names, the second resumes the work just if it has the same extension"
+    with scenarios {
+  (first, extension) = names_and_extensions[each(0..names_and_extensions.size)]
+  with_crash_file(() => {
+    write_file(first, original)
+    process = open("{first} --work w", "Trial 1")
+    press(process, "p", "Trial 2")
+    quit(process)
+
+    before = files_in("w")
+    for (second, other) in names_and_extensions {
+      if other == extension {
+        write_file(second, original)
+        quit(open("{second} --work w", "Trial 2"))
+      } else {
+        expect_other_extension(second, if extension == "" { "no extension" } else { extension })
+      }
+
+      expect files_in("w") == before
+    }
+  })
+}

@@ -8,9 +8,6 @@
 - **Should the first trial confirm that the original crashes?** Here the tester's word is taken.
 - **Should an undo keep a protected passage in one piece?** Here it needn't. Cut the x from "BOxOM",
   protect "BOOM" and undo, and the x is back in the middle, unprotected.
-- **Is a renamed original the same one?** Here it is, if the contents and `--work` are. With another
-  extension it keeps verdicts that may depend on the old one, leaves the old candidate behind, and
-  overwrites any candidate or smallest file that has the new one. It could be refused instead.
 - **Should the copies have the original's group too?** Here they get just its nine permission bits,
   and the group of any new file. If the original is 0640 for another group, or has an ACL, then the
   group's bits apply to other people.
@@ -62,7 +59,11 @@
 - If a save fails, the screen says so and it's tried again each second. If it still fails at the
   end, the exit code is 1.
 - A work folder is refused, and left as it is, if another reducer is using it, if its session is
-  damaged or is for other contents, or if it has a candidate or a smallest file but no session.
+  damaged or is for other contents or another extension, or if it has a candidate or a smallest file
+  but no session. The message gives the extension that the work was for, or says that it had none.
+- Extensions are compared exactly, and the rest of the name doesn't count. An extension runs from the
+  name's last dot, unless that's its first character.
+- A session that was saved without an extension resumes under any, and from then on is for that one.
 - If the work folder is moved, deleted or replaced during a run, the next save makes it again, or
   takes over an up-to-date copy. Quitting saves too, but being killed doesn't. A folder that has
   another session, even an older one, is left as it is, and saves fail until it's gone.

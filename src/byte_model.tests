@@ -109,7 +109,8 @@ fn take_step(edit reduction: Reduction, edit model: Model, step: Step) {
     :aim(from, to) => reduction.aim(model.some_passage(from, to)) catch _ {}
     :resume => {
       asked = reduction.question
-      reduction = session.decode(session.encode(reduction), model.cells.map(cell => cell.byte))
+      reduction =
+        session.decode(session.encode(reduction, ""), model.cells.map(cell => cell.byte), "")
       expect reduction.question == asked
     }
   }

@@ -75,7 +75,7 @@ fn explain<T: Owned>(folder: Path, action: fn() -> T fails io.Error | work_folde
     fail match e {
       io.Error(reason) => Failure { message: "can't use {reason}" }
       work_folder.Refusal(refusal) => Failure {
-        message: "{folder} {refusal.message}. Choose another folder with --work.",
+        message: "{folder} {refusal.message()}. Choose another folder with --work.",
       }
     }
   }

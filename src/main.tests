@@ -389,7 +389,7 @@ test "whatever befalls the folder, the named files are this trial's or nothing i
       press(process, "", if model.question is none { "is work/smallest" } else { "Try work/" })
       expect read_file_bytes("work/candidate.txt") == model.candidate()
       expect read_file_bytes("work/smallest.txt") == model.history.text.bytes
-      expect read_file("work/session.json") == session.encode(model)
+      expect read_file("work/session.json") == session.encode(model, ".txt")
     }
 
     quit(process)
@@ -402,7 +402,8 @@ test "a session that the built program wrote is resumed, and its files are made 
     write_file("work/session.json", session.sample)
     result = run_command("crash.txt --work work")
     expect result.stderr.contains("can't use the terminal")
-    expect read_file_bytes("work/session.json") == session.sample
+    with_extension = session.sample.replace(`"answers"`, `"extension":".txt","answers"`)
+    expect read_file_bytes("work/session.json") == with_extension
     expect read_file("work/smallest.txt") == "one\ntwo\nBOOM\n"
     expect read_file("work/candidate.txt") == "e\ntwo\nBOOM\n"
   })

@@ -13,6 +13,8 @@ pub data Answer { cut: Span, verdict: Verdict, sweep: Sweep }
 // `protected` and `question` are spans of the text that the answers leave.
 pub data Session {
   original_sha256: Text,
+  // With its dot, or empty if the original has none. Older sessions don't say, and suit any.
+  extension: Text? = none,
   answers: List<Answer>,
   protected: List<Span>,
   question: Span?,
@@ -21,7 +23,7 @@ pub data Session {
 
 Session is Json { is_saved = true }
 
-pub type Unusable = damaged | other_original
+pub type Unusable = damaged | other_original | other_extension(Text)
 
 // These answers are those trials, in the same order.
 pub spec fn are_answers(answers: [Answer], trials: [Trial], sweeps: [Sweep]) -> Bool {
@@ -43,7 +45,7 @@ pub spec fn Session.describes(self, reduction: Reduction, original: [u8]) -> Boo
 
 fn hex_digest(original: [u8]) -> Text { codec.hex(fingerprint(original).sha256) }
 
-pub fn encode(reduction: Reduction) -> Text {
+pub fn encode(reduction: Reduction, extension: Str) -> Text {
   history = reduction.history
   answers = List.filled_by(history.trials.size, at => {
     trial = history.trials[at]
@@ -52,6 +54,7 @@ pub fn encode(reduction: Reduction) -> Text {
 
   json.encode(Session {
     original_sha256: hex_digest(history.original),
+    extension,
     answers,
     protected: history.text.passages(),
     question: reduction.question,
@@ -59,11 +62,12 @@ pub fn encode(reduction: Reduction) -> Text {
   })
 }
 
-pub fn decode(saved: [u8], take original: List<u8>) -> Reduction {
+pub fn decode(saved: [u8], take original: List<u8>, extension: Str) -> Reduction {
   // A session is resumed only on the original that it names, and with just what it says.
   claim if succeeds {
     json.decode_saved<Session>(saved) returns session
       and session.original_sha256 == codec.hex(sha256.sha256(original))
+      and (session.extension is none or session.extension == extension)
       and result.history.original == original
       and are_answers(session.answers, result.history.trials, result.earlier_sweeps)
       and result.history.text.is_protected_by(session.protected)
@@ -71,10 +75,24 @@ pub fn decode(saved: [u8], take original: List<u8>) -> Reduction {
 
   session = json.decode_saved<Session>(saved) catch _ { fail Unusable.damaged }
   if session.original_sha256 != hex_digest(original) { fail Unusable.other_original }
+  if session.extension is some(recorded) and recorded != extension {
+    fail Unusable.other_extension(recorded)
+  }
+
   Reduction.resume(original, session) else fail Unusable.damaged
 }
 
 // Whatever is saved can be resumed on the same original, and is then exactly as it was.
-pub proof fn resumes_exactly(reduction: Reduction) {
-  claim decode(encode(reduction), reduction.history.original) == reduction
+pub proof fn resumes_exactly(reduction: Reduction, extension: Text) {
+  claim decode(encode(reduction, extension), reduction.history.original, extension) == reduction
+}
+
+// Verdicts that are saved for one extension are never used for another.
+pub proof fn keeps_to_its_extension(reduction: Reduction, extension: Text, other: Text) {
+  require other != extension
+  claim decode(
+    encode(reduction, extension),
+    reduction.history.original,
+    other,
+  ) fails Unusable.other_extension(_)
 }

@@ -19,7 +19,7 @@ test "a session resumes exactly where it was" (steps: List<Step>) {
     }
   }
 
-  expect decode(encode(reduction), copy original.bytes) == reduction
+  expect decode(encode(reduction, ".txt"), copy original.bytes, ".txt") == reduction
 }
 
 fn saved_after_two_trials() -> Text {
@@ -27,11 +27,11 @@ fn saved_after_two_trials() -> Text {
   reduction.judge(:pass)
   reduction.judge(:pass)
   reduction.set_protected(Span { start: 12, end: 13 }, true)
-  encode(reduction)
+  encode(reduction, ".txt")
 }
 
 test "a session is only for its own original" {
-  expect decode(saved_after_two_trials(), copy "another".bytes) fails :other_original
+  expect decode(saved_after_two_trials(), copy "another".bytes, ".txt") fails :other_original
 }
 
 test "a damaged session is refused" {
@@ -41,14 +41,18 @@ test "a damaged session is refused" {
     (`"start":11,"end":21`, `"start":0,"end":11`),  // A candidate with two verdicts
     (`"end":13`, `"end":99`),                       // A passage that passes the end
   )
-  expect decode(saved_after_two_trials().replace(good, bad), copy original.bytes) fails :damaged
+  expect decode(
+    saved_after_two_trials().replace(good, bad),
+    copy original.bytes,
+    ".txt",
+  ) fails :damaged
 }
 
 test "a session that wrongly says it's finished isn't believed" {
   var session = json.decode<Session>(saved_after_two_trials())
   session.question = none
   session.sweep.at = 99
-  expect decode(json.encode(session), copy original.bytes).question is not none
+  expect decode(json.encode(session), copy original.bytes, ".txt").question is not none
 }
 
 // The built program wrote this for `four_lines`, after each kind of verdict, a keep and an aim.
@@ -64,7 +68,7 @@ test "a session with any one number changed is refused, or can be undone and fin
   number = each("-1", "0", "1", "3", "18", "19", "72057594037927936", "9223372036854775807")
   changed = concat([sample[..start], number, sample[end..]])
 
-  var reduction = decode(changed, copy four_lines.bytes) catch :damaged { return }
+  var reduction = decode(changed, copy four_lines.bytes, ".txt") catch :damaged { return }
   kept = reduction.history.text.is_protected.count(mark => mark)
   for _ in 0..each(0..=4) { _ = reduction.take_back() }
   while reduction.question is not none { reduction.judge(:same_crash) }

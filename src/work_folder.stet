@@ -10,17 +10,30 @@ import ./session
 
 const session_name = "session.json"
 
-pub table Refusal | message: LogLine {
-  holds_original  | "has the original in it, which could be overwritten"
-  in_use          | "is in use by another reducer"
-  other_files     | "has a candidate or a smallest file that's from no session"
-  other_original  | "has a session for another file, or for this one before it changed"
-  damaged         | "has a damaged session"
-  replaced        | "has been replaced by one that has another session"
+pub type Refusal =
+  | holds_original
+  | in_use
+  | other_files
+  | other_original
+  | other_extension(Text)
+  | damaged
+  | replaced
+
+pub fn Refusal.message(self) -> LogLine {
+  match self {
+    :holds_original => "has the original in it, which could be overwritten"
+    :in_use => "is in use by another reducer"
+    :other_files => "has a candidate or a smallest file that's from no session"
+    :other_original => "has a session for another file, or for this one before it changed"
+    :other_extension("") => "has a session for a file with no extension"
+    :other_extension(recorded) => "has a session for a file with the extension {recorded}"
+    :damaged => "has a damaged session"
+    :replaced => "has been replaced by one that has another session"
+  }
 }
 
 Refusal is Shown {
-  fn text(self) -> LogLine { "the work folder {@message}" }
+  fn text(self) -> LogLine { "the work folder {@message()}" }
 }
 
 // Where the tester finds the files.
@@ -33,12 +46,15 @@ pub type WorkFolder {
   original_mode: Int,
   folder: io.Folder,
   _lock: io.Lock,
+  extension: Text,
   candidate: Text,
   smallest: Text,
   // Tells a copy of this folder from one that has another session.
   last_saved: Text? = none,
 }
-  claim every method { @original_mode == old @original_mode }
+  claim every method {
+    @original_mode == old @original_mode and @extension == old @extension
+  }
 
 // Shows that the files were brought up to date for this reduction. No other module can make one.
 pub type Receipt { pub readonly reduction: ProofOnly<Reduction> }
@@ -85,6 +101,7 @@ pub fn WorkFolder.open(path: Path, original: Path, file_name: Str) -> WorkFolder
     original_mode: details.mode,
     folder,
     _lock: lock,
+    extension: extension(file_name),
     candidate: "candidate{extension(file_name)}",
     smallest: "smallest{extension(file_name)}",
   }
@@ -110,7 +127,7 @@ pub fn WorkFolder.load(self, take original: List<u8>) -> Reduction {
   // A session that's there is resumed or refused. Starting afresh would save over its verdicts.
   claim if succeeds {
     (any io.Folder.read(_, name) returned saved {
-      name == session_name and session.decode(saved, original) == result
+      name == session_name and session.decode(saved, original, @extension) == result
     })
       or (any io.Folder.read(_, name) failed io.Error { reason: :missing, .. } {
         name == session_name
@@ -118,10 +135,11 @@ pub fn WorkFolder.load(self, take original: List<u8>) -> Reduction {
   }
 
   saved = @session_in(@folder) else return Reduction.new(original)
-  session.decode(saved, original) catch unusable {
+  session.decode(saved, original, @extension) catch unusable {
     fail match unusable {
       :damaged => Refusal.damaged
       :other_original => Refusal.other_original
+      :other_extension(recorded) => Refusal.other_extension(recorded)
     }
   }
 }
@@ -249,7 +267,7 @@ pub fn WorkFolder.save(edit self, reduction: Reduction) -> Receipt {
 
   // This call keeps the permissions of the file that it replaces, so it's never given the text.
   claim before io.Folder.save(_, name, bytes, _, durable) {
-    durable and name == session_name and bytes == session.encode(reduction).bytes
+    durable and name == session_name and bytes == session.encode(reduction, old @extension).bytes
   }
 
   // No copy is made with a permission for the group or for others that the original lacks, and none
@@ -288,7 +306,7 @@ pub fn WorkFolder.save(edit self, reduction: Reduction) -> Receipt {
   is_current = candidate is some(bytes) and @is_up_to_date(@candidate, bytes)
   if not is_current { @folder.remove(@candidate) }
 
-  encoded = session.encode(reduction)
+  encoded = session.encode(reduction, @extension)
   @folder.save(session_name, encoded)
   @last_saved = encoded
 

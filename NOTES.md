@@ -1,13 +1,6 @@
 # Notes
 
 ## Open questions
-- **What is a "piece"?** Here it's a line or a character. Protected text splits a line, and each
-  unprotected part is then a piece. Bigger blocks are tried on the way down, but not again at the end.
-- **Is a verdict that was taken back still "judged"?** Here it isn't, so that its candidate can be
-  asked about again. Otherwise a wrong key could never be corrected.
-- **Should the first trial confirm that the original crashes?** Here the tester's word is taken.
-- **Should an undo keep a protected passage in one piece?** Here it needn't. Cut the x from "BOxOM",
-  protect "BOOM" and undo, and the x is back in the middle, unprotected.
 - **Should the copies have the original's group too?** Here they get just its nine permission bits,
   and the group of any new file. If the original is 0640 for another group, or has an ACL, then the
   group's bits apply to other people.
@@ -26,6 +19,10 @@
    lacks.
 
 ## Other rules
+- A piece is a line or a character. Protected text splits a line, and each unprotected part is then a
+  piece. Bigger blocks are tried on the way down, but not again at the end.
+- The original is trusted to crash, so no trial confirms it.
+- A verdict that's taken back no longer counts as judged, and may be asked for again.
 - The input needn't be valid UTF-8. A byte that's no part of a character counts as one, and is
   shown as `\xff`. Characters that can't be seen are spelled out too.
 - A cut can join stray bytes into a character. Each byte keeps its own protection, and each

@@ -61,6 +61,7 @@
 - Extensions are compared exactly, and the rest of the name doesn't count. An extension runs from the
   name's last dot, unless that's its first character.
 - A session that was saved without an extension resumes under any, and from then on is for that one.
+  Files that it had under another extension stay as they are, permissions and all.
 - If the work folder is moved, deleted or replaced during a run, the next save makes it again, or
   takes over an up-to-date copy. Quitting saves too, but being killed doesn't. A folder that has
   another session, even an older one, is left as it is, and saves fail until it's gone.

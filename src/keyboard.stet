@@ -29,6 +29,7 @@ fn respell_alt_letters(bytes: [u8]) -> List<u8> {
   respelled
 }
 
+// Goes between term_ui and the terminal, and passes all else on as it is.
 pub data WithAltLetters {}
 
 pub WithAltLetters is ScreenIo {

@@ -107,6 +107,8 @@ fn practice_with(parser: Parser, seed: u64) -> ui.Ending {
   reduction = Reduction.new(parser.make_input(seed).into_bytes())
   var app =
     App.new("{parser.name} practice, seed {seed}", :practice(Practice.new(parser)), reduction)
+
+  // Practice has no candidate file, and its verdict keys are off.
   run_on_screen((edit provider) => with ui.View = edit provider { view.show(edit app, _ => false) })
 }
 

@@ -543,7 +543,8 @@ test "whatever their permissions were, the copies get those that the original ha
         }
       }
 
-      // Protecting a line and setting it free leads to a save, even if the key does nothing.
+      // Protecting a line and setting it free leads to a save, even if the key does nothing. That
+      // needs some text to be left.
       process.type_text("{key.typed}vkvk")
       scenarios.wait(500ms)
       if read_file(smallest) == "" { break }

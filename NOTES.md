@@ -1,15 +1,13 @@
 # Notes
 
 ## Open questions
-- **Should the copies have the original's group too?** Here they get just its nine permission bits,
-  and the group of any new file. If the original is 0640 for another group, or has an ACL, then the
-  group's bits apply to other people.
+None.
 
 ## Rules that must always hold
 1. A cut is kept only if I said that the same crash came back.
 2. I'm never asked about a candidate that I've already judged.
 3. It says "finished" only when every unprotected line and character has been tried for removal from
-   the final text.
+   the final text, and with `--nested` so has each item whose cut has no protected text.
 4. What I protect survives every cut.
 5. My original is never changed, in its contents or its permissions.
 6. The reducer has written this trial's candidate file before it takes my verdict on it, also when
@@ -17,6 +15,7 @@
 7. Quitting, or being killed, loses no verdict that the screen has shown, unless it said "Not saved".
 8. No copy of my text is ever written with a permission for the group or for others that my original
    lacks.
+9. A cut by nesting takes both brackets of a pair or neither, and all of a string or none of it.
 
 ## Other rules
 - A piece is a line or a character. Protected text splits a line, and each unprotected part is then a
@@ -28,13 +27,32 @@
 - A cut can join stray bytes into a character. Each byte keeps its own protection, and each
   unprotected part is a piece. A character is drawn as protected, or as cut, if any of its bytes is,
   and the question says when its cut splits one. The cursor always takes a whole character.
-- A cut is one unbroken stretch. A block or an aimed cut stops at protected text.
+- A cut is one unbroken stretch. A block, or an aim at a line or an ordinary selection, stops at
+  protected text. A cut by nesting is never shortened: it's passed over, or its aim is refused.
+- Nesting is read from the current text, from its start. A string runs from `"` to the next `"` on its
+  line, and in it a backslash escapes any character but a line feed. Outside strings, a closing
+  bracket pairs with the latest one that's still open, if that's its kind. A quote or a bracket that
+  gets no partner is plain text.
+- The whole text is a list, whose items end after each line feed. The inside of each pair is a list,
+  whose items end after each comma or semicolon. Separators in a list's strings or inner pairs don't
+  count. Anything after the last separator is an item too, even white space.
+- A cut by nesting takes its items with their separators. If it takes a list's last item and doesn't
+  end in a comma, it also takes a comma that's just before it.
+- With `--nested`, lists are cut in the order in which they begin, before any ordinary cut. A pair's
+  whole inside comes first. Then runs of items halve down to single items, as blocks of lines do.
 - The empty text is a candidate like any other.
-- After single characters, lines and characters are rechecked until none is left untried.
+- After single characters, lines and characters are rechecked until none is left untried. With
+  `--nested` single items are too, ahead of them, and the heading then says "rechecking items".
 - Protecting leaves the trial as it is, unless its cut is in the way. After text is set free, the
-  cuts start big again, also if verdicts are then taken back.
-- After an aimed cut, the ordinary cuts go on where they were. An aim is refused if its candidate
-  has a verdict.
+  cuts start big again, with nesting if that's on, also if verdicts are then taken back.
+- The command line decides whether work goes on with nesting. If that differs from last time, the
+  verdicts, the protection and a waiting trial stay, and the cuts start big again in the same way. So
+  finished work may have more trials, whichever way it changed.
+- After an aimed cut, the other cuts go on where they were. An aim is refused if its candidate has a
+  verdict. The heading names the cuts that are under way, even while an aimed or waiting trial is shown.
+- `i` selects the innermost item that has the cursor's character, less its separator unless that's all
+  it is. A pair's brackets belong to the item around them. The cursor goes to the selection's last
+  character, so moving it makes an ordinary selection from the item's start.
 - An undo takes back only a verdict. Protection stays as it is, and what comes back is unprotected,
   even in the middle of a passage that was protected since.
 - The candidate and the smallest file have the original's extension. There's no candidate file once

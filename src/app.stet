@@ -4,6 +4,7 @@ import ./cursor { Move }
 import ./document { Document, Span }
 import ./history { Verdict }
 import ./layout { Layout }
+import ./nesting { Item, Nesting }
 import ./practice { Practice, TimerChange }
 import ./reduction { Reduction }
 import ./work_folder { Paths, Receipt }
@@ -35,6 +36,8 @@ pub type App {
   moved_cursor: Size? = none,
   // Where the selection was begun.
   anchor: Size? = none,
+  // The item that the selection is, until the cursor moves.
+  item: Item? = none,
   // The answer to the last key, if it needs one.
   pub readonly notice: Text = "",
 }
@@ -128,7 +131,7 @@ fn App.pause(edit self) { @change_timer(:pause) }
 
 pub fn App.return_to_cut(edit self) {
   @notice.clear()
-  (@moved_cursor, @anchor) = (none, none)
+  (@moved_cursor, @anchor, @item) = (none, none, none)
 }
 
 fn App.record(edit self, verdict: Verdict) {
@@ -195,6 +198,7 @@ pub fn App.move_cursor(edit self, move: Move) {
   @pause()
   @notice.clear()
   @moved_cursor = cursor.moved(@text().bytes, @layout, @cursor(), move)
+  @item = none
 }
 
 pub fn App.toggle_selection(edit self) {
@@ -202,6 +206,19 @@ pub fn App.toggle_selection(edit self) {
   @notice.clear()
   @moved_cursor = @cursor()
   @anchor = if @anchor is none and not @text().bytes.is_empty() { @cursor() } else { none }
+  @item = none
+}
+
+// Selects the innermost item at the cursor, or the one around the item that's selected.
+pub fn App.select_item(edit self) {
+  if @text().bytes.is_empty() { return }
+
+  @pause()
+  @notice.clear()
+  nesting = Nesting(@text().bytes)
+  item = if @item is some(inner) { nesting.item_around(inner) } else { nesting.item_at(@cursor()) }
+  last = characters.start_of(@text().bytes, item.body.end - 1)
+  (@moved_cursor, @anchor, @item) = (last, item.body.start, item)
 }
 
 // Returns what protecting or aiming applies to.
@@ -217,7 +234,7 @@ pub fn App.toggle_protection(edit self) {
 
   is_protecting = @text().first_unprotected(passage) is not none
   question = @reduction.question
-  (@moved_cursor, @anchor) = (@cursor(), none)
+  (@moved_cursor, @anchor, @item) = (@cursor(), none, none)
   @reduction.set_protected(passage, is_protecting)
   @mode.set_saving(:due)
   @passages = @text().passages()

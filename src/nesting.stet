@@ -82,3 +82,31 @@ pub fn Nesting.cut_of(self, list: Span, run: Span) -> Span {
     and @bytes[run.end - 1] != ','
   if takes_comma { Span { start: run.start - 1, end: run.end } } else { run }
 }
+
+// `body` is the item less its separator, unless that's all it is.
+pub data Item { list: Span, body: Span }
+
+// Returns the innermost item that has this byte.
+pub fn Nesting.item_at(self, at: Size) -> Item {
+  require at < @bytes.size
+
+  // Of the lists that have the byte, the innermost is the last to start.
+  for start in reverse 0..at + 1 {
+    list = @list_at(start) else continue
+    if not list.has(at) { continue }
+
+    bounds = @item_bounds(list)
+    next = bounds.partition_point(bound => bound <= at)
+    whole = Span { start: bounds[next - 1], end: bounds[next] }
+    drops_separator = whole.size() > 1 and separates(list, @bytes[whole.end - 1])
+    body = if drops_separator { Span { start: whole.start, end: whole.end - 1 } } else { whole }
+    return Item { list, body }
+  }
+
+  panic("the whole text is a list, which has every byte")
+}
+
+// Returns the item that has this one's brackets, or the same item if it's an outermost one.
+pub fn Nesting.item_around(self, item: Item) -> Item {
+  if item.list.start == 0 { item } else { @item_at(item.list.start - 1) }
+}

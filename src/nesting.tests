@@ -68,3 +68,19 @@ test "the items of every short text are the plain model's" {
     expect_agreement(concat(["(", text, ")"]))
   }
 }
+
+test "the items around a byte are the plain model's, from the inside out" (tokens: List<Token>) {
+  text = plain_nesting.spell(tokens.first_items(20))
+  (nesting, lists) = (Nesting(text), plain_nesting.lists(text))
+  for at in 0..text.size {
+    var item = nesting.item_at(at), last = item
+    for list in reverse lists {
+      plain = list.items.first_where(each => each.span.has(at)) else continue
+      dropped = if plain.has_separator and plain.span.size() > 1 { 1 } else { 0 }
+      expect item.body == Span { start: plain.span.start, end: plain.span.end - dropped }
+      (last, item) = (item, nesting.item_around(item))
+    }
+
+    expect item == last
+  }
+}

@@ -19,10 +19,10 @@ const help = """
 
   Arrows, Home, End, PgUp, PgDn, g (top) and G (bottom) move the cursor.
     v        starts a selection. Without one, k and a take the cursor's line
+    i        selects the item at the cursor, and then the item around that
     k        keeps it: protects it from every cut, or sets it free again
     a        aims the next cut at it
     Esc      goes back to the cut
-
     h        shows the history of trials
     q        quits. Start again on the same file to resume
 
@@ -85,6 +85,7 @@ fn show_keys(app: App) {
   if app.page is :text {
     legend([
       ("v", "select"),
+      ("i", "item"),
       ("k", "keep"),
       ("a", "aim"),
       ("h", "history"),
@@ -119,6 +120,7 @@ fn handle_timer(edit app: App) {
 
 fn handle_steering(edit app: App) {
   if ui.is_pressed(:char('v')) { app.toggle_selection() }
+  if ui.is_pressed(:char('i')) { app.select_item() }
   if ui.is_pressed(:char('k')) { app.toggle_protection() }
   if ui.is_pressed(:char('a')) { app.aim() }
   if ui.is_pressed(:escape) { app.return_to_cut() }

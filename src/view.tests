@@ -174,7 +174,7 @@ test "in practice the parser judges on a timer, and the tester doesn't" {
 
 test "steering pauses the practice" {
   var screen = open_practice(:csv)
-  expect screen.trials_after(each("u", "v", "k", "a", down), 4) == 0
+  expect screen.trials_after(each("u", "v", "i", "k", "a", down), 4) == 0
 }
 
 test "a line that's protected in practice outlasts the rest" {
@@ -207,4 +207,74 @@ test "the cursor takes a whole character, even if the cut starts inside it" {
   expect screen.app.text().is_protected == [true, true]
   _ = screen.press("vk")
   expect screen.app.text().is_protected == [false, false]
+}
+
+const object = `{"a":[1,2],"b":3}`
+const left = "\x1b[D"
+
+// Returns the keys that put the cursor on this character of the first row.
+fn go_to(column: Size) -> Text { "g" + right.repeat(column) }
+
+fn Screen.selected_after(edit self, keys: Str) -> Text? {
+  _ = @press(keys)
+  selection = try @app.selection()
+  @app.text().bytes[selection.start..selection.end].utf8_lossy()
+}
+
+test "i selects the innermost item, and then each one around it" {
+  var screen = open(object)
+  expect screen.selected_after("{go_to(8)}i") == "2"
+  expect screen.selected_after("i") == `"a":[1,2]`
+  expect screen.selected_after("i") == object and screen.selected_after("i") == object
+}
+
+test "an item is selected without its separator, unless that's all it is" {
+  (text, column, selected) = each(
+    ("[ab,c]", 3, "ab"),
+    ("[a,,c]", 3, ","),
+    ("[a,(b),c]", 3, "(b)"),
+    ("[a,(b),c]", 5, "(b)"),
+    (`[a,"b,c"]`, 5, `"b,c"`),
+    ("[a,bé]", 3, "bé"),
+    ("[a,b\n]", 3, "b\n"),
+    ("a,b,\nc", 0, "a,b,"),
+    ("\n\n", 0, "\n"),
+  )
+  var screen = open(text)
+  expect screen.selected_after("{go_to(column)}i") == selected
+}
+
+test "k protects just the selected item, and sets it free again" {
+  (keys, protected) = each(("iik", `"a":[1,2]`), ("iiiik", object))
+  var screen = open(object)
+  expect underlined_text(screen.press(go_to(8) + keys)) == protected
+  expect underlined_text(screen.press("ik")) == ""
+}
+
+test "moving the cursor makes an item an ordinary selection" {
+  var screen = open(object)
+  expect screen.selected_after("{go_to(8)}ii{left}") == `"a":[1,2`
+  expect screen.selected_after("i") == "2"
+}
+
+test "once the selection has ended, i starts again from the cursor" {
+  (key, selected) = each(("v", "b"), ("k", "b"), ("s", "[b]"), ("u", "a"))
+  var screen = open("a\n[b]")
+  expect screen.selected_after("G{left}i{key}") is none
+  expect screen.selected_after("i") == selected
+}
+
+test "i does nothing in an empty text" {
+  var screen = open("a")
+  before = screen.text_after("s")
+  expect screen.text_after("i") == before and screen.app.selection() is none
+}
+
+test "the legend and the whole help fit 80 by 24, even with a notice" {
+  var screen = open(four_lines)
+  expect screen.text_after("").lines().last()?.trim()
+    == "v select   i item   k keep   a aim   h history   ? help   q quit"
+  shown = screen.text_after("u?")
+  expect shown.contains("no verdict to take back") and shown.contains("selects the item")
+  expect help.lines().all(line => shown.contains(line))
 }

@@ -246,11 +246,14 @@ pub fn App.toggle_protection(edit self) {
 
 pub fn App.aim(edit self) {
   @pause()
-  passage = @passage()
+  passage = @item?.cut else @passage()
   question = @reduction.question
-  @reduction.aim(passage) catch refusal {
+  {
+    if @item is none { @reduction.aim(passage) } else { @reduction.aim_whole(passage) }
+  } catch refusal {
     @notice = match refusal {
       :all_protected => "There's nothing unprotected there to cut."
+      :has_protected => "This item's cut would take protected text."
       :already_judged => "The candidate that this cut would leave has already been judged."
     }
 

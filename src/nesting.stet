@@ -83,8 +83,8 @@ pub fn Nesting.cut_of(self, list: Span, run: Span) -> Span {
   if takes_comma { Span { start: run.start - 1, end: run.end } } else { run }
 }
 
-// `body` is the item less its separator, unless that's all it is.
-pub data Item { list: Span, body: Span }
+// `body` is the item less its separator, unless that's all it is, and `cut` is its cut by nesting.
+pub data Item { list: Span, body: Span, cut: Span }
 
 // Returns the innermost item that has this byte.
 pub fn Nesting.item_at(self, at: Size) -> Item {
@@ -100,7 +100,7 @@ pub fn Nesting.item_at(self, at: Size) -> Item {
     whole = Span { start: bounds[next - 1], end: bounds[next] }
     drops_separator = whole.size() > 1 and separates(list, @bytes[whole.end - 1])
     body = if drops_separator { Span { start: whole.start, end: whole.end - 1 } } else { whole }
-    return Item { list, body }
+    return Item { list, body, cut: @cut_of(list, whole) }
   }
 
   panic("the whole text is a list, which has every byte")

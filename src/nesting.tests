@@ -75,9 +75,11 @@ test "the items around a byte are the plain model's, from the inside out" (token
   for at in 0..text.size {
     var item = nesting.item_at(at), last = item
     for list in reverse lists {
-      plain = list.items.first_where(each => each.span.has(at)) else continue
+      place = list.items.find_where(each => each.span.has(at)) else continue
+      plain = list.items[place]
       dropped = if plain.has_separator and plain.span.size() > 1 { 1 } else { 0 }
       expect item.body == Span { start: plain.span.start, end: plain.span.end - dropped }
+      expect item.cut == list.cut(text, place, place)
       (last, item) = (item, nesting.item_around(item))
     }
 

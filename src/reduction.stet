@@ -200,7 +200,7 @@ pub fn Reduction.set_protected(edit self, passage: Span, is_protected: Bool) {
   @question = prefer(@question, @history, edit @sweep)
 }
 
-pub type AimRefusal = all_protected | already_judged
+pub type AimRefusal = all_protected | has_protected | already_judged
 
 // Asks next about cutting this passage, or its first unprotected stretch. The sweep waits.
 pub fn Reduction.aim(edit self, passage: Span) {
@@ -220,4 +220,15 @@ pub fn Reduction.aim(edit self, passage: Span) {
   cut = @history.text.first_unprotected(passage) else fail AimRefusal.all_protected
   if @history.is_judged(cut) { fail AimRefusal.already_judged }
   @question = cut
+}
+
+// Asks next about just this cut, which would break its nesting if it were shortened.
+pub fn Reduction.aim_whole(edit self, cut: Span) {
+  require cut.start < cut.end <= @history.text.bytes.size
+  claim @history == old @history
+  claim if fails { self == old self } else { @question == cut }
+  claim succeeds == (@history.text.allows(cut) and not @history.is_judged(cut))
+
+  if not @history.text.can_cut(cut) { fail AimRefusal.has_protected }
+  @aim(cut)
 }

@@ -278,3 +278,35 @@ test "the legend and the whole help fit 80 by 24, even with a notice" {
   expect shown.contains("no verdict to take back") and shown.contains("selects the item")
   expect help.lines().all(line => shown.contains(line))
 }
+
+fn Screen.candidate_after(edit self, keys: Str) -> Text? {
+  _ = @press(keys)
+  (try @app.reduction.candidate()).utf8_lossy()
+}
+
+test "a aims at the selected item, separator and all" {
+  (keys, candidate) = each(("ia", `{"a":[1],"b":3}`), ("iia", `{"b":3}`))
+  var screen = open(object)
+  expect screen.candidate_after(go_to(8) + keys) == candidate
+  expect screen.text_after("").contains("Aimed. The candidate has changed.")
+}
+
+test "an aim at an item is refused if its cut has protected text, even just the comma" {
+  (protected, keys) = each((6, "iia"), (7, "ia"))
+  var screen = open(object)
+  before = screen.candidate_after("{go_to(protected)}vk")
+  expect screen.candidate_after(go_to(8) + keys) == before
+  expect screen.text_after("").contains("This item's cut would take protected text.")
+}
+
+test "an aim at an item is refused if its candidate has a verdict" {
+  var screen = open(object)
+  before = screen.candidate_after("{go_to(8)}iap")
+  expect screen.candidate_after("{go_to(8)}ia") == before
+  expect screen.text_after("").contains("already been judged")
+}
+
+test "once the cursor has moved, a aims at just what's selected" {
+  var screen = open(object)
+  expect screen.candidate_after("{go_to(8)}i{right}{left}a") == `{"a":[1,],"b":3}`
+}

@@ -19,6 +19,11 @@ pub fn Span.size(self) -> Size { @end - @start }
 
 pub fn Span.has(self, at: Int) -> Bool { @start <= at < @end }
 
+// Returns where a position comes to be once this span is removed.
+pub fn Span.place_without(self, at: Size) -> Size {
+  if at > @start { max(at - @size(), @start) } else { at }
+}
+
 pub fn Document.new(take bytes: List<u8>) -> Document {
   claim result.bytes == bytes and not result.is_protected.has(true)
 

@@ -3,12 +3,15 @@ part proofs/reduction
 
 import ./document { Grain, Span, Unit, keeps_protected, restores, without }
 import ./history { History, Trial, Verdict, every_trial_is_true, is_trial_of }
+import ./item_sweep { ItemSweep }
 import ./pieces { is_free_part, is_whole }
 import ./session { Session, are_answers }
 import ./sweep { Sweep, are_tried }
 
 pub type Reduction {
   pub readonly history: History,
+  // Whether there are cuts by nesting, ahead of the ordinary ones.
+  pub readonly is_nested: Bool = false,
   // This is none when the reduction is finished.
   pub readonly question: Span?,
   pub readonly sweep: Sweep,
@@ -47,7 +50,7 @@ spec fn is_exhausted(history: History) -> Bool {
 fn recheck(unit: Unit) -> Sweep { Sweep { grain: Grain { unit, count: 1 }, is_recheck: true } }
 
 // Moves the sweep on to the next cut that has no verdict, and returns that cut.
-fn propose(history: History, edit sweep: Sweep) -> Span? {
+fn propose(history: History, is_nested: Bool, edit sweep: Sweep) -> Span? {
   claim if result is some(cut) { history.can_ask(cut) } else { is_exhausted(history) }
 
   // So a finished reduction is still finished when it's resumed.
@@ -61,7 +64,12 @@ fn propose(history: History, edit sweep: Sweep) -> Span? {
     sweep = sweep.narrower(history.text) else break
   }
 
-  // Whatever the sweeps did, only these two searches of the whole text can end the reduction.
+  // Whatever the sweeps did, only these searches of the whole text can end the reduction.
+  if is_nested {
+    sweep = Sweep { ..recheck(:line), items: ItemSweep {} }
+    if advance(history, edit sweep) is some(cut) { return cut }
+  }
+
   sweep = recheck(:line)
   if advance(history, edit sweep) is some(cut) { return cut }
   sweep = recheck(:character)
@@ -69,26 +77,32 @@ fn propose(history: History, edit sweep: Sweep) -> Span? {
 }
 
 fn advance(history: History, edit sweep: Sweep) -> Span? {
+  if edit sweep.items is some(items) { return items.advance(history, sweep.is_recheck) }
+
   cut = try sweep.next_cut(history)
   sweep.at = cut.start
   cut
 }
 
 // Returns the cut that's wanted if it can be asked about, and otherwise the sweep's next one.
-fn prefer(wanted: Span?, history: History, edit sweep: Sweep) -> Span? {
+fn prefer(wanted: Span?, history: History, is_nested: Bool, edit sweep: Sweep) -> Span? {
   claim if result is some(cut) { history.can_ask(cut) } else { is_exhausted(history) }
 
-  if wanted is some(cut) and history.can_ask(cut) { cut } else { propose(history, edit sweep) }
+  if wanted is some(cut) and history.can_ask(cut) {
+    cut
+  } else {
+    propose(history, is_nested, edit sweep)
+  }
 }
 
-pub fn Reduction.new(take original: List<u8>) -> Reduction {
+pub fn Reduction.new(take original: List<u8>, is_nested: Bool = false) -> Reduction {
   claim result.history.original == original and result.history.trials.is_empty()
   claim not result.history.text.is_protected.has(true)
 
   history = History.new(original)
-  var sweep = Sweep.first(history.text)
-  question = propose(history, edit sweep)
-  Reduction { history, question, sweep }
+  var sweep = Sweep.first(history.text, is_nested)
+  question = propose(history, is_nested, edit sweep)
+  Reduction { history, is_nested, question, sweep }
 }
 
 // Replays a saved session. Returns none if it has a step that this original doesn't allow.
@@ -131,7 +145,7 @@ pub fn Reduction.resume(take original: List<u8>, session: Session) -> Reduction?
   }
 
   var sweep = session.sweep
-  question = prefer(session.question, history, edit sweep)
+  question = prefer(session.question, history, false, edit sweep)
   Reduction { history, question, sweep, earlier_sweeps }
 }
 
@@ -159,7 +173,7 @@ pub fn Reduction.judge(edit self, verdict: Verdict) {
   @earlier_sweeps.push(@sweep)
   @history.record(cut, verdict)
   if verdict is :same_crash { @sweep.follow_removal(cut) }
-  @question = propose(@history, edit @sweep)
+  @question = propose(@history, @is_nested, edit @sweep)
 }
 
 // Forgets the last verdict, and asks its question again unless that text is now protected.
@@ -175,7 +189,7 @@ pub fn Reduction.take_back(edit self) -> Trial? {
 
   trial = try @history.take_back()
   @sweep = @earlier_sweeps.remove(@earlier_sweeps.size - 1)
-  @question = prefer(trial.cut, @history, edit @sweep)
+  @question = prefer(trial.cut, @history, @is_nested, edit @sweep)
   trial
 }
 
@@ -193,11 +207,11 @@ pub fn Reduction.set_protected(edit self, passage: Span, is_protected: Bool) {
   // What's been set free may be large, so the cuts start big again. It stays free after an undo, so
   // that goes for the sweeps which an undo returns to as well.
   if not is_protected {
-    @sweep = Sweep.first(@history.text)
+    @sweep = Sweep.first(@history.text, @is_nested)
     for edit earlier in @earlier_sweeps { earlier.restart(@sweep) }
   }
 
-  @question = prefer(@question, @history, edit @sweep)
+  @question = prefer(@question, @history, @is_nested, edit @sweep)
 }
 
 pub type AimRefusal = all_protected | has_protected | already_judged

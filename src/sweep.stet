@@ -2,14 +2,21 @@
 // size of the last one's: blocks of lines, single lines, runs of characters and single characters.
 import ./document { Count, Document, Grain, Span, Unit }
 import ./history { History }
+import ./item_sweep { ItemSweep }
 
 // `at` is how far the sweep has come. A cut that's kept can free a piece that was needed before,
 // so the last sweeps are rechecks, of single lines and characters only.
-pub data Sweep { grain: Grain, at: Size = 0, is_recheck: Bool = false }
+pub data Sweep {
+  grain: Grain,
+  at: Size = 0,
+  is_recheck: Bool = false,
+  // The cuts by nesting, while they last. Lines and characters wait for them.
+  items: ItemSweep? = none,
+}
 
 // Returns about half. It's a power of two, so each block is two whole blocks of the next sweep.
 // If the first of those goes, the second then needs no trial, since the whole block has had one.
-fn half_of(pieces: Size) -> Count {
+pub fn half_of(pieces: Size) -> Count {
   var half = 1
   while half * 4 <= pieces + 1 { half *= 2 }
   half
@@ -31,13 +38,18 @@ fn measure_lines(text: Document) -> (Size, Size) {
   (lines, longest)
 }
 
-pub fn Sweep.first(text: Document) -> Sweep {
+pub fn Sweep.first(text: Document, is_nested: Bool) -> Sweep {
   (lines, _) = measure_lines(text)
-  Sweep { grain: Grain { unit: :line, count: half_of(lines) } }
+  items = if is_nested { ItemSweep {} } else { none }
+  Sweep { grain: Grain { unit: :line, count: half_of(lines) }, items }
 }
 
 // Returns the sweep that follows this one, or none after single characters.
 pub fn Sweep.narrower(self, text: Document) -> Sweep? {
+  if @items is not none {
+    return if @is_recheck { Sweep { ..self, items: none } } else { Sweep.first(text, false) }
+  }
+
   grain = match @grain {
     Grain { unit: :character, count: 1 } => return none
     Grain { unit: :line, count: 1 } => {
@@ -47,17 +59,19 @@ pub fn Sweep.narrower(self, text: Document) -> Sweep? {
     Grain { unit, count } => Grain { unit, count: half_of(count) }
   }
 
-  Sweep { grain, is_recheck: @is_recheck }
+  Sweep { grain, is_recheck: @is_recheck, items: none }
 }
 
-// Goes back to `first`, unless the cuts are bigger than that and so have still to come to it.
+// Goes back to `first`, though blocks that are bigger than its own stay, as they'll come to it.
 pub fn Sweep.restart(edit self, first: Sweep) {
   if @grain.unit is :character or @grain.count <= first.grain.count { self = first }
+  @items = first.items
 }
 
 // Keeps the sweep's place when a cut is removed from the text.
 pub fn Sweep.follow_removal(edit self, cut: Span) {
-  if @at > cut.start { @at = max(@at - cut.size(), cut.start) }
+  @at = cut.place_without(@at)
+  if edit @items is some(items) { items.follow_removal(cut) }
 }
 
 // Every piece that starts before `end` has been tried for removal from the text as it is now.
@@ -69,7 +83,7 @@ pub spec fn are_tried(history: History, unit: Unit, end: Int) -> Bool {
 
 // Returns true if `cut` comes right after `previous` and holds the same bytes, so that they leave
 // the same candidate.
-fn repeats(bytes: [u8], previous: Span, cut: Span) -> Bool {
+pub fn repeats(bytes: [u8], previous: Span, cut: Span) -> Bool {
   require previous.end <= bytes.size and cut.end <= bytes.size
   claim if result {
     document.without(bytes, previous) == document.without(bytes, cut)

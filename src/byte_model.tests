@@ -2,13 +2,14 @@
 // resumed. It keeps every byte of the original in its place, and whole candidates.
 import ./document { Span }
 import ./history { Verdict }
+import ./plain_nesting { Token }
 import ./reduction { Reduction }
 import ./session
 
 // `cut_by` is the number of the trial that removed this byte.
 data Cell { byte: u8, is_protected: Bool = false, cut_by: Size? = none }
 
-type Model { cells: List<Cell>, judged: List<(List<u8>, Verdict)> = [] }
+type Model { cells: List<Cell>, judged: List<(List<u8>, Verdict)> = [], is_nested: Bool = false }
 
 // Returns the places in the original of the bytes that are left.
 fn Model.places(self) -> List<Int> {
@@ -75,6 +76,14 @@ fn Model.has_tried_each(self, size_of_first: fn([u8]) -> Size) -> Bool {
   true
 }
 
+// Returns true if each single item's cut has been tried, unless it has protected text.
+fn Model.has_tried_each_item(self) -> Bool {
+  plain_nesting.single_cuts(@text()).all(cut => {
+    @left()[cut.start..cut.end].any(cell => cell.is_protected)
+      or @is_judged(@without(cut.start, cut.end))
+  })
+}
+
 fn expect_agreement(reduction: Reduction, model: Model) {
   expect reduction.history.text.bytes == model.text()
   expect reduction.history.text.is_protected == model.left().map(cell => cell.is_protected)
@@ -85,11 +94,21 @@ fn expect_agreement(reduction: Reduction, model: Model) {
     expect reduction.candidate() == candidate and not model.is_judged(candidate)
   } else {
     expect model.has_tried_each(line_size) and model.has_tried_each(character_size)
+    expect not model.is_nested or model.has_tried_each_item()
   }
+
+  expect model.is_nested or reduction.sweep.items is none
 }
 
 // Keeping a cut has a case of its own, so that it's drawn often enough to join bytes.
-type Step = keep_cut | judge(Verdict) | take_back | protect(u8, u8, Bool) | aim(u8, u8) | resume
+type Step =
+  | keep_cut
+  | judge(Verdict)
+  | take_back
+  | protect(u8, u8, Bool)
+  | aim(u8, u8)
+  | resume
+  | switch_nesting
 
 fn take_step(edit reduction: Reduction, edit model: Model, step: Step) {
   match step {
@@ -97,6 +116,9 @@ fn take_step(edit reduction: Reduction, edit model: Model, step: Step) {
     :judge(verdict) => if reduction.question is some(cut) {
       reduction.judge(verdict)
       model.judge(cut, verdict)
+      if reduction.sweep.items is not none and reduction.question is some(next) {
+        expect not plain_nesting.breaks_a_group(model.text(), next)
+      }
     }
     :take_back => {
       _ = reduction.take_back()
@@ -107,6 +129,12 @@ fn take_step(edit reduction: Reduction, edit model: Model, step: Step) {
       model.set_protected(model.some_passage(from, to), is_protected)
     }
     :aim(from, to) => reduction.aim(model.some_passage(from, to)) catch _ {}
+    :switch_nesting => {
+      waiting = reduction.question
+      model.is_nested = not model.is_nested
+      reduction.set_nested(model.is_nested)
+      expect waiting is none or reduction.question == waiting
+    }
     :resume => {
       asked = reduction.question
       reduction =
@@ -119,9 +147,9 @@ fn take_step(edit reduction: Reduction, edit model: Model, step: Step) {
 }
 
 // Takes the steps, and then passes every candidate. Returns the finished model.
-fn play(original: [u8], steps: [Step]) -> Model {
-  var reduction = Reduction.new(copy original)
-  var model = Model { cells: original.map(byte => Cell { byte }) }
+fn play(original: [u8], steps: [Step], is_nested: Bool = false) -> Model {
+  var reduction = Reduction.new(copy original, is_nested)
+  var model = Model { cells: original.map(byte => Cell { byte }), is_nested }
   expect_agreement(reduction, model)
   for step in steps { take_step(edit reduction, edit model, step) }
 
@@ -153,6 +181,10 @@ test "the rules hold on any bytes, and through any resume" (
   steps: List<Step>,
 ) {
   _ = play(fragments.flat_map(fragment => copy fragment.bytes), steps)
+}
+
+test "the rules hold with nesting too" (tokens: [Token; 6], steps: List<Step>) {
+  _ = play(plain_nesting.spell(tokens), steps, is_nested: true)
 }
 
 test "a character that a cut has joined is tried whole" {

@@ -136,3 +136,32 @@ test "the cuts come in the plain model's order, less the protected and the judge
 
   expect pass_items(edit reduction) == expected
 }
+
+test "finished work goes on once nesting is turned on" {
+  var reduction = Reduction.new(copy "x[a,b]".bytes)
+  expect finish(edit reduction, ["[a,b]", "[a]"]) == "[a,b]"
+  reduction.set_nested(true)
+  expect finish(edit reduction, ["[a,b]", "[a]"]) == "[a]"
+}
+
+test "turning nesting on or off keeps the waiting trial, and then the cuts start big" {
+  is_nested = each(false, true)
+  var reduction = Reduction.new(copy "[1,2,3]".bytes, not is_nested)
+  for _ in 0..2 { reduction.judge(:pass) }
+  waiting = reduction.question
+  reduction.set_nested(is_nested)
+  expect reduction.question == waiting
+
+  // That goes for the trials that an undo returns to as well.
+  for _ in 0..each(0..=1) { _ = reduction.take_back() }
+  reduction.judge(:pass)
+  expect reduction.candidate() == if is_nested { "[]".bytes } else { ",3]".bytes }
+}
+
+test "a damaged place among the lists is no harm" (place: ItemSweep, tokens: List<Token>) {
+  text = plain_nesting.spell(tokens.first_items(20))
+  var moved = place
+  if moved.advance(History.new(copy text), is_recheck: false) is some(cut) {
+    expect not plain_nesting.breaks_a_group(text, cut)
+  }
+}

@@ -95,6 +95,14 @@ fn prefer(wanted: Span?, history: History, is_nested: Bool, edit sweep: Sweep) -
   }
 }
 
+// Returns the sweep to start again with. The reason for that outlasts an undo, so the sweeps which
+// an undo returns to start again as well.
+fn start_big(history: History, is_nested: Bool, edit earlier_sweeps: List<Sweep>) -> Sweep {
+  first = Sweep.first(history.text, is_nested)
+  for edit earlier in earlier_sweeps { earlier.restart(first) }
+  first
+}
+
 pub fn Reduction.new(take original: List<u8>, is_nested: Bool = false) -> Reduction {
   claim result.history.original == original and result.history.trials.is_empty()
   claim not result.history.text.is_protected.has(true)
@@ -145,8 +153,8 @@ pub fn Reduction.resume(take original: List<u8>, session: Session) -> Reduction?
   }
 
   var sweep = session.sweep
-  question = prefer(session.question, history, false, edit sweep)
-  Reduction { history, question, sweep, earlier_sweeps }
+  question = prefer(session.question, history, session.is_nested, edit sweep)
+  Reduction { history, is_nested: session.is_nested, question, sweep, earlier_sweeps }
 }
 
 // Returns the text that the tester is asked to try.
@@ -204,13 +212,24 @@ pub fn Reduction.set_protected(edit self, passage: Span, is_protected: Bool) {
 
   @history.set_protected(passage, is_protected)
 
-  // What's been set free may be large, so the cuts start big again. It stays free after an undo, so
-  // that goes for the sweeps which an undo returns to as well.
+  // What's been set free may be large.
   if not is_protected {
-    @sweep = Sweep.first(@history.text, @is_nested)
-    for edit earlier in @earlier_sweeps { earlier.restart(@sweep) }
+    @sweep = start_big(@history, @is_nested, edit @earlier_sweeps)
   }
 
+  @question = prefer(@question, @history, @is_nested, edit @sweep)
+}
+
+// Turns the cuts by nesting on or off. A trial that's waiting stays.
+pub fn Reduction.set_nested(edit self, is_nested: Bool) {
+  claim @is_nested == is_nested and @history == old @history
+  claim if old @question is not none { @question == old @question }
+  claim if is_nested == old @is_nested { self == old self }
+
+  if is_nested == @is_nested { return }
+
+  @is_nested = is_nested
+  @sweep = start_big(@history, @is_nested, edit @earlier_sweeps)
   @question = prefer(@question, @history, @is_nested, edit @sweep)
 }
 

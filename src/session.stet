@@ -15,6 +15,7 @@ pub data Session {
   original_sha256: Text,
   // With its dot, or empty if the original has none. Older sessions don't say, and suit any.
   extension: Text? = none,
+  is_nested: Bool = false,
   answers: List<Answer>,
   protected: List<Span>,
   question: Span?,
@@ -39,6 +40,7 @@ pub spec fn Session.describes(self, reduction: Reduction, original: [u8]) -> Boo
   reduction.history.original == original
     and are_answers(@answers, reduction.history.trials, reduction.earlier_sweeps)
     and reduction.history.text.is_protected_by(@protected)
+    and @is_nested == reduction.is_nested
     and @question == reduction.question
     and @sweep == reduction.sweep
 }
@@ -55,6 +57,7 @@ pub fn encode(reduction: Reduction, extension: Str) -> Text {
   json.encode(Session {
     original_sha256: hex_digest(history.original),
     extension,
+    is_nested: reduction.is_nested,
     answers,
     protected: history.text.passages(),
     question: reduction.question,

@@ -1,5 +1,5 @@
-// reducer FILE [--work DIR]
-// reducer --practice PARSER [--seed N]
+// reducer FILE [--work DIR] [--nested]
+// reducer --practice PARSER [--seed N] [--nested]
 //
 // Shrinks an input that crashes something, one trial at a time.
 import cli
@@ -29,6 +29,7 @@ data Options {
   work: cli.File?,    // where to write the candidates (default: reduced/FILE)
   practice: Parser?,  // watch a built-in buggy parser shrink a made-up input
   seed: u64?,         // which made-up input (default: a random one)
+  nested: Bool,       // cut along brackets and lists first, as suits JSON or code
 }
 
 Options is cli.Cli {
@@ -81,12 +82,13 @@ fn explain<T: Owned>(folder: Path, action: fn() -> T fails io.Error | work_folde
   }
 }
 
-fn reduce_file(file: cli.File, chosen_folder: cli.File?) -> ui.Ending {
+fn reduce_file(file: cli.File, chosen_folder: cli.File?, is_nested: Bool) -> ui.Ending {
   original = io.read(file.path()) catch e { fail Failure { message: "can't read {e}" } }
   name = file.text().cut_last('/').1 else file.text()
   folder: Path = if chosen_folder is some(chosen) { chosen.path() } else { "reduced/{name}" }
   var work = explain(folder, () => WorkFolder.open(folder, file.path(), name))
-  reduction = explain(folder, () => work.load(original))
+  var reduction = explain(folder, () => work.load(original, is_nested))
+  reduction.set_nested(is_nested)  // The command line decides, whatever a saved session had.
   receipt = explain(folder, () => work.save(reduction))
 
   var app = App.new(name, :real(Files { paths: work.paths(), saving: :done(receipt) }), reduction)
@@ -103,8 +105,8 @@ fn reduce_file(file: cli.File, chosen_folder: cli.File?) -> ui.Ending {
   ending
 }
 
-fn practice_with(parser: Parser, seed: u64) -> ui.Ending {
-  reduction = Reduction.new(parser.make_input(seed).into_bytes())
+fn practice_with(parser: Parser, seed: u64, is_nested: Bool) -> ui.Ending {
+  reduction = Reduction.new(parser.make_input(seed).into_bytes(), is_nested)
   var app =
     App.new("{parser.name} practice, seed {seed}", :practice(Practice.new(parser)), reduction)
 
@@ -116,9 +118,9 @@ fn main() -> u8 {
   options = cli.read<Options>("reducer") catch e { return cli.report(e) }
   ending = {
     match (options.file, options.practice) {
-      (some(file), none) if options.seed is none => reduce_file(file, options.work)
+      (some(file), none) if options.seed is none => reduce_file(file, options.work, options.nested)
       (none, some(parser)) if options.work is none => {
-        practice_with(parser, options.seed else u64(Random.below(random_seeds)))
+        practice_with(parser, options.seed else u64(Random.below(random_seeds)), options.nested)
       }
       else => {
         usage =

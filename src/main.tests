@@ -850,3 +850,96 @@ test "of any two names, the second resumes the work just if it has the same exte
     }
   })
 }
+
+// Answers `p` for as long as the heading says "cutting items", and returns those candidates. It
+// does something else as well at each trial, which must bring the same trial back.
+fn pass_items(command: Str, detour: Detour) -> List<Text> {
+  var process = open(command, "Trial 1 "), asked = List<Text>()
+  while screen(process).contains("cutting items") and read_file(candidate) is some(text) {
+    asked.push(text)
+    match detour {
+      :nothing => {}
+      :undo => press(process, "pu", "Took back")
+      :resume => {
+        quit(process)
+        process = open(command, "Trial {asked.size} ")
+      }
+    }
+
+    expect read_file(candidate) == text and screen(process).contains("cutting items")
+    press(process, "p", "Trial {asked.size + 1} ")
+  }
+
+  quit(process)
+  asked
+}
+
+type Detour = nothing | undo | resume
+
+test "--nested cuts items first, and an undo or a resume brings back the same trial"
+    with scenarios {
+  detour = each(Detour.all)
+  scenarios.run(main, autostart: false, () => {
+    write_file("crash.txt", "[1,2,3]")
+    expect pass_items("crash.txt --nested", detour) == ["", "[]", "[3]", "[1,2]", "[2,3]", "[1,3]"]
+  })
+}
+
+// Judges each candidate file to the end, and adds it to `asked`, which mustn't have it yet.
+fn finish_with(crashes: [Str], process: HostProcess, edit asked: List<Text>) {
+  while read_file(candidate) is some(text) {
+    expect not asked.has(text)
+    asked.push(text)
+    process.type_text(if crashes.any(crash => crash == text) { "s" } else { "p" })
+    expect becomes_true(5s, () => {
+      screen(process).contains("Trial {asked.size + 1} ") or screen(process).contains("Finished")
+    })
+  }
+}
+
+test "finished work goes on when it's resumed with --nested" with scenarios {
+  scenarios.run(main, autostart: false, () => {
+    write_file("crash.txt", "x[a,b]")
+    var asked = List<Text>()
+    first = open("crash.txt", "Trial 1 ")
+    finish_with(["[a,b]", "[a]"], first, edit asked)
+    press(first, "", "every unprotected line and character was tried.")
+    quit(first)
+    expect read_file(smallest) == "[a,b]"
+
+    second = open("crash.txt --nested", "cutting items")
+    finish_with(["[a,b]", "[a]"], second, edit asked)
+    press(second, "", "every unprotected item, line and character was tried.")
+    quit(second)
+    expect read_file(smallest) == "[a]"
+    quit(open("crash.txt --nested", "Finished after {asked.size} trials"))
+  })
+}
+
+test "older work keeps its waiting trial and its protection, with --nested and then without"
+    with scenarios {
+  with_crash_file(() => {
+    write_file("w/session.json", session.sample)
+    first = open("crash.txt --work w --nested", "Trial 5 ")
+    expect read_file("w/candidate.txt") == "e\ntwo\nBOOM\n"
+    press(first, "p", "Trial 6 ")
+    quit(first)
+
+    waiting = read_file("w/candidate.txt")
+    second = open("crash.txt --work w", "Trial 6 ")
+    expect read_file("w/candidate.txt") == waiting and not screen(second).contains("items")
+    press(second, "s".repeat(20), "Finished")
+    expect read_file("w/smallest.txt") == "two\n"
+    quit(second)
+  })
+}
+
+test "practice with --nested finishes too, and writes no file" with scenarios {
+  with_crash_file(() => {
+    process = open("--practice json --seed 7 --nested", "cutting items")
+    scenarios.wait(60s)
+    press(process, "", "every unprotected item, line and character was tried.")
+    quit(process)
+    expect main_host().edit_disk(disk => disk.files.size) == 1
+  })
+}

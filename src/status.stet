@@ -15,6 +15,7 @@ pub fn byte_count(size: Size) -> Text {
 fn stage(sweep: Sweep) -> Text {
   count = sweep.grain.count.with_commas()
   verb = if sweep.is_recheck { "rechecking" } else { "cutting" }
+  if sweep.items is not none { return "{verb} items" }
   match sweep.grain.unit {
     :line if sweep.grain.count == 1 => "{verb} single lines"
     :line => "{verb} blocks of {count} lines"
@@ -70,8 +71,9 @@ pub fn show_question(app: App) {
       trial_list.show_marks(app.reduction.history.trials)
     })
   } else {
+    pieces = if app.reduction.is_nested { "item, line and character" } else { "line and character" }
     ui.text(
-      "Finished after {trials.with_noun("trial", "trials")}: every unprotected line and character was tried.",
+      "Finished after {trials.with_noun("trial", "trials")}: every unprotected {pieces} was tried.",
       style: styles.success,
     )
   }

@@ -120,8 +120,8 @@ fn WorkFolder.session_in(self, folder: io.Folder) -> List<u8>? {
   }
 }
 
-// Resumes the folder's session, or starts one if it has none.
-pub fn WorkFolder.load(self, take original: List<u8>) -> Reduction {
+// Resumes the folder's session as it was, or starts one if it has none.
+pub fn WorkFolder.load(self, take original: List<u8>, starts_nested: Bool) -> Reduction {
   claim if succeeds { result.history.original == original }
 
   // A session that's there is resumed or refused. Starting afresh would save over its verdicts.
@@ -134,7 +134,7 @@ pub fn WorkFolder.load(self, take original: List<u8>) -> Reduction {
       })
   }
 
-  saved = @session_in(@folder) else return Reduction.new(original)
+  saved = @session_in(@folder) else return Reduction.new(original, starts_nested)
   session.decode(saved, original, @extension) catch unusable {
     fail match unusable {
       :damaged => Refusal.damaged

@@ -1,0 +1,93 @@
+#!/usr/bin/env python3
+"""Takes steps with --nested and with i on the largest and the deepest texts, and times each."""
+import os
+import time
+from pathlib import Path
+
+from terminal import Reducer
+
+SIZE = 19_000_000
+DEPTH = 100_000
+LEFT, RIGHT = "\x1b[D", "\x1b[C"
+
+# A step should take under a second. The gate runs scripts side by side, maybe on a slow machine.
+LIMIT = float(os.environ.get("STEP_LIMIT", 5))
+
+
+class Timed(Reducer):
+    def __init__(self, name, original):
+        Path(name).write_bytes(original)
+        self.name, self.trial, self.slowest = name, 1, 0
+        super().__init__(name, "--nested")
+        self.step("", "Trial 1 ")
+
+    def __exit__(self, *failure):
+        super().__exit__(*failure)
+        print(f"{self.name}: slowest step {self.slowest:.2f} s")
+        assert self.slowest < LIMIT
+
+    def step(self, keys, *expected):
+        started = time.monotonic()
+        shown = self.press(keys, *expected)
+        self.slowest = max(self.slowest, time.monotonic() - started)
+        return shown
+
+    def judge(self, key):
+        self.trial += 1
+        return self.step(key, f"Trial {self.trial} ", "Finished")
+
+    def read(self, file):
+        return (Path("reduced") / self.name / file).read_bytes()
+
+
+def filled(piece):
+    return piece * (SIZE // len(piece))
+
+
+deep = b"[" * DEPTH + b"]" * DEPTH
+with Timed("deep", deep) as reducer:
+    for depth in range(4):
+        assert reducer.read("candidate") == b"[" * depth + b"]" * depth
+        reducer.judge("p")
+
+    # Rows are 76 columns wide, and a page has 17 of them.
+    rows, columns = divmod(DEPTH - 1, 76)
+    pages, rows = divmod(rows, 17)
+    reducer.press("g" + "\x1b[6~" * pages + "\x1b[B" * rows + RIGHT * columns + "h", "Verdict")
+    reducer.step("hia", "Aimed")
+    assert reducer.read("candidate") == deep[1:-1]
+    reducer.step("", "cuts 2 bytes")
+
+    # With the innermost pair protected, every list is passed over.
+    reducer.step("ik", "characters", "lines")
+
+order = b'{"id":12345,"items":[{"sku":"A","qty":1},{"sku":"B\\"","qty":2}]},'
+half = order * (SIZE // len(order) // 2)
+with Timed("orders", b"[" + half + b'{"id":null},' + half + b"0]") as reducer:
+    shown = None
+    while shown != "Finished":
+        candidate = reducer.read("candidate")
+        shown = reducer.judge("s" if candidate.startswith(b"[") and b"null" in candidate else "p")
+    assert reducer.read("smallest") == b"[null"
+
+# These have the most items, the most lists, the greatest depth and the most quotes with no partner.
+for name, original in [
+    ("commas", b"[" + filled(b",") + b"]"),
+    ("lists", filled(b"(0)")),
+    ("deepest", b"[" * (SIZE // 2) + b"]" * (SIZE // 2)),
+    ("unclosed", filled(b"[")),
+    ("quotes", filled(b'\\"')),
+]:
+    with Timed(name, original) as reducer:
+        for _ in range(4):
+            reducer.judge("p")
+        reducer.step("gk", "Finished")
+        reducer.step("k", "No longer protected")
+        reducer.judge("p")
+        reducer.step("G" + LEFT + "ia", "Aimed", "already been judged")
+
+# Here the ordinary blocks and lines have all been tried as items, and are skipped in one step.
+long_lines = b"".join(b"%d" % n * (SIZE // 128) + b"\n" for n in range(10, 74))
+with Timed("long_lines", long_lines) as reducer:
+    for _ in range(128):
+        reducer.judge("p")

@@ -73,10 +73,23 @@ pub fn History.new(take original: List<u8>) -> History {
   History { original, text }
 }
 
+// Returns true if this very cut has had a trial since the text last changed.
+fn History.has_tried(self, cut: Span) -> Bool {
+  for trial in reverse @trials {
+    if trial.verdict is :same_crash { break }
+    if trial.cut == cut { return true }
+  }
+
+  false
+}
+
 // Returns true if what this cut would leave has a verdict, whichever cut led to it then.
 pub fn History.is_judged(self, cut: Span) -> Bool {
   require cut.end <= @text.bytes.size
   claim result == any trial in @trials { trial.candidate == fingerprint(without(@text.bytes, cut)) }
+
+  // A sweep may go over many cuts that an earlier one made, and hashing a large text is slow.
+  if @has_tried(cut) { return true }
 
   candidate = fingerprint(without(@text.bytes, cut))
   @trials.any(trial => trial.candidate == candidate)

@@ -34,3 +34,11 @@ test "a verdict that's taken back restores the text, and can be given again" {
   expect history.can_ask(span(1, 3))
   expect history.take_back() is none
 }
+
+test "a cut that's been tried is new again once the text has changed" {
+  var history = History.new(copy "abcd".bytes)
+  history.answer(span(0, 1), :pass)
+  history.answer(span(3, 4), :same_crash)
+  expect history.can_ask(span(0, 1))
+  expect history.take_back() is not none and history.is_judged(span(0, 1))
+}

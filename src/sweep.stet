@@ -92,6 +92,21 @@ pub fn repeats(bytes: [u8], previous: Span, cut: Span) -> Bool {
   previous.end == cut.start and bytes[previous.start..previous.end] == bytes[cut.start..cut.end]
 }
 
+// Returns the cut that starts here. If a block of lines is followed by the same bytes, those are
+// the next block, and comparing them is much quicker than counting their lines.
+fn Sweep.cut_from(self, text: Document, at: Size, previous: Span?) -> Span {
+  proved require at < text.bytes.size and not text.is_protected[at]
+
+  if @grain.unit is :line and @grain.count > 1 and previous is some(last) {
+    twin = Span { start: at, end: at + last.size() }
+    if twin.end <= text.bytes.size and repeats(text.bytes, last, twin) and text.can_cut(twin) {
+      return twin
+    }
+  }
+
+  text.cut_from(at, @grain)
+}
+
 // Returns the first cut from here on that has no verdict.
 pub fn Sweep.next_cut(self, history: History) -> Span? {
   claim if result is some(cut) { history.can_ask(cut) }
@@ -123,7 +138,7 @@ pub fn Sweep.next_cut(self, history: History) -> Span? {
     }
 
     // A crash often needs a long run of one character. This saves hashing the text for each.
-    cut = text.cut_from(at, @grain)
+    cut = @cut_from(text, at, previous)
     is_repeat = previous is some(last) and repeats(text.bytes, last, cut)
     if not is_repeat and not history.is_judged(cut) { return cut }
     (previous, at) = (cut, cut.end)

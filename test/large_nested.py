@@ -87,7 +87,9 @@ for name, original in [
         reducer.step("G" + LEFT + "ia", "Aimed", "already been judged")
 
 # Here the ordinary blocks and lines have all been tried as items, and are skipped in one step.
-long_lines = b"".join(b"%d" % n * (SIZE // 128) + b"\n" for n in range(10, 74))
-with Timed("long_lines", long_lines) as reducer:
-    for _ in range(128):
-        reducer.judge("p")
+long_lines = b"".join(b"%d" % n * (SIZE // 64) + b"\n" for n in range(10, 42))
+for name, original, trials in [("long_lines", long_lines, 62), ("same_lines", filled(b"x\n"), 31)]:
+    with Timed(name, original) as reducer:
+        for _ in range(trials):
+            reducer.judge("p")
+        reducer.press("", "characters")

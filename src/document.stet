@@ -125,13 +125,22 @@ pub spec fn Document.is_protected_by(self, passages: [Span]) -> Bool {
   }
 }
 
+// Each of these has some text, and comes after those before it.
+pub spec fn are_in_order(passages: [Span]) -> Bool {
+  every later, passage in passages {
+    passage.start < passage.end
+      and every earlier in 0..later { passages[earlier].end <= passage.start }
+  }
+}
+
 // Returns the protected passages, in order.
 pub fn Document.passages(self) -> List<Span> {
-  claim @is_protected_by(result)
+  claim @is_protected_by(result) and are_in_order(result)
 
   var passages = List<Span>(), at = 0
   while @is_protected[at..].find(true) is some(skipped) {
     invariant at <= @bytes.size and every passage in passages { passage.end <= at }
+    invariant are_in_order(passages)
     invariant every done in 0..at {
       @is_protected[done] == any passage in passages { passage.start <= done < passage.end }
     }

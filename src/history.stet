@@ -75,7 +75,14 @@ pub fn History.new(take original: List<u8>) -> History {
 
 // Returns true if this very cut has had a trial since the text last changed.
 fn History.has_tried(self, cut: Span) -> Bool {
-  for trial in reverse @trials {
+  claim if result {
+    any trial in @trials { trial.cut == cut and is_trial_of(@text.bytes, trial) }
+  }
+
+  for at, trial in reverse @trials {
+    invariant @text.bytes == text_after(@original, @trials[..at])
+      and is_true_record(@original, @trials[..at])
+
     if trial.verdict is :same_crash { break }
     if trial.cut == cut { return true }
   }

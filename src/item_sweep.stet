@@ -1,6 +1,7 @@
 // The order of the cuts by nesting. Lists are taken in the order in which they start, so each comes
 // before those inside it. In each one, runs of items halve down to single items.
-import ./document { Count, Span }
+import ./document { Count, Span, are_in_order }
+import ./groups { is_cut_of, is_item, is_list, keeps_nesting }
 import ./history { History }
 import ./nesting { Nesting }
 import ./sweep { half_of, repeats }
@@ -19,10 +20,39 @@ pub fn ItemSweep.follow_removal(edit self, cut: Span) {
   }
 }
 
+// The cut of this item has protected text, or has been tried for removal from the text as it is
+// now.
+spec fn is_settled(history: History, list: Span, item: Span) -> Bool {
+  every cut: Span {
+    if is_cut_of(history.text.bytes, list, item, cut) and history.text.allows(cut) {
+      history.is_judged(cut)
+    }
+  }
+}
+
+// That goes for each of this list's items that starts before `end`.
+spec fn is_settled_before(history: History, list: Span, end: Int) -> Bool {
+  every item: Span {
+    if item.start < end and is_item(history.text.bytes, list, item) {
+      is_settled(history, list, item)
+    }
+  }
+}
+
+// It goes for every item of every list.
+pub spec fn are_items_tried(history: History) -> Bool {
+  every list: Span, item: Span {
+    if is_item(history.text.bytes, list, item) { is_settled(history, list, item) }
+  }
+}
+
 // Searching the cut itself would take quadratic time when many pairs are around a protected byte.
 fn meets_a_passage(cut: Span, passages: [Span]) -> Bool {
+  proved require are_in_order(passages)
+  claim result == any passage in passages { passage.start < cut.end and cut.start < passage.end }
+
   next = passages.get(passages.partition_point(passage => passage.end <= cut.start))
-  next is some(passage) and max(passage.start, cut.start) < min(passage.end, cut.end)
+  next is some(passage) and passage.start < cut.end
 }
 
 // Moves on to the list's next cut that has no protected text and no verdict, and returns that cut.
@@ -34,6 +64,20 @@ fn ItemSweep.advance_in(
   passages: [Span],
   is_recheck: Bool,
 ) -> Span? {
+  proved require nesting.bytes == history.text.bytes and is_list(history.text.bytes, list)
+  proved require list.size() > 0
+  proved require history.text.is_protected_by(passages) and are_in_order(passages)
+  claim if result is some(cut) {
+    history.can_ask(cut) and keeps_nesting(history.text.bytes, cut)
+  }
+
+  claim @list == old @list
+  claim if is_recheck and old @at == 0 and result is none {
+    is_settled_before(history, list, list.end)
+  }
+
+  claim if is_recheck and are_items_tried(history) { result is none }
+
   bounds = nesting.item_bounds(list)
   items = bounds.size - 1
 
@@ -42,19 +86,45 @@ fn ItemSweep.advance_in(
   var count = if is_recheck { 1 } else { @count else biggest }
   var first = bounds.partition_point(bound => bound < @at), previous: Span? = none
   while first < items or count > 1 {
+    invariant self == old self and first >= 0 and count >= 0 and count >= 1
+    invariant if previous is some(last) {
+      last.end <= history.text.bytes.size and history.is_judged(last)
+    }
+
+    invariant if is_recheck { count == 1 }
+    invariant if is_recheck and @at == 0 {
+      first <= items and is_settled_before(history, list, bounds[first])
+    }
+
     if first >= items { (count, first) = (half_of(min(count, items)), 0) }
 
     run = Span { start: bounds[first], end: bounds[min(first + count, items)] }
     cut = nesting.cut_of(list, run)
     first += count
+    prove if is_recheck { is_item(history.text.bytes, list, run) }
+    prove if is_recheck {
+      every item: Span {
+        if run.has(item.start) and is_item(history.text.bytes, list, item) { item == run }
+      }
+    }
+
+    prove cut.start < cut.end <= history.text.bytes.size
+    prove every passage in passages {
+      if passage.start < cut.end and cut.start < passage.end {
+        history.text.is_protected[max(passage.start, cut.start)]
+      }
+    }
+
     if meets_a_passage(cut, passages) { continue }
+    prove history.text.allows(cut)
 
     is_repeat = previous is some(last) and repeats(history.text.bytes, last, cut)
-    if not is_repeat and history.can_ask(cut) {
+    if not is_repeat and not history.is_judged(cut) {
       (@count, @at) = (count, run.start)
       return cut
     }
 
+    prove history.is_judged(cut)
     previous = cut
   }
 
@@ -63,9 +133,26 @@ fn ItemSweep.advance_in(
 
 // Moves on to the next cut that can be asked about, and returns it. A recheck takes single items.
 pub fn ItemSweep.advance(edit self, history: History, is_recheck: Bool) -> Span? {
+  claim if result is some(cut) {
+    history.can_ask(cut) and keeps_nesting(history.text.bytes, cut)
+  }
+
+  // A recheck from the start finds nothing just when every item has been tried.
+  claim if is_recheck and old self == ItemSweep {} and result is none { are_items_tried(history) }
+  claim if is_recheck and are_items_tried(history) { result is none }
+
   nesting = Nesting(history.text.bytes)
   passages = history.text.passages()
   for start in @list..history.text.bytes.size {
+    invariant if old self == ItemSweep {} { @list < start or self == old self }
+    invariant if is_recheck and old self == ItemSweep {} {
+      every list: Span {
+        if list.start < start and is_list(history.text.bytes, list) {
+          is_settled_before(history, list, list.end)
+        }
+      }
+    }
+
     list = nesting.list_at(start) else continue
     if list.size() == 0 { continue }
     if start != @list { self = ItemSweep { list: start } }

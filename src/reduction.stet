@@ -2,8 +2,9 @@
 part proofs/reduction
 
 import ./document { Grain, Span, Unit, keeps_protected, restores, without }
+import ./groups { keeps_nesting }
 import ./history { History, Trial, Verdict, every_trial_is_true, is_trial_of }
-import ./item_sweep { ItemSweep }
+import ./item_sweep { ItemSweep, are_items_tried }
 import ./pieces { is_free_part, is_whole }
 import ./session { Session, are_answers }
 import ./sweep { Sweep, are_tried }
@@ -25,7 +26,10 @@ pub type Reduction {
 
   // It's finished only when every unprotected piece has been tried for removal from this text.
   claim if @question is none { has_tried_everything(@history) }
+  claim if @question is none and @is_nested { are_items_tried(@history) }
   claim if @question is none { is_exhausted(@history) and @sweep == recheck(:character) }
+
+  claim every method except [set_nested] { @is_nested == old @is_nested }
 
   // What's protected outlasts every verdict, undo and aim, and nothing else becomes protected.
   claim every method except [set_protected] {
@@ -53,9 +57,20 @@ fn recheck(unit: Unit) -> Sweep { Sweep { grain: Grain { unit, count: 1 }, is_re
 fn propose(history: History, is_nested: Bool, edit sweep: Sweep) -> Span? {
   claim if result is some(cut) { history.can_ask(cut) } else { is_exhausted(history) }
 
+  claim if result is none and is_nested { are_items_tried(history) }
+
+  // A cut by nesting takes both brackets of a pair or neither, and all of a string or none of it.
+  claim if result is some(cut) and sweep.items is not none {
+    keeps_nesting(history.text.bytes, cut)
+  }
+
   // So a finished reduction is still finished when it's resumed.
   claim if result is none { sweep == recheck(:character) }
-  claim if is_exhausted(history) and old sweep == recheck(:character) { result is none }
+  claim if is_exhausted(history)
+      and (not is_nested or are_items_tried(history))
+      and old sweep == recheck(:character) {
+    result is none
+  }
 
   loop {
     invariant if is_exhausted(history) and old sweep == recheck(:character) { sweep == old sweep }
@@ -87,6 +102,7 @@ fn advance(history: History, edit sweep: Sweep) -> Span? {
 // Returns the cut that's wanted if it can be asked about, and otherwise the sweep's next one.
 fn prefer(wanted: Span?, history: History, is_nested: Bool, edit sweep: Sweep) -> Span? {
   claim if result is some(cut) { history.can_ask(cut) } else { is_exhausted(history) }
+  claim if result is none and is_nested { are_items_tried(history) }
 
   if wanted is some(cut) and history.can_ask(cut) {
     cut
@@ -106,6 +122,7 @@ fn start_big(history: History, is_nested: Bool, edit earlier_sweeps: List<Sweep>
 pub fn Reduction.new(take original: List<u8>, is_nested: Bool = false) -> Reduction {
   claim result.history.original == original and result.history.trials.is_empty()
   claim not result.history.text.is_protected.has(true)
+  claim result.is_nested == is_nested
 
   history = History.new(original)
   var sweep = Sweep.first(history.text, is_nested)

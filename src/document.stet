@@ -140,7 +140,6 @@ pub fn Document.passages(self) -> List<Span> {
   var passages = List<Span>(), at = 0
   while @is_protected[at..].find(true) is some(skipped) {
     invariant at <= @bytes.size and every passage in passages { passage.end <= at }
-    invariant are_in_order(passages)
     invariant every done in 0..at {
       @is_protected[done] == any passage in passages { passage.start <= done < passage.end }
     }

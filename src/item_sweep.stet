@@ -86,7 +86,7 @@ fn ItemSweep.advance_in(
   var count = if is_recheck { 1 } else { @count else biggest }
   var first = bounds.partition_point(bound => bound < @at), previous: Span? = none
   while first < items or count > 1 {
-    invariant self == old self and first >= 0 and count >= 0 and count >= 1
+    invariant self == old self and first >= 0 and count >= 1
     invariant if previous is some(last) {
       last.end <= history.text.bytes.size and history.is_judged(last)
     }
@@ -101,14 +101,8 @@ fn ItemSweep.advance_in(
     run = Span { start: bounds[first], end: bounds[min(first + count, items)] }
     cut = nesting.cut_of(list, run)
     first += count
-    prove if is_recheck { is_item(history.text.bytes, list, run) }
-    prove if is_recheck {
-      every item: Span {
-        if run.has(item.start) and is_item(history.text.bytes, list, item) { item == run }
-      }
-    }
 
-    prove cut.start < cut.end <= history.text.bytes.size
+    prove if is_recheck { is_item(history.text.bytes, list, run) }
     prove every passage in passages {
       if passage.start < cut.end and cut.start < passage.end {
         history.text.is_protected[max(passage.start, cut.start)]
@@ -124,7 +118,6 @@ fn ItemSweep.advance_in(
       return cut
     }
 
-    prove history.is_judged(cut)
     previous = cut
   }
 

@@ -1,7 +1,7 @@
 // Reads a text's strings and pairs of brackets, and the lists of items that they make.
 import ./document { Span }
 import ./groups { closing_quote, is_at_top_of, is_cut_of, is_group, is_item, is_list, is_pair }
-import ./groups { is_string, keeps_nesting, latest_string_end, still_open }
+import ./groups { is_separator, is_string, keeps_nesting, latest_string_end, still_open }
 
 // `reach` has a number for each byte. If a string or a pair begins there, it's how far off the
 // closing quote or bracket is, and otherwise it's 0. So a pair of any depth is skipped in one step.
@@ -43,14 +43,6 @@ fn search_for_partner(bytes: [u8], quote: Size) -> Size {
 
   var at = quote + 1
   while at < bytes.size and bytes[at] is not '"' | '\n' {
-    invariant quote < at <= bytes.size
-      and closing_quote(bytes, at) == closing_quote(bytes, quote + 1)
-    invariant every passed in quote..at {
-      if bytes[passed] == '"' {
-        closing_quote(bytes, passed + 1) == closing_quote(bytes, quote + 1)
-      }
-    }
-
     is_escape = bytes[at] == '\\' and at + 1 < bytes.size and bytes[at + 1] != '\n'
     at += if is_escape { 2 } else { 1 }
   }
@@ -64,7 +56,6 @@ pub fn Nesting.new(bytes: [u8]) -> Nesting {
   var reach = List.filled(bytes.size, Size(0)), open = List<Size>()
   var string_end = 0, searched = 0
   for at, byte in bytes {
-    invariant reach.size == bytes.size and is_well_nested(bytes, reach)
     invariant string_end == latest_string_end(bytes, at) and searched <= bytes.size
     invariant open.size == still_open(bytes, at).size
       and every depth, bracket in open { bracket == still_open(bytes, at)[depth] }
@@ -158,25 +149,21 @@ pub fn Nesting.item_bounds(self, list: Span) -> List<Size> {
   var at = list.start
   while at < list.end {
     invariant list.start <= at <= list.end and is_at_top_of(@bytes, list, at)
-    invariant bounds.size > 0 and bounds[0] == list.start and are_bounds(@bytes, list, bounds)
     invariant list.start <= bounds[bounds.size - 1] <= at
     invariant if at == list.end {
       bounds[bounds.size - 1] == at
     } else {
       bounds[bounds.size - 1] == list.start
-        or groups.is_separator(@bytes, list, bounds[bounds.size - 1] - 1)
+        or is_separator(@bytes, list, bounds[bounds.size - 1] - 1)
     }
 
-    invariant every passed in bounds[bounds.size - 1]..at {
-      not groups.is_separator(@bytes, list, passed)
-    }
+    invariant every passed in bounds[bounds.size - 1]..at { not is_separator(@bytes, list, passed) }
 
     prove @reach[at] == 0 or is_group(@bytes, at, at + @reach[at])
-    prove @reach[at] == 0 or not groups.is_separator(@bytes, list, at)
-    prove every passed in at + 1..=at + @reach[at] { not is_at_top_of(@bytes, list, passed) }
-    is_separator = separates(list, @bytes[at])
+    prove @reach[at] == 0 or not is_separator(@bytes, list, at)
+    ends_item = separates(list, @bytes[at])
     at += 1 + @reach[at]
-    if is_separator or at == list.end { bounds.push(at) }
+    if ends_item or at == list.end { bounds.push(at) }
   }
 
   bounds
@@ -188,18 +175,6 @@ pub fn Nesting.cut_of(self, list: Span, run: Span) -> Span {
   proved require is_list(@bytes, list) and list.start <= run.start < run.end <= list.end
   proved require is_at_top_of(@bytes, list, run.start) and is_at_top_of(@bytes, list, run.end)
   claim is_cut_of(@bytes, list, run, result) and keeps_nesting(@bytes, result)
-
-  prove list.start == 0
-    or (@reach[list.start - 1] == list.end - list.start + 1 and @bytes[list.start - 1] != '"')
-  prove every first: Int, last: Int {
-    if first < list.start and list.start <= last and is_group(@bytes, first, last) {
-      list.end <= last and not is_string(@bytes, first, last)
-    }
-  }
-
-  prove every first: Int, last: Int {
-    if is_group(@bytes, first, last) { @bytes[last] != ',' }
-  }
 
   takes_comma = run.end == list.end
     and run.start > list.start

@@ -14,6 +14,7 @@ proof fn exhausted_is_everything(history: History) {
       history.is_judged(part)
     }
   } by {
+    // This is where the rule's lines and characters meet the code's.
     pieces.code_finds_piece(history.text, unit, whole, part)
   }
 }

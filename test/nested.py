@@ -34,6 +34,7 @@ def reduce(name, original):
                 to_reach = len(asked)
             key = "s" if crashes(candidate) else "d"
             shown = reducer.press(key, f"Trial {len(asked) + 1} ", "Finished")
+        reducer.press("", "every unprotected item, line and character was tried.")
         reducer.quit()
 
     assert (work / "smallest.json").read_text() == SMALLEST

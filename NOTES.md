@@ -1,27 +1,42 @@
 # Notes
 
 ## Open questions
-None.
+- May it finish while a line, a character or an item of the final text has only been skipped? The
+  ticket for `x` has the cuts pass over a skipped candidate, but a skip gives no verdict, so rule 3 and
+  SPEC.md forbid "finished" then. Rule 3 is kept: where it would otherwise finish, and only there, those
+  candidates are asked about again. So one that can never be run has to be protected, or the work left
+  unfinished.
 
 ## Rules that must always hold
 1. A cut is kept only if I said that the same crash came back.
 2. I'm never asked about a candidate that I've already judged.
 3. It says "finished" only when every unprotected line and character has been tried for removal from
-   the final text, and with `--nested` so has each item whose cut has no protected text.
+   the final text, and with `--nested` so has each item whose cut has no protected text. A skip
+   doesn't count as a try.
 4. What I protect survives every cut.
 5. My original is never changed, in its contents or its permissions.
 6. The reducer has written this trial's candidate file before it takes my verdict on it, also when
    several keys arrive at once. A file that it finds with just those bytes counts as written.
-7. Quitting, or being killed, loses no verdict that the screen has shown, unless it said "Not saved".
+7. Quitting, or being killed, loses no verdict or skip that the screen has shown, unless it said
+   "Not saved".
 8. No copy of my text is ever written with a permission for the group or for others that my original
    lacks.
 9. A cut by nesting takes both brackets of a pair or neither, and all of a string or none of it.
+10. A skip never changes my text or its protection.
 
 ## Other rules
 - A piece is a line or a character. Protected text splits a line, and each unprotected part is then a
   piece. Bigger blocks are tried on the way down, but not again at the end.
 - The original is trusted to crash, so no trial confirms it.
-- A verdict that's taken back no longer counts as judged, and may be asked for again.
+- A verdict that's taken back no longer counts as judged, and may be asked for again. A skip that's
+  taken back is no longer passed over.
+- A skip takes up a trial's number, and is followed by the cut that would have followed a pass. Every
+  cut passes over a skipped candidate, also in the rechecks and after the cuts start big again, but it
+  can be aimed at.
+- When all that rule 3 still needs has been skipped, those candidates come back as new trials, under
+  the heading "retrying skipped cuts". The one whose last skip is oldest comes first, so `x` goes round
+  them, and brings the same one back if it's the only one. No other skipped candidate comes back.
+- A skip is refused while the screen says "Not saved", as a verdict is. It never warns of a changed file.
 - The input needn't be valid UTF-8. A byte that's no part of a character counts as one, and is
   shown as `\xff`. Characters that can't be seen are spelled out too.
 - A cut can join stray bytes into a character. Each byte keeps its own protection, and each
@@ -46,15 +61,15 @@ None.
 - Protecting leaves the trial as it is, unless its cut is in the way. After text is set free, the
   cuts start big again, with nesting if that's on, also if verdicts are then taken back.
 - The command line decides whether work goes on with nesting. If that differs from last time, the
-  verdicts, the protection and a waiting trial stay, and the cuts start big again in the same way. So
-  finished work may have more trials, whichever way it changed.
+  verdicts, the skips, the protection and a waiting trial stay, and the cuts start big again in the
+  same way. So finished work may have more trials, whichever way it changed.
 - After an aimed cut, the other cuts go on where they were. An aim is refused if its candidate has a
   verdict. The heading names the cuts that are under way, even while an aimed or waiting trial is shown.
 - `i` selects the innermost item that has the cursor's character, less its separator unless that's all
   it is. A pair's brackets belong to the item around them. The cursor goes to the selection's last
   character, so moving it makes an ordinary selection from the item's start.
-- An undo takes back only a verdict. Protection stays as it is, and what comes back is unprotected,
-  even in the middle of a passage that was protected since.
+- An undo takes back only a verdict or a skip. Protection stays as it is, and what comes back is
+  unprotected, even in the middle of a passage that was protected since.
 - The candidate and the smallest file have the original's extension. There's no candidate file once
   the reduction is finished.
 - Both have the original's nine permission bits, as they were when the reducer started, plus read and
@@ -63,12 +78,12 @@ None.
 - A verdict is taken even if the file that the screen names is missing, can't be read, is a link or
   has other bytes, since a program under test may do that to its input. The next screen then warns,
   with that trial's number. Like any notice, the warning isn't saved, and goes at the next verdict,
-  undo or steering key, even one that was typed ahead.
+  skip, undo or steering key, even one that was typed ahead.
 - Every save puts the files right. So a change isn't warned of if a save comes before the verdict, as
   one does after protecting or aiming.
 - Keys that arrive together are taken in order, each after the save for the one before. A verdict
   that's refused because a save failed isn't kept for later.
-- Each repeat of a held key is a verdict, since it can't be told from typing ahead.
+- Each repeat of a held key is a verdict or a skip, since it can't be told from typing ahead.
 - Esc with a key right behind it that isn't a letter counts as both keys, and so does Alt-? or
   Alt-Space. Alt-Shift-O is how a terminal begins an arrow, so a key right behind it is part of it.
 - If a save fails, the screen says so and it's tried again each second. If it still fails at the
@@ -83,4 +98,4 @@ None.
 - If the work folder is moved, deleted or replaced during a run, the next save makes it again, or
   takes over an up-to-date copy. Quitting saves too, but being killed doesn't. A folder that has
   another session, even an older one, is left as it is, and saves fail until it's gone.
-- Practice writes no files and can't be resumed. Its verdict keys are off, and steering pauses it.
+- Practice writes no files and can't be resumed. Its verdict keys and `x` are off, and steering pauses it.

@@ -43,7 +43,8 @@ pub type App {
 }
   claim @mode.is_true_of(@reduction)
 
-  // A verdict is taken one at a time, and only if the files were saved. Practice has no files.
+  // A verdict or a skip is taken one at a time, and only if the files were saved. Practice has no
+  // files.
   claim every method {
     added = @reduction.history.trials.size - (old @reduction).history.trials.size
     match old @mode {
@@ -58,7 +59,7 @@ pub type App {
   }
 
   // Steering and drawing neither add a verdict nor lose one.
-  claim every method except [record, judge, run_trial, take_back] {
+  claim every method except [record, judge, skip, run_trial, take_back] {
     @reduction.history.trials == (old @reduction).history.trials
   }
 
@@ -171,6 +172,26 @@ pub fn App.judge(edit self, verdict: Verdict, is_file_intact: Bool) {
   } else {
     @notice = "There's no candidate file to judge yet."
   }
+}
+
+// Goes on without a verdict. Nothing was run, so it doesn't matter what the file has.
+pub fn App.skip(edit self) {
+  // A skip never changes the text or its protection, and leaves no warning.
+  claim @reduction.history.text == old @reduction.history.text
+  claim if @reduction != old @reduction { @notice.is_empty() }
+
+  // It takes up one trial, which judges nothing, just if that trial was waiting and saved.
+  claim if old @mode is :real(Files { saving: :done(_), .. })
+      and old @reduction.question is some(cut) {
+    @reduction.history.trials.last() is some(trial)
+      and @reduction.history.trials == old @reduction.history.trials + [trial]
+      and trial.cut == cut
+      and not @reduction.history.is_judged(cut)
+  } else {
+    @reduction == old @reduction
+  }
+
+  @judge(:skipped, is_file_intact: true)
 }
 
 // Has the practice parser judge the candidate.

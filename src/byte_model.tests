@@ -9,6 +9,7 @@ import ./session
 // `cut_by` is the number of the trial that removed this byte.
 data Cell { byte: u8, is_protected: Bool = false, cut_by: Size? = none }
 
+// `judged` has the skipped trials too.
 type Model { cells: List<Cell>, judged: List<(List<u8>, Verdict)> = [], is_nested: Bool = false }
 
 // Returns the places in the original of the bytes that are left.
@@ -25,7 +26,9 @@ fn Model.without(self, start: Size, end: Size) -> List<u8> {
   concat([text[..start], text[end..]])
 }
 
-fn Model.is_judged(self, candidate: [u8]) -> Bool { @judged.any(((text, _)) => text == candidate) }
+fn Model.is_judged(self, candidate: [u8]) -> Bool {
+  @judged.any(((text, verdict)) => text == candidate and verdict is not :skipped)
+}
 
 fn Model.judge(edit self, cut: Span, verdict: Verdict) {
   @judged.push((@without(cut.start, cut.end), verdict))
@@ -100,9 +103,11 @@ fn expect_agreement(reduction: Reduction, model: Model) {
   expect model.is_nested or reduction.sweep.items is none
 }
 
-// Keeping a cut has a case of its own, so that it's drawn often enough to join bytes.
+// Keeping a cut has a case of its own, so that it's drawn often enough to join bytes. So has a
+// skip, so that many are waiting at once.
 type Step =
   | keep_cut
+  | skip
   | judge(Verdict)
   | take_back
   | protect(u8, u8, Bool)
@@ -113,6 +118,7 @@ type Step =
 fn take_step(edit reduction: Reduction, edit model: Model, step: Step) {
   match step {
     :keep_cut => take_step(edit reduction, edit model, :judge(:same_crash))
+    :skip => take_step(edit reduction, edit model, :judge(:skipped))
     :judge(verdict) => if reduction.question is some(cut) {
       reduction.judge(verdict)
       model.judge(cut, verdict)

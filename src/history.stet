@@ -1,11 +1,13 @@
-// The verdicts so far, and the text that they leave. This is the only module that cuts the text.
+// The trials so far, and the text that they leave. This is the only module that cuts the text.
 import sha256
 import ./document { Document, Span, keeps_protected, restores, without }
 
+// A trial that's skipped has `skipped` in the place of a verdict, and its candidate isn't judged.
 pub table Verdict   | words: Str {
   same_crash        | "same crash"
   different_failure | "different failure"
   pass              | "pass"
+  skipped           | "skipped"
 }
 
 // A candidate is known by its contents, since different cuts can leave the same text. It's hashed,
@@ -24,9 +26,11 @@ pub type History {
   claim @text.bytes == text_after(@original, @trials)
   claim is_true_record(@original, @trials)
 
-  // No candidate has two verdicts.
+  // No candidate has two verdicts. It has another trial only after a skip.
   claim every later in 0..@trials.size {
-    every earlier in 0..later { @trials[earlier].candidate != @trials[later].candidate }
+    every earlier in 0..later {
+      @trials[earlier].candidate != @trials[later].candidate or @trials[earlier].verdict is :skipped
+    }
   }
 
   // Only the tester changes what's protected.
@@ -73,33 +77,45 @@ pub fn History.new(take original: List<u8>) -> History {
   History { original, text }
 }
 
-// Returns true if this very cut has had a trial since the text last changed.
-fn History.has_tried(self, cut: Span) -> Bool {
-  claim if result {
-    any trial in @trials { trial.cut == cut and is_trial_of(@text.bytes, trial) }
-  }
+// Returns the fingerprint of what this cut would leave.
+fn History.candidate_of(self, cut: Span) -> Fingerprint {
+  require cut.end <= @text.bytes.size
+  claim result == fingerprint(without(@text.bytes, cut))
 
+  // A sweep may go over many cuts that an earlier one made, and hashing a large text is slow.
   for at, trial in reverse @trials {
     invariant @text.bytes == text_after(@original, @trials[..at])
       and is_true_record(@original, @trials[..at])
 
     if trial.verdict is :same_crash { break }
-    if trial.cut == cut { return true }
+    if trial.cut == cut { return trial.candidate }
   }
 
-  false
+  fingerprint(without(@text.bytes, cut))
 }
 
 // Returns true if what this cut would leave has a verdict, whichever cut led to it then.
 pub fn History.is_judged(self, cut: Span) -> Bool {
   require cut.end <= @text.bytes.size
-  claim result == any trial in @trials { trial.candidate == fingerprint(without(@text.bytes, cut)) }
+  claim result == any trial in @trials {
+    trial.candidate == fingerprint(without(@text.bytes, cut)) and trial.verdict is not :skipped
+  }
 
-  // A sweep may go over many cuts that an earlier one made, and hashing a large text is slow.
-  if @has_tried(cut) { return true }
+  @is_passed_over(cut, skips_from: @trials.size)
+}
 
-  candidate = fingerprint(without(@text.bytes, cut))
-  @trials.any(trial => trial.candidate == candidate)
+// The same, but a skip counts too if its place among the trials is `skips_from` or later.
+pub fn History.is_passed_over(self, cut: Span, skips_from: Size) -> Bool {
+  require cut.end <= @text.bytes.size
+  claim result == any at, trial in @trials {
+    trial.candidate == fingerprint(without(@text.bytes, cut))
+      and (trial.verdict is not :skipped or at >= skips_from)
+  }
+
+  // A candidate's verdict can only be in its last trial.
+  candidate = @candidate_of(cut)
+  last = @trials.find_last_where(trial => trial.candidate == candidate) else return false
+  @trials[last].verdict is not :skipped or last >= skips_from
 }
 
 pub fn History.can_ask(self, cut: Span) -> Bool { @text.can_cut(cut) and not @is_judged(cut) }
@@ -123,7 +139,7 @@ pub fn History.record(edit self, cut: Span, verdict: Verdict) {
   if verdict is :same_crash { @text.remove(cut) }
 }
 
-// Forgets the last verdict, and undoes its cut if that was kept.
+// Forgets the last verdict or skip, and undoes its cut if that was kept.
 pub fn History.take_back(edit self) -> Trial? {
   claim @original == old @original
   claim result == (old @trials).last()

@@ -42,3 +42,16 @@ test "a cut that's been tried is new again once the text has changed" {
   expect history.can_ask(span(0, 1))
   expect history.take_back() is not none and history.is_judged(span(0, 1))
 }
+
+test "a skip judges nothing, and is passed over whichever cut leads to it" {
+  var history = History.new(copy "xyxyz".bytes)
+  history.answer(span(4, 5), :pass)
+  history.answer(span(0, 2), :skipped)
+  same = each(span(0, 2), span(2, 4))
+  expect history.text.bytes == "xyxyz" and not history.is_judged(same)
+  expect history.is_passed_over(same, 1) and not history.is_passed_over(same, 2)
+
+  history.answer(span(1, 3), :pass)
+  expect history.is_judged(same)
+  expect history.take_back() is not none and not history.is_judged(same)
+}

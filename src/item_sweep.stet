@@ -21,28 +21,28 @@ pub fn ItemSweep.follow_removal(edit self, cut: Span) {
 }
 
 // The cut of this item has protected text, or has been tried for removal from the text as it is
-// now.
-spec fn is_settled(history: History, list: Span, item: Span) -> Bool {
+// now, or has a skip at `skips_from` or later.
+spec fn is_settled(history: History, skips_from: Size, list: Span, item: Span) -> Bool {
   every cut: Span {
     if is_cut_of(history.text.bytes, list, item, cut) and history.text.allows(cut) {
-      history.is_judged(cut)
+      history.is_passed_over(cut, skips_from)
     }
   }
 }
 
 // That goes for each of this list's items that starts before `end`.
-spec fn is_settled_before(history: History, list: Span, end: Int) -> Bool {
+spec fn is_settled_before(history: History, skips_from: Size, list: Span, end: Int) -> Bool {
   every item: Span {
     if item.start < end and is_item(history.text.bytes, list, item) {
-      is_settled(history, list, item)
+      is_settled(history, skips_from, list, item)
     }
   }
 }
 
 // It goes for every item of every list.
-pub spec fn are_items_tried(history: History) -> Bool {
+pub spec fn are_items_tried(history: History, skips_from: Size) -> Bool {
   every list: Span, item: Span {
-    if is_item(history.text.bytes, list, item) { is_settled(history, list, item) }
+    if is_item(history.text.bytes, list, item) { is_settled(history, skips_from, list, item) }
   }
 }
 
@@ -55,12 +55,13 @@ fn meets_a_passage(cut: Span, passages: [Span]) -> Bool {
   next is some(passage) and passage.start < cut.end
 }
 
-// Moves on to the list's next cut that has no protected text and no verdict, and returns that cut.
+// Moves on to the list's next cut that has no protected text and isn't passed over, and returns it.
 fn ItemSweep.advance_in(
   edit self,
   list: Span,
   nesting: Nesting,
   history: History,
+  skips_from: Size,
   passages: [Span],
   is_recheck: Bool,
 ) -> Span? {
@@ -68,15 +69,17 @@ fn ItemSweep.advance_in(
   proved require list.size() > 0
   proved require history.text.is_protected_by(passages) and are_in_order(passages)
   claim if result is some(cut) {
-    history.can_ask(cut) and keeps_nesting(history.text.bytes, cut)
+    history.can_ask(cut)
+      and not history.is_passed_over(cut, skips_from)
+      and keeps_nesting(history.text.bytes, cut)
   }
 
   claim @list == old @list
   claim if is_recheck and old @at == 0 and result is none {
-    is_settled_before(history, list, list.end)
+    is_settled_before(history, skips_from, list, list.end)
   }
 
-  claim if is_recheck and are_items_tried(history) { result is none }
+  claim if is_recheck and are_items_tried(history, skips_from) { result is none }
 
   bounds = nesting.item_bounds(list)
   items = bounds.size - 1
@@ -88,12 +91,12 @@ fn ItemSweep.advance_in(
   while first < items or count > 1 {
     invariant self == old self and first >= 0 and count >= 1
     invariant if previous is some(last) {
-      last.end <= history.text.bytes.size and history.is_judged(last)
+      last.end <= history.text.bytes.size and history.is_passed_over(last, skips_from)
     }
 
     invariant if is_recheck { count == 1 }
     invariant if is_recheck and @at == 0 {
-      first <= items and is_settled_before(history, list, bounds[first])
+      first <= items and is_settled_before(history, skips_from, list, bounds[first])
     }
 
     if first >= items { (count, first) = (half_of(min(count, items)), 0) }
@@ -113,7 +116,7 @@ fn ItemSweep.advance_in(
     prove history.text.allows(cut)
 
     is_repeat = previous is some(last) and repeats(history.text.bytes, last, cut)
-    if not is_repeat and not history.is_judged(cut) {
+    if not is_repeat and not history.is_passed_over(cut, skips_from) {
       (@count, @at) = (count, run.start)
       return cut
     }
@@ -124,15 +127,21 @@ fn ItemSweep.advance_in(
   none
 }
 
-// Moves on to the next cut that can be asked about, and returns it. A recheck takes single items.
-pub fn ItemSweep.advance(edit self, history: History, is_recheck: Bool) -> Span? {
+// Moves on to the next cut that can be asked about and has no skip at `skips_from` or later, and
+// returns it. A recheck takes single items.
+pub fn ItemSweep.advance(edit self, history: History, skips_from: Size, is_recheck: Bool) -> Span? {
   claim if result is some(cut) {
-    history.can_ask(cut) and keeps_nesting(history.text.bytes, cut)
+    history.can_ask(cut)
+      and not history.is_passed_over(cut, skips_from)
+      and keeps_nesting(history.text.bytes, cut)
   }
 
   // A recheck from the start finds nothing just when every item has been tried.
-  claim if is_recheck and old self == ItemSweep {} and result is none { are_items_tried(history) }
-  claim if is_recheck and are_items_tried(history) { result is none }
+  claim if is_recheck and old self == ItemSweep {} and result is none {
+    are_items_tried(history, skips_from)
+  }
+
+  claim if is_recheck and are_items_tried(history, skips_from) { result is none }
 
   nesting = Nesting(history.text.bytes)
   passages = history.text.passages()
@@ -141,7 +150,7 @@ pub fn ItemSweep.advance(edit self, history: History, is_recheck: Bool) -> Span?
     invariant if is_recheck and old self == ItemSweep {} {
       every list: Span {
         if list.start < start and is_list(history.text.bytes, list) {
-          is_settled_before(history, list, list.end)
+          is_settled_before(history, skips_from, list, list.end)
         }
       }
     }
@@ -149,7 +158,9 @@ pub fn ItemSweep.advance(edit self, history: History, is_recheck: Bool) -> Span?
     list = nesting.list_at(start) else continue
     if list.size() == 0 { continue }
     if start != @list { self = ItemSweep { list: start } }
-    if @advance_in(list, nesting, history, passages, is_recheck) is some(cut) { return cut }
+    if @advance_in(list, nesting, history, skips_from, passages, is_recheck) is some(cut) {
+      return cut
+    }
   }
 
   none

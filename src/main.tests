@@ -337,6 +337,7 @@ type Mishap = nothing | deleted | moved | emptied | replaced_by_copy | replaced_
 table Key    | typed: Str {
   same_crash | "s"
   pass       | "p"
+  skip       | "x"
   undo       | "u"
 }
 
@@ -370,6 +371,7 @@ test "whatever befalls the folder, the named files are this trial's or nothing i
         _ if model.question is none => continue
         :same_crash => model.judge(:same_crash)
         :pass => model.judge(:pass)
+        :skip => model.judge(:skipped)
       }
 
       saved = contents_of("work")
@@ -565,7 +567,7 @@ test "Alt with a letter does nothing" with scenarios {
   with_crash_file(() => {
     process = open("crash.txt", "Trial 1")
     before = (screen(process), contents_of("reduced/crash.txt"))
-    for letter in "sdpkq".chars {
+    for letter in "sdpxkq".chars {
       process.type_text("{escape}{letter}")
       scenarios.wait(500ms)
       expect process.exit_code() is none
@@ -584,7 +586,7 @@ test "Alt with a letter does nothing" with scenarios {
 
 // Esc and O begin a key such as an arrow, so Alt-O can't be followed at once by another key.
 const letters = "abcdefghijklmnopqrstuvwxyzABCDEFGHIJKLMNPQRSTUVWXYZé"
-const letter_keys = "sdpuvkagGhn"
+const letter_keys = "sdpxuvkagGhn"
 
 // Space comes twice, so that the practice timer has no time to run.
 const other_keys: [Str] = ["?", "  ", "+", "-", "\x1b[B", "\x1b[C", "\x1bOA", "\x1b[F", "\x1b[6~"]
@@ -739,7 +741,7 @@ fn damage_candidate(damage: Damage, bytes: [u8]) {
     )
 }
 
-test "every verdict is taken, with a warning just if the named file isn't the candidate" (
+test "every verdict is taken, with a warning just if the file is wrong, and a skip with none" (
   steps: [(Mishap, Damage, Verdict); 4],
 ) with scenarios {
   with_crash_file(() => {
@@ -755,11 +757,12 @@ test "every verdict is taken, with a warning just if the named file isn't the ca
         (file_details.open_regular_file("work/candidate.txt").read_all() == asked) catch _ { false }
       })
 
-      process.type_text(verdict.name[..1])
+      process.type_text(if verdict is :skipped { "x" } else { verdict.name[..1] })
       scenarios.wait(500ms)
       model.judge(verdict)
-      expect screen(process).contains(warning(at + 1)) == not is_intact
-      expect screen(process).contains("was changed") == not is_intact
+      is_warned = not is_intact and verdict is not :skipped
+      expect screen(process).contains(warning(at + 1)) == is_warned
+      expect screen(process).contains("was changed") == is_warned
       expect read_file_bytes("work/candidate.txt") == model.candidate()
       expect read_file_bytes("work/smallest.txt") == model.history.text.bytes
     }

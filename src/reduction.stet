@@ -26,7 +26,7 @@ pub type Reduction {
 
   // It's finished only when every unprotected piece has been tried for removal from this text.
   claim if @question is none { has_tried_everything(@history) }
-  claim if @question is none and @is_nested { are_items_tried(@history) }
+  claim if @question is none and @is_nested { are_items_tried(@history, @history.trials.size) }
   claim if @question is none { is_exhausted(@history) and @sweep == recheck(:character) }
 
   claim every method except [set_nested] { @is_nested == old @is_nested }
@@ -47,17 +47,18 @@ spec fn has_tried_everything(history: History) -> Bool {
 
 // The same, of the pieces that the code draws.
 spec fn is_exhausted(history: History) -> Bool {
-  are_tried(history, :line, history.text.bytes.size)
-    and are_tried(history, :character, history.text.bytes.size)
+  are_tried(history, history.trials.size, :line, history.text.bytes.size)
+    and are_tried(history, history.trials.size, :character, history.text.bytes.size)
 }
 
 fn recheck(unit: Unit) -> Sweep { Sweep { grain: Grain { unit, count: 1 }, is_recheck: true } }
 
-// Moves the sweep on to the next cut that has no verdict, and returns that cut.
+// Moves the sweep on to the next cut that has no verdict, and returns that cut. Skipped candidates
+// are passed over, unless the reduction can't finish without them.
 fn propose(history: History, is_nested: Bool, edit sweep: Sweep) -> Span? {
   claim if result is some(cut) { history.can_ask(cut) } else { is_exhausted(history) }
 
-  claim if result is none and is_nested { are_items_tried(history) }
+  claim if result is none and is_nested { are_items_tried(history, history.trials.size) }
 
   // A cut by nesting takes both brackets of a pair or neither, and all of a string or none of it.
   claim if result is some(cut) and sweep.items is not none {
@@ -67,7 +68,7 @@ fn propose(history: History, is_nested: Bool, edit sweep: Sweep) -> Span? {
   // So a finished reduction is still finished when it's resumed.
   claim if result is none { sweep == recheck(:character) }
   claim if is_exhausted(history)
-      and (not is_nested or are_items_tried(history))
+      and (not is_nested or are_items_tried(history, history.trials.size))
       and old sweep == recheck(:character) {
     result is none
   }
@@ -75,26 +76,28 @@ fn propose(history: History, is_nested: Bool, edit sweep: Sweep) -> Span? {
   loop {
     invariant if is_exhausted(history) and old sweep == recheck(:character) { sweep == old sweep }
 
-    if advance(history, edit sweep) is some(cut) { return cut }
+    if advance(history, 0, edit sweep) is some(cut) { return cut }
     sweep = sweep.narrower(history.text) else break
   }
 
-  // Whatever the sweeps did, only these searches of the whole text can end the reduction.
+  // Whatever the sweeps did, only these searches of the whole text can end the reduction. They
+  // pass over no skip, since a skip isn't a try.
+  skips_from = history.trials.size
   if is_nested {
     sweep = Sweep { ..recheck(:line), items: ItemSweep {} }
-    if advance(history, edit sweep) is some(cut) { return cut }
+    if advance(history, skips_from, edit sweep) is some(cut) { return cut }
   }
 
   sweep = recheck(:line)
-  if advance(history, edit sweep) is some(cut) { return cut }
+  if advance(history, skips_from, edit sweep) is some(cut) { return cut }
   sweep = recheck(:character)
-  advance(history, edit sweep)
+  advance(history, skips_from, edit sweep)
 }
 
-fn advance(history: History, edit sweep: Sweep) -> Span? {
-  if edit sweep.items is some(items) { return items.advance(history, sweep.is_recheck) }
+fn advance(history: History, skips_from: Size, edit sweep: Sweep) -> Span? {
+  if edit sweep.items is some(items) { return items.advance(history, skips_from, sweep.is_recheck) }
 
-  cut = try sweep.next_cut(history)
+  cut = try sweep.next_cut(history, skips_from)
   sweep.at = cut.start
   cut
 }
@@ -102,7 +105,7 @@ fn advance(history: History, edit sweep: Sweep) -> Span? {
 // Returns the cut that's wanted if it can be asked about, and otherwise the sweep's next one.
 fn prefer(wanted: Span?, history: History, is_nested: Bool, edit sweep: Sweep) -> Span? {
   claim if result is some(cut) { history.can_ask(cut) } else { is_exhausted(history) }
-  claim if result is none and is_nested { are_items_tried(history) }
+  claim if result is none and is_nested { are_items_tried(history, history.trials.size) }
 
   if wanted is some(cut) and history.can_ask(cut) {
     cut
@@ -177,7 +180,7 @@ pub fn Reduction.resume(take original: List<u8>, session: Session) -> Reduction?
 // Returns the text that the tester is asked to try.
 pub fn Reduction.candidate(self) -> List<u8>? { without(@history.text.bytes, try @question) }
 
-// Records the verdict on the candidate, and asks the next question.
+// Records the verdict on the candidate, or that it's skipped, and asks the next question.
 pub fn Reduction.judge(edit self, verdict: Verdict) {
   require @question is not none
   claim @history.original == old @history.original
@@ -201,7 +204,7 @@ pub fn Reduction.judge(edit self, verdict: Verdict) {
   @question = propose(@history, @is_nested, edit @sweep)
 }
 
-// Forgets the last verdict, and asks its question again unless that text is now protected.
+// Forgets the last verdict or skip, and asks its question again unless that text is now protected.
 pub fn Reduction.take_back(edit self) -> Trial? {
   claim @history.original == old @history.original
   claim result == (old @history.trials).last()

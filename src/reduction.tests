@@ -105,6 +105,28 @@ test "a verdict can be taken back after its piece was protected" {
   expect reduction.take_back() is not none and reduction.piece() == "b\n"
 }
 
+test "a skipped block is passed over, and isn't needed to finish" {
+  var reduction = start("a\nb\nc\nd\n")
+  reduction.judge(:skipped)
+  expect reduction.finish(_ => false).join("|") == "c\nd\n|a\n|b\n|c\n|d\n|a|\n|b|\n|c|\n|d|\n"
+}
+
+test "a skipped piece is passed over, but it's not finished until that has a verdict" {
+  var reduction = start("aa\nb")
+  reduction.aim(span(0, 1))
+  reduction.judge(:skipped)
+  expect reduction.finish(_ => false).join("|") == "aa\n|b|aa|\n|a"
+}
+
+test "a skipped block comes back if its candidate is a piece short of the final text" {
+  var reduction = start("abc")
+  reduction.aim(span(0, 2))
+  reduction.judge(:skipped)
+  reduction.aim(span(0, 1))
+  reduction.judge(:same_crash)
+  expect reduction.finish(_ => false).join("|") == "bc|c|b"
+}
+
 // A plain model of what the tester sees, which keeps whole candidates and not their hashes.
 data Cell { character: Text, is_protected: Bool = false }
 
@@ -179,7 +201,7 @@ test "the rules hold whatever the tester does" (letters: [Letter; 10], steps: Li
     expect joined(now) == if last_crash is some((text, _)) { text } else { original }
     expect step is :protect(..) or protected_text(now) == protected_text(cells)
 
-    asked = Set.of(judged.map(((text, _)) => text))
+    asked = Set.of(judged.filter(trial => trial.1 is not :skipped).map(trial => trial.0))
     if reduction.candidate() is some(candidate) {
       expect not asked.has(candidate.utf8_lossy())
     } else {

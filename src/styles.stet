@@ -15,4 +15,5 @@ pub table of_verdict(verdict: Verdict) -> Style {
   :same_crash        => success
   :different_failure => notice
   :pass              => muted
+  :skipped           => Style { color: :cyan }
 }

@@ -74,10 +74,13 @@ pub fn Sweep.follow_removal(edit self, cut: Span) {
   if edit @items is some(items) { items.follow_removal(cut) }
 }
 
-// Every piece that starts before `end` has been tried for removal from the text as it is now.
-pub spec fn are_tried(history: History, unit: Unit, end: Int) -> Bool {
+// Every piece that starts before `end` has been tried for removal from the text as it is now, or
+// has a skip at `skips_from` or later.
+pub spec fn are_tried(history: History, skips_from: Size, unit: Unit, end: Int) -> Bool {
   every piece: Span {
-    if piece.start < end and history.text.is_piece(unit, piece) { history.is_judged(piece) }
+    if piece.start < end and history.text.is_piece(unit, piece) {
+      history.is_passed_over(piece, skips_from)
+    }
   }
 }
 
@@ -107,11 +110,14 @@ fn Sweep.cut_from(self, text: Document, at: Size, previous: Span?) -> Span {
   text.cut_from(at, @grain)
 }
 
-// Returns the first cut from here on that has no verdict.
-pub fn Sweep.next_cut(self, history: History) -> Span? {
-  claim if result is some(cut) { history.can_ask(cut) }
+// Returns the first cut from here on that has no verdict, and no skip at `skips_from` or later.
+pub fn Sweep.next_cut(self, history: History, skips_from: Size) -> Span? {
+  claim if result is some(cut) {
+    history.can_ask(cut) and not history.is_passed_over(cut, skips_from)
+  }
+
   claim if result is none and @at == 0 and @grain.count == 1 {
-    are_tried(history, @grain.unit, history.text.bytes.size)
+    are_tried(history, skips_from, @grain.unit, history.text.bytes.size)
   }
 
   claim if result is some(cut) and @at == 0 and @grain.count == 1 {
@@ -121,10 +127,12 @@ pub fn Sweep.next_cut(self, history: History) -> Span? {
   text = history.text
   var at = @at, previous: Span? = none
   while at < text.bytes.size {
-    invariant if previous is some(last) { last.end <= text.bytes.size and history.is_judged(last) }
+    invariant if previous is some(last) {
+      last.end <= text.bytes.size and history.is_passed_over(last, skips_from)
+    }
 
     // Pieces never overlap, so a search from the start meets each one.
-    invariant if @at == 0 and @grain.count == 1 { are_tried(history, @grain.unit, at) }
+    invariant if @at == 0 and @grain.count == 1 { are_tried(history, skips_from, @grain.unit, at) }
     invariant if @at == 0
         and @grain.count == 1
         and at < text.bytes.size
@@ -140,7 +148,7 @@ pub fn Sweep.next_cut(self, history: History) -> Span? {
     // A crash often needs a long run of one character. This saves hashing the text for each.
     cut = @cut_from(text, at, previous)
     is_repeat = previous is some(last) and repeats(text.bytes, last, cut)
-    if not is_repeat and not history.is_judged(cut) { return cut }
+    if not is_repeat and not history.is_passed_over(cut, skips_from) { return cut }
     (previous, at) = (cut, cut.end)
   }
 

@@ -1,4 +1,4 @@
-// Shows the trials that have a verdict: as a row of marks, or in full.
+// Shows the trials that have a verdict or were skipped: as a row of marks, or in full.
 import extra/term_ui as ui
 import extra/tui { Run }
 import ./history { Trial, Verdict }
@@ -13,6 +13,7 @@ table mark(verdict: Verdict) -> Str {
   :same_crash        => "●"
   :different_failure => "×"
   :pass              => "○"
+  :skipped           => "»"
 }
 
 fn excerpt(piece: [u8]) -> Text {

@@ -101,6 +101,7 @@ fn handle_verdicts(edit app: App, has_candidate: fn(Reduction) -> Bool) {
   if ui.is_pressed(:char('s')) { app.judge(:same_crash, has_candidate(app.reduction)) }
   if ui.is_pressed(:char('d')) { app.judge(:different_failure, has_candidate(app.reduction)) }
   if ui.is_pressed(:char('p')) { app.judge(:pass, has_candidate(app.reduction)) }
+  if ui.is_pressed(:char('x')) { app.skip() }
 }
 
 fn handle_timer(edit app: App) {

@@ -51,6 +51,16 @@ test "u takes a verdict back" {
   expect screen.cut_after("") == "one↵\ntwo↵"
 }
 
+test "x skips a trial, which has a mark of its own, and u brings it back" {
+  var screen = open(four_lines)
+  expect screen.cut_after("x") == "BOOM↵\nfour↵" and screen.app.text().bytes == four_lines
+  expect screen.text_after("px").contains("»○»")
+  expect screen.text_after("u").contains(`Took back "skipped" on trial 3.`)
+  expect screen.cut_after("") == "one↵"
+  rows = screen.text_after("h").lines().map(line => line.words().list().join(" "))
+  expect rows.has("1 » skipped 8 bytes one↵two↵")
+}
+
 test "it says when it's finished, and then takes no verdicts" {
   var screen = open("ab")
   expect not screen.text_after("pp").lower_ascii().contains("finished")

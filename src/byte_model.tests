@@ -65,26 +65,44 @@ fn character_size(rest: [u8]) -> Size {
   1
 }
 
-// Returns true if every unprotected part of every line, or character, has been tried.
-fn Model.has_tried_each(self, size_of_first: fn([u8]) -> Size) -> Bool {
+// Returns what's left without each unprotected part of each line, or character.
+fn Model.without_each(self, size_of_first: fn([u8]) -> Size) -> List<List<u8>> {
   (cells, text) = (@left(), @text())
-  var at = 0
+  var candidates = List<List<u8>>(), at = 0
   while at < text.size {
     for part in cells[at..at + size_of_first(text[at..])].chunks_by(cell => cell.is_protected) {
-      if not part[0].is_protected and not @is_judged(@without(at, at + part.size)) { return false }
+      if not part[0].is_protected { candidates.push(@without(at, at + part.size)) }
       at += part.size
     }
   }
 
-  true
+  candidates
 }
 
-// Returns true if each single item's cut has been tried, unless it has protected text.
-fn Model.has_tried_each_item(self) -> Bool {
-  plain_nesting.single_cuts(@text()).all(cut => {
-    @left()[cut.start..cut.end].any(cell => cell.is_protected)
-      or @is_judged(@without(cut.start, cut.end))
-  })
+// Returns what's left without each single item's cut, unless that has protected text.
+fn Model.without_each_item(self) -> List<List<u8>> {
+  plain_nesting.single_cuts(@text())
+    .filter(cut => not @left()[cut.start..cut.end].any(cell => cell.is_protected))
+    .map(cut => @without(cut.start, cut.end))
+}
+
+// Returns the candidates that have to get a verdict before it's finished.
+fn Model.needed(self) -> List<List<u8>> {
+  var candidates = @without_each(line_size) + @without_each(character_size)
+  if @is_nested { candidates.append(@without_each_item()) }
+  candidates.filter(candidate => not @is_judged(candidate))
+}
+
+fn Model.last_trial(self, candidate: [u8]) -> Size? {
+  @judged.find_last_where(((text, _)) => text == candidate)
+}
+
+// A skipped candidate is proposed only if it's needed, and no other that's needed has waited
+// longer.
+fn Model.expect_turn(self, candidate: List<u8>) {
+  skip = @last_trial(candidate) else return
+  expect @needed().has(candidate)
+  expect @needed().all(other => @last_trial(other) is some(trial) and trial >= skip)
 }
 
 fn expect_agreement(reduction: Reduction, model: Model) {
@@ -96,8 +114,7 @@ fn expect_agreement(reduction: Reduction, model: Model) {
     candidate = model.without(cut.start, cut.end)
     expect reduction.candidate() == candidate and not model.is_judged(candidate)
   } else {
-    expect model.has_tried_each(line_size) and model.has_tried_each(character_size)
-    expect not model.is_nested or model.has_tried_each_item()
+    expect model.needed().is_empty()
   }
 
   expect model.is_nested or reduction.sweep.items is none
@@ -120,8 +137,15 @@ fn take_step(edit reduction: Reduction, edit model: Model, step: Step) {
     :keep_cut => take_step(edit reduction, edit model, :judge(:same_crash))
     :skip => take_step(edit reduction, edit model, :judge(:skipped))
     :judge(verdict) => if reduction.question is some(cut) {
+      var passed = copy reduction
+      passed.judge(:pass)
       reduction.judge(verdict)
       model.judge(cut, verdict)
+      if reduction.candidate() is some(next) { model.expect_turn(next) }
+      if verdict is :skipped and passed.question is not none {
+        expect reduction.question == passed.question
+      }
+
       if reduction.sweep.items is not none and reduction.question is some(next) {
         expect not plain_nesting.breaks_a_group(model.text(), next)
       }
@@ -191,6 +215,16 @@ test "the rules hold on any bytes, and through any resume" (
 
 test "the rules hold with nesting too" (tokens: [Token; 6], steps: List<Step>) {
   _ = play(plain_nesting.spell(tokens), steps, is_nested: true)
+}
+
+test "the rules hold when every piece has been skipped" (
+  tokens: [Token; 4],
+  is_nested: Bool,
+  steps: [Step; 8],
+) {
+  var all = List.filled(30, Step.skip)
+  all.extend(steps)
+  _ = play(plain_nesting.spell(tokens), all, is_nested)
 }
 
 test "a character that a cut has joined is tried whole" {

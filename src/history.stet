@@ -118,6 +118,14 @@ pub fn History.is_passed_over(self, cut: Span, skips_from: Size) -> Bool {
   @trials[last].verdict is not :skipped or last >= skips_from
 }
 
+// Returns the place among the trials of the last one that skipped what this cut would leave.
+pub fn History.last_skip(self, cut: Span) -> Size? {
+  require cut.end <= @text.bytes.size
+
+  candidate = @candidate_of(cut)
+  @trials.find_last_where(trial => trial.verdict is :skipped and trial.candidate == candidate)
+}
+
 pub fn History.can_ask(self, cut: Span) -> Bool { @text.can_cut(cut) and not @is_judged(cut) }
 
 pub fn History.record(edit self, cut: Span, verdict: Verdict) {

@@ -80,9 +80,23 @@ fn propose(history: History, is_nested: Bool, edit sweep: Sweep) -> Span? {
     sweep = sweep.narrower(history.text) else break
   }
 
-  // Whatever the sweeps did, only these searches of the whole text can end the reduction. They
-  // pass over no skip, since a skip isn't a try.
-  skips_from = history.trials.size
+  // Whatever the sweeps did, only these searches of the whole text can end the reduction. The first
+  // passes over no skip, since a skip isn't a try.
+  var cut = try search(history, is_nested, history.trials.size, edit sweep)
+
+  // A skipped piece waits for those that haven't been skipped, and for those skipped before it.
+  while history.last_skip(cut) is some(skip) {
+    var further = sweep
+    cut = search(history, is_nested, skip, edit further) else break
+    sweep = further
+  }
+
+  cut
+}
+
+// Returns the first single item, line or character that has no verdict, and no skip at `skips_from`
+// or later. The sweep is left there.
+fn search(history: History, is_nested: Bool, skips_from: Size, edit sweep: Sweep) -> Span? {
   if is_nested {
     sweep = Sweep { ..recheck(:line), items: ItemSweep {} }
     if advance(history, skips_from, edit sweep) is some(cut) { return cut }

@@ -118,6 +118,38 @@ test "a skipped piece is passed over, but it's not finished until that has a ver
   expect reduction.finish(_ => false).join("|") == "aa\n|b|aa|\n|a"
 }
 
+test "skipped pieces come back last, and take turns" {
+  var reduction = start("abcd"), pieces = List<Text?>()
+  for at in [2, 0] {
+    reduction.aim(span(at, at + 1))
+    reduction.judge(:skipped)
+  }
+
+  for _ in 0..10 {
+    pieces.push(reduction.piece())
+    reduction.judge(:skipped)
+  }
+
+  expect pieces == ["abcd", "ab", "cd", "b", "d", "c", "a", "abcd", "b", "d"]
+  expect reduction.finish(_ => false) == ["c", "a", "abcd", "b", "d"]
+}
+
+test "a recheck passes over a skipped piece while there's another to try" {
+  var reduction = start("abc")
+  reduction.judge(:pass)
+  reduction.judge(:pass)
+  reduction.judge(:same_crash)
+  expect reduction.piece() == "a"
+  reduction.judge(:skipped)
+  expect reduction.finish(_ => false) == ["b", "a"]
+}
+
+test "the only piece that's left comes back however often it's skipped" {
+  var reduction = start("a")
+  for _ in 0..3 { reduction.judge(:skipped) }
+  expect reduction.finish(_ => false) == ["a"]
+}
+
 test "a skipped block comes back if its candidate is a piece short of the final text" {
   var reduction = start("abc")
   reduction.aim(span(0, 2))

@@ -141,7 +141,11 @@ fn take_step(edit reduction: Reduction, edit model: Model, step: Step) {
       passed.judge(:pass)
       reduction.judge(verdict)
       model.judge(cut, verdict)
-      if reduction.candidate() is some(next) { model.expect_turn(next) }
+      if reduction.candidate() is some(next) {
+        model.expect_turn(next)
+        expect reduction.sweep.is_retry == (model.last_trial(next) is not none)
+      }
+
       if verdict is :skipped and passed.question is not none {
         expect reduction.question == passed.question
       }

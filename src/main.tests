@@ -404,7 +404,9 @@ test "a session that the built program wrote is resumed, and its files are made 
     write_file("work/session.json", session.sample)
     result = run_command("crash.txt --work work")
     expect result.stderr.contains("can't use the terminal")
-    newer = session.sample.replace(`"answers"`, `"extension":".txt","is_nested":false,"answers"`)
+    newer = session.sample
+      .replace(`"answers"`, `"extension":".txt","is_nested":false,"answers"`)
+      .replace(`"is_recheck":false`, `"is_recheck":false,"is_retry":false`)
     expect read_file_bytes("work/session.json") == newer
     expect read_file("work/smallest.txt") == "one\ntwo\nBOOM\n"
     expect read_file("work/candidate.txt") == "e\ntwo\nBOOM\n"

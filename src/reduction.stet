@@ -73,6 +73,7 @@ fn propose(history: History, is_nested: Bool, edit sweep: Sweep) -> Span? {
     result is none
   }
 
+  sweep.is_retry = false
   loop {
     invariant if is_exhausted(history) and old sweep == recheck(:character) { sweep == old sweep }
 
@@ -87,7 +88,11 @@ fn propose(history: History, is_nested: Bool, edit sweep: Sweep) -> Span? {
   // A skipped piece waits for those that haven't been skipped, and for those skipped before it.
   while history.last_skip(cut) is some(skip) {
     var further = sweep
-    cut = search(history, is_nested, skip, edit further) else break
+    cut = search(history, is_nested, skip, edit further) else {
+      sweep.is_retry = true
+      break
+    }
+
     sweep = further
   }
 

@@ -13,6 +13,8 @@ pub fn byte_count(size: Size) -> Text {
 }
 
 fn stage(sweep: Sweep) -> Text {
+  if sweep.is_retry { return "retrying skipped cuts" }
+
   count = sweep.grain.count.with_commas()
   verb = if sweep.is_recheck { "rechecking" } else { "cutting" }
   if sweep.items is not none { return "{verb} items" }

@@ -10,6 +10,8 @@ pub data Sweep {
   grain: Grain,
   at: Size = 0,
   is_recheck: Bool = false,
+  // Whether this recheck has come back to a skipped piece, since nothing else was left.
+  is_retry: Bool = false,
   // The cuts by nesting, while they last. Lines and characters wait for them.
   items: ItemSweep? = none,
 }
@@ -59,7 +61,7 @@ pub fn Sweep.narrower(self, text: Document) -> Sweep? {
     Grain { unit, count } => Grain { unit, count: half_of(count) }
   }
 
-  Sweep { grain, is_recheck: @is_recheck, items: none }
+  Sweep { grain, is_recheck: @is_recheck, is_retry: false, items: none }
 }
 
 // Goes back to `first`, though blocks that are bigger than its own stay, as they'll come to it.

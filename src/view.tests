@@ -61,6 +61,22 @@ test "x skips a trial, which has a mark of its own, and u brings it back" {
   expect rows.has("1 » skipped 8 bytes one↵two↵")
 }
 
+test "the heading says when only skipped cuts are left, and they keep it from finishing" {
+  var screen = open("ab")
+  expect screen.text_after("px").contains("cutting single characters")
+  expect screen.text_after("pxx").contains("retrying skipped cuts") and screen.cut_after("") == "a"
+  expect screen.text_after("").contains("Trial 6 ")
+  expect screen.text_after("p").contains("Finished after 6 trials")
+  expect screen.text_after("u").contains("retrying skipped cuts")
+}
+
+test "the rechecks go on once a skipped cut has been kept" {
+  var screen = open("abc")
+  expect screen.text_after("pppxp").contains("retrying skipped cuts")
+  expect screen.cut_after("") == "a"
+  expect screen.text_after("s").contains("rechecking single characters")
+}
+
 test "it says when it's finished, and then takes no verdicts" {
   var screen = open("ab")
   expect not screen.text_after("pp").lower_ascii().contains("finished")

@@ -15,7 +15,8 @@ const help = """
     s        it's the same crash, so the cut is kept
     d        it's a different failure
     p        it passes
-    u        takes back the last verdict, and then the one before
+    x        skips it, with no verdict. It comes back at the end if it has to
+    u        takes back the last verdict or skip, and then the one before
 
   Arrows, Home, End, PgUp, PgDn, g (top) and G (bottom) move the cursor.
     v        starts a selection. Without one, k and a take the cursor's line
@@ -25,7 +26,6 @@ const help = """
     Esc      goes back to the cut
     h        shows the history of trials
     q        quits. Start again on the same file to resume
-
   In practice a parser judges instead. Space pauses it, and so does steering.
   """
 
@@ -79,7 +79,13 @@ fn show_keys(app: App) {
     toggle = if practice.is_running { "pause" } else { "go on" }
     legend([("Space", toggle), ("n", "one trial"), ("+", "faster"), ("-", "slower"), ("u", "undo")])
   } else {
-    legend([("s", "same crash"), ("d", "different failure"), ("p", "pass"), ("u", "undo")])
+    legend([
+      ("s", "same crash"),
+      ("d", "different failure"),
+      ("p", "pass"),
+      ("x", "skip"),
+      ("u", "undo"),
+    ])
   }
 
   if app.page is :text {

@@ -300,7 +300,10 @@ test "the legend and the whole help fit 80 by 24, even with a notice" {
   var screen = open(four_lines)
   expect screen.text_after("").lines().last()?.trim()
     == "v select   i item   k keep   a aim   h history   ? help   q quit"
+  expect screen.text_after("")
+    .contains("s same crash   d different failure   p pass   x skip   u undo")
   shown = screen.text_after("u?")
+  expect shown.contains("x        skips it")
   expect shown.contains("no verdict to take back") and shown.contains("selects the item")
   expect help.lines().all(line => shown.contains(line))
 }

@@ -159,11 +159,11 @@ test "a session resumes after a quit, a signal or a power cut" with scenarios {
 
 test "whichever write fails, a kill or a power cut leaves no candidate but the session's"
     with scenarios {
-  (writes, is_power_cut) = (each(0..24), each(false, true))
+  (key, writes, is_power_cut) = (each("s", "x"), each(0..24), each(false, true))
   with_crash_file(() => {
     first = open("crash.txt", "Trial 1")
     set_disk_fault(:error_after(writes), optional: true)
-    first.type_text("s")
+    first.type_text(key)
     scenarios.wait(500ms)
     was_shown_as_saved = screen(first).contains("Try {candidate}")
     if is_power_cut { main_host().power_loss() } else { first.signal(:kill) }
@@ -277,9 +277,10 @@ test "keys that arrive at once have each candidate written in turn" with scenari
   })
 }
 
-test "a verdict isn't taken behind a key whose candidate couldn't be written" with scenarios {
-  (first_keys, trial) = each(("s", 3), ("d", 3), ("p", 3), ("u", 1), ("Gk", 2), ("gva", 2))
-  verdicts = each("s", "d", "p", "spd")
+test "no verdict or skip is taken behind a key whose candidate couldn't be written" with scenarios {
+  (first_keys, trial) =
+    each(("s", 3), ("d", 3), ("p", 3), ("x", 3), ("u", 1), ("Gk", 2), ("gva", 2))
+  verdicts = each("s", "d", "p", "x", "spd")
   with_crash_file(() => {
     process = open("crash.txt", "Trial 1")
     press(process, "p", "Trial 2")
@@ -946,5 +947,133 @@ test "practice with --nested finishes too, and writes no file" with scenarios {
     press(process, "", "every unprotected item, line and character was tried.")
     quit(process)
     expect main_host().edit_disk(disk => disk.files.size) == 1
+  })
+}
+
+const abcd = "a\nb\nc\nd\n"
+
+// Runs the scene on a machine where crash.txt has this text.
+fn with_text(text: Str, scene: fn()) {
+  scenarios.run(main, autostart: false, () => {
+    write_file("crash.txt", text)
+    scene()
+  })
+}
+
+// Types the keys, which have to lead to this trial and this candidate.
+fn expect_trial(process: HostProcess, keys: Str, trial: Int, expected: Str) {
+  process.type_text(keys)
+  scenarios.wait(500ms)
+  expect screen(process).contains("Trial {trial} cuts") and read_file(candidate) == expected
+}
+
+// Looks at the history, which has to have rows that start like these.
+fn expect_history(process: HostProcess, starts: [Str]) {
+  press(process, "h", "Verdict")
+  rows = screen(process).lines().map(line => line.words().list().join(" "))
+  expect starts.all(start => rows.any(row => row.starts_with(start)))
+  press(process, "h", "v select")
+}
+
+fn expect_x_does_nothing(process: HostProcess) {
+  before = (screen(process), contents_of("reduced/crash.txt"))
+  process.type_text("x")
+  scenarios.wait(1s)
+  expect (screen(process), contents_of("reduced/crash.txt")) == before
+}
+
+test "a skip keeps the text and takes up a trial, and does nothing once it's finished"
+    with scenarios {
+  with_text(abcd, () => {
+    process = open("crash.txt", "Trial 1 ")
+    expect read_file(candidate) == "c\nd\n"
+    expect_trial(process, "x", 2, "a\nb\n")
+    expect read_file(smallest) == abcd
+    expect_history(process, ["1 » skipped"])
+    press(process, "spppppp", "Finished after 8 trials")
+    expect read_file(smallest) == "a\nb\n"
+    expect_x_does_nothing(process)
+    quit(process)
+  })
+}
+
+test "skips that are typed at once outlast a kill, and are taken back one by one" with scenarios {
+  with_text(abcd, () => {
+    first = open("crash.txt", "Trial 1 ")
+    expect_trial(first, "xx", 3, "b\nc\nd\n")
+    first.signal(:kill)
+    expect first.wait_for_exit(5s) is not none
+
+    second = open("crash.txt", "Trial 3 ")
+    expect read_file(candidate) == "b\nc\nd\n"
+    expect_history(second, ["1 » skipped", "2 » skipped"])
+    expect_trial(second, "u", 2, "a\nb\n")
+    expect_trial(second, "u", 1, "c\nd\n")
+    quit(second)
+  })
+}
+
+const aim_at_line_2 = "g\x1b[Ba"
+
+test "an aimed cut that's skipped is passed over when its turn comes" with scenarios {
+  with_text(abcd, () => {
+    process = open("crash.txt", "Trial 1 ")
+    expect_trial(process, "{aim_at_line_2}x", 2, "c\nd\n")
+    expect_trial(process, "p", 3, "a\nb\n")
+    expect_trial(process, "p", 4, "b\nc\nd\n")
+    expect_trial(process, "p", 5, "a\nb\nd\n")
+    quit(process)
+  })
+}
+
+test "a skipped candidate is passed over by another cut too, but can be aimed at" with scenarios {
+  with_text("a\na\nb\nc\n", () => {
+    process = open("crash.txt", "Trial 1 ")
+    expect_trial(process, "pp", 3, "a\nb\nc\n")
+    expect_trial(process, "x", 4, "a\na\nc\n")
+    expect_trial(process, aim_at_line_2, 4, "a\nb\nc\n")
+    press(process, "s", "Trial 5 ")
+    expect read_file(smallest) == "a\nb\nc\n"
+    expect_history(process, ["3 » skipped", "4 ● same crash"])
+    quit(process)
+  })
+}
+
+test "a skip works with --nested, and doesn't warn of a missing file" with scenarios {
+  with_text("[1,2,3]", () => {
+    process = open("crash.txt --nested", "Trial 1 ")
+    scenarios.remove_file(candidate)
+    expect_trial(process, "x", 2, "[]")
+    expect not screen(process).contains("was changed")
+    press(process, "xs", "Trial 4 ")
+    expect read_file(smallest) == "[3]"
+    quit(process)
+  })
+}
+
+test "x does nothing in practice" with scenarios {
+  (option, trials) = each(("", 153), (" --nested", 100))
+  with_crash_file(() => {
+    process = open("--practice json --seed 7{option}", "Trial")
+    press(process, "nnh", "Verdict")
+    expect_x_does_nothing(process)
+    process.type_text(" x")
+    scenarios.wait(60s)
+    press(process, "", "Finished after {trials} trials")
+    quit(process)
+  })
+}
+
+test "work with only skipped cuts left resumes at the same one, and isn't finished" with scenarios {
+  with_text("ab", () => {
+    first = open("crash.txt", "Trial 1 ")
+    expect_trial(first, "pxxx", 5, "a")
+    quit(first)
+
+    second = open("crash.txt", "retrying skipped cuts")
+    expect_trial(second, "", 5, "a")
+    expect_trial(second, "p", 6, "b")
+    press(second, "gvk", "Finished after 5 trials")
+    quit(second)
   })
 }

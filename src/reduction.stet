@@ -51,6 +51,13 @@ spec fn is_exhausted(history: History) -> Bool {
     and are_tried(history, history.trials.size, :character, history.text.bytes.size)
 }
 
+// Every line, character and, with nesting, item that has no verdict has been skipped.
+spec fn are_only_skips_left(history: History, is_nested: Bool) -> Bool {
+  are_tried(history, 0, :line, history.text.bytes.size)
+    and are_tried(history, 0, :character, history.text.bytes.size)
+    and (not is_nested or are_items_tried(history, 0))
+}
+
 fn recheck(unit: Unit) -> Sweep { Sweep { grain: Grain { unit, count: 1 }, is_recheck: true } }
 
 // Moves the sweep on to the next cut that has no verdict, and returns that cut. Skipped candidates
@@ -59,6 +66,11 @@ fn propose(history: History, is_nested: Bool, edit sweep: Sweep) -> Span? {
   claim if result is some(cut) { history.can_ask(cut) } else { is_exhausted(history) }
 
   claim if result is none and is_nested { are_items_tried(history, history.trials.size) }
+
+  // A skipped candidate comes back only when nothing else is left.
+  claim if result is some(cut) and history.is_passed_over(cut, 0) {
+    are_only_skips_left(history, is_nested)
+  }
 
   // A cut by nesting takes both brackets of a pair or neither, and all of a string or none of it.
   claim if result is some(cut) and sweep.items is not none {
@@ -214,6 +226,11 @@ pub fn Reduction.judge(edit self, verdict: Verdict) {
       and keeps_protected(old @history.text, @history.text, cut)
   } else {
     @history.text == old @history.text
+  }
+
+  // The next trial is of a skipped candidate only when nothing else is left.
+  claim if @question is some(cut) and @history.is_passed_over(cut, 0) {
+    are_only_skips_left(@history, @is_nested)
   }
 
   cut = @question else panic("a finished reduction has nothing to judge")

@@ -1,4 +1,4 @@
-// A reduction under way: the verdicts so far, and the cut that the tester is being asked about.
+// A reduction under way: the trials so far, and the cut that the tester is being asked about.
 part proofs/reduction
 
 import ./document { Grain, Span, Unit, keeps_protected, restores, without }
@@ -24,7 +24,8 @@ pub type Reduction {
   // The tester is never asked to cut protected text, or about a candidate that has a verdict.
   claim if @question is some(cut) { @history.text.allows(cut) and not @history.is_judged(cut) }
 
-  // It's finished only when every unprotected piece has been tried for removal from this text.
+  // It's finished only when every unprotected piece has been tried for removal from this text. No
+  // skip is as late as `trials.size`, so none counts.
   claim if @question is none { has_tried_everything(@history) }
   claim if @question is none and @is_nested { are_items_tried(@history, @history.trials.size) }
   claim if @question is none { is_exhausted(@history) and @sweep == recheck(:character) }

@@ -1,11 +1,7 @@
 # Notes
 
 ## Open questions
-- May it finish while a line, a character or an item of the final text has only been skipped? The
-  ticket for `x` has the cuts pass over a skipped candidate, but a skip gives no verdict, so rule 3 and
-  SPEC.md forbid "finished" then. Rule 3 is kept: where it would otherwise finish, and only there, those
-  candidates are asked about again. So one that can never be run has to be protected, or the work left
-  unfinished.
+None.
 
 ## Rules that must always hold
 1. A cut is kept only if I said that the same crash came back.
@@ -36,6 +32,7 @@
 - When all that rule 3 still needs has been skipped, those candidates come back as new trials, under
   the heading "retrying skipped cuts". The one whose last skip is oldest comes first, so `x` goes round
   them, and brings the same one back if it's the only one. No other skipped candidate comes back.
+  So one that can never be run has to be protected, or the work left unfinished.
 - A skip is refused while the screen says "Not saved", as a verdict is. It never warns of a changed file.
 - The input needn't be valid UTF-8. A byte that's no part of a character counts as one, and is
   shown as `\xff`. Characters that can't be seen are spelled out too.

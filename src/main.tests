@@ -1077,3 +1077,27 @@ test "work with only skipped cuts left resumes at the same one, and isn't finish
     quit(second)
   })
 }
+
+// Starts the program with these keys waiting on its terminal, and gives it time to take them.
+fn start_with_keys(arguments: Str, keys: [u8]) -> HostProcess {
+  process = start_command(arguments, has_terminal: true)
+  expect process.terminal_output().is_empty()
+  process.type_bytes(keys)
+  scenarios.wait(2s)
+  process
+}
+
+test "keys that are waiting at the start do nothing, and those after the first screen count"
+    with scenarios {
+  waiting = each("ls\r", "sxq")
+  with_text(abcd, () => {
+    first = start_with_keys("crash.txt", waiting)
+    expect screen(first).contains("Trial 1 ") and read_file(smallest) == abcd
+    expect_trial(first, "sp", 3, "d\n")
+    quit(first)
+
+    second = start_with_keys("crash.txt", "uu")
+    expect_trial(second, "", 3, "d\n")
+    quit(second)
+  })
+}

@@ -1101,3 +1101,36 @@ test "keys that are waiting at the start do nothing, and those after the first s
     quit(second)
   })
 }
+
+// Returns the screen and the files after a run that finds some keys waiting, and is then given
+// others. Outside practice, it resumes work that has a verdict.
+fn outcome_after(is_practice: Bool, waiting: [u8], later: Str) -> (Text, List<Text?>) {
+  write_file("w/session.json", older_session)
+  process = start_with_keys(
+    if is_practice { "--practice csv --seed 7" } else { "crash.txt --work w" },
+    waiting,
+  )
+
+  // The practice timer has been running, so its trials are taken back.
+  if is_practice { press(process, "u".repeat(20), "no verdict to take back") }
+  process.type_text(later)
+  scenarios.wait(2s)
+  result = (screen(process), contents_of("w"))
+  quit(process)
+  delete_folder("w")
+  result
+}
+
+test "whatever is typed before the first screen, the run goes as it would have without it" (
+  strokes: [Stroke; 6],
+  ending: u8,
+) with scenarios {
+  is_practice = each(false, true)
+
+  // The start of an Alt-letter, an arrow or a paste mustn't swallow the keys that count.
+  endings: [Str] = ["", "\r", "q", escape, "\x1b[", "\x1b[200~"]
+  waiting = strokes.map(stroke => stroke.typed().0).join("") + endings[ending % endings.size]
+  with_crash_file(() => {
+    expect outcome_after(is_practice, waiting, "pn") == outcome_after(is_practice, "", "pn")
+  })
+}

@@ -6,12 +6,17 @@ import select
 import struct
 import subprocess
 import termios
+import tty
 
 
 class Reducer:
-    def __init__(self, *arguments):
+    def __init__(self, *arguments, waiting="", is_raw=False):
+        """The keys in `waiting` are typed before it starts."""
         self.keyboard, terminal = pty.openpty()
         fcntl.ioctl(terminal, termios.TIOCSWINSZ, struct.pack("4H", 24, 80, 0, 0))
+        if is_raw:
+            tty.setraw(terminal)
+        os.write(self.keyboard, waiting.encode())
         command = [os.environ["PROGRAM"], *arguments]
         self.process = subprocess.Popen(command, stdin=terminal, stdout=terminal)
         os.close(terminal)
@@ -28,6 +33,9 @@ class Reducer:
         """Types the keys, and returns the first of the expected texts that's drawn."""
         # Only what has changed is drawn, so Ctrl-L follows, to have the whole screen drawn.
         os.write(self.keyboard, keys.encode() + b"\x0c")
+        return self.wait_for(*expected)
+
+    def wait_for(self, *expected):
         output = b""
         while True:
             for text in expected:

@@ -19,6 +19,7 @@ None.
    lacks.
 9. A cut by nesting takes both brackets of a pair or neither, and all of a string or none of it.
 10. A skip never changes my text or its protection.
+11. Nothing that I type before the first screen changes my work.
 
 ## Other rules
 - A piece is a line or a character. Protected text splits a line, and each unprotected part is then a

@@ -50,7 +50,9 @@ type Failure { message: LogLine }
 fn run_on_screen(show: fn(edit ui.ViewProvider)) -> ui.Ending {
   options = ui.Options { uses_mouse: false, uses_alt: false }
   (ending, received) = terminal.full_screen(time_to_stop, screen => with ScreenIo = screen.io() {
-    with ScreenIo = keyboard.WithAltLetters {} { ui.run_without_undo(options, show) }
+    with keyboard.Startup = keyboard.StartupState {}, ScreenIo = keyboard.KeyFilter {} {
+      ui.run_without_undo(options, show)
+    }
   }) catch e {
     fail Failure { message: "can't use the terminal: {e}" }
   }

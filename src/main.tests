@@ -1134,3 +1134,11 @@ test "whatever is typed before the first screen, the run goes as it would have w
     expect outcome_after(is_practice, waiting, "pn") == outcome_after(is_practice, "", "pn")
   })
 }
+
+test "Ctrl-C before the first screen stops it, and the keys around it do nothing" with scenarios {
+  with_text(abcd, () => {
+    process = start_with_keys("crash.txt", "s\x03s")
+    expect process.wait_for_exit(5s) == 130
+    quit(open("crash.txt", "Trial 1 "))
+  })
+}

@@ -1142,3 +1142,32 @@ test "Ctrl-C before the first screen stops it, and the keys around it do nothing
     quit(open("crash.txt", "Trial 1 "))
   })
 }
+
+fn edited(number: Int) -> Text { "reduced/crash.txt/edited-{number}.txt" }
+
+// Returns what was printed once the full screen had been left.
+fn closing_message(process: HostProcess) -> Text {
+  process.terminal_output().cut_text("\x1b[?1049l").1 else panic("it's still on the screen")
+}
+
+test "an edit to the result is kept beside it, at a quit and at a resume" with scenarios {
+  with_text(abcd, () => {
+    set_mode("crash.txt", 0o600)
+    first = open("crash.txt", "Trial 1 ")
+    press(first, "sppppppp", "Finished")
+    expect read_file(edited(1)) is none
+    write_file(smallest, "mine\n")
+    quit(first)
+    expect read_file(edited(1)) == "mine\n" and read_file(smallest) == "c\nd\n"
+    expect closing_message(first).contains(smallest) and closing_message(first).contains(edited(1))
+
+    write_file(smallest, "again\n")
+    second = open("crash.txt", "edited-2.txt")
+    expect read_file(edited(1)) == "mine\n" and read_file(edited(2)) == "again\n"
+    expect mode_of("reduced/crash.txt/edited-1.txt") == 0o600
+    expect mode_of("reduced/crash.txt/edited-2.txt") == 0o600
+    scenarios.remove_file(smallest)
+    quit(second)
+    expect read_file(edited(3)) is none and closing_message(second).contains(edited(2))
+  })
+}

@@ -20,6 +20,7 @@ None.
 9. A cut by nesting takes both brackets of a pair or neither, and all of a string or none of it.
 10. A skip never changes my text or its protection.
 11. Nothing that I type before the first screen changes my work.
+12. An edit that the reducer finds in the smallest file is never lost.
 
 ## Other rules
 - A piece is a line or a character. Protected text splits a line, and each unprotected part is then a
@@ -73,6 +74,12 @@ None.
 - Both have the original's nine permission bits, as they were when the reducer started, plus read and
   write for the owner, less the umask. Any save replaces a file that has others, so a resume does it
   before the first trial is shown. session.json has none of the text, and has the usual permissions.
+- An edit is anything in the smallest file but the text that belongs there now, or what this run last
+  left there. If it can't be read, it can't be kept, so the save fails. A missing file is made again,
+  and a symbolic link in its place makes the save fail.
+- A kept edit gets the permissions of the other copies when it's made, and is never touched again. The
+  screen names the latest one for the rest of the run. The closing message names each, even if the run
+  ends in a failure.
 - A verdict is taken even if the file that the screen names is missing, can't be read, is a link or
   has other bytes, since a program under test may do that to its input. The next screen then warns,
   with that trial's number. Like any notice, the warning isn't saved, and goes at the next verdict,

@@ -15,7 +15,8 @@ const context_rows = 2
 // Whether the work folder matches the reduction.
 pub type Saving = done(Receipt) | due | failed(Text)
 
-pub data Files { paths: Paths, saving: Saving }
+// `edits` has the names that this run has kept edits of the smallest file under.
+pub data Files { paths: Paths, saving: Saving, edits: List<Text> = [] }
 
 // Who gives the verdicts: a tester who tries files, or a built-in parser.
 pub type Mode = real(Files) | practice(Practice)
@@ -121,6 +122,10 @@ pub fn App.set_saving(edit self, take saving: Saving) {
   proved require if saving is :done(receipt) { receipt.reduction == @reduction }
 
   @mode.set_saving(saving)
+}
+
+pub fn App.set_edits(edit self, take edits: List<Text>) {
+  if edit @mode is :real(files) { files.edits = edits }
 }
 
 pub fn App.change_timer(edit self, change: TimerChange) {

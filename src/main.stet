@@ -7,7 +7,7 @@ import io
 import screen_io { ScreenIo }
 import terminal
 import extra/term_ui as ui
-import ./app { App, Files }
+import ./app { App, Files, Saving }
 import ./keyboard
 import ./parsers/parser { Parser }
 import ./practice { Practice }
@@ -67,8 +67,9 @@ fn keep_saved(edit app: App, edit work: WorkFolder) {
   :real(files) = app.mode else return
   is_retrying = files.saving is :failed(_) and ui.every("retry", save_retry_interval)
   if files.saving is :due or is_retrying {
-    receipt = work.save(app.reduction) catch e { return app.set_saving(:failed("{e}")) }
-    app.set_saving(:done(receipt))
+    saving = Saving.done(work.save(app.reduction)) catch e { :failed("{e}") }
+    app.set_saving(saving)
+    app.set_edits(work.edits)
   }
 }
 
@@ -84,16 +85,11 @@ fn explain<T: Owned>(folder: Path, action: fn() -> T fails io.Error | work_folde
   }
 }
 
-fn reduce_file(file: cli.File, chosen_folder: cli.File?, is_nested: Bool) -> ui.Ending {
-  original = io.read(file.path()) catch e { fail Failure { message: "can't read {e}" } }
-  name = file.text().cut_last('/').1 else file.text()
-  folder: Path = if chosen_folder is some(chosen) { chosen.path() } else { "reduced/{name}" }
-  var work = explain(folder, () => WorkFolder.open(folder, file.path(), name))
-  var reduction = explain(folder, () => work.load(original, is_nested))
-  reduction.set_nested(is_nested)  // The command line decides, whatever a saved session had.
-  receipt = explain(folder, () => work.save(reduction))
-
-  var app = App.new(name, :real(Files { paths: work.paths(), saving: :done(receipt) }), reduction)
+// Runs the screen, with a save before it and another after it.
+fn run_saved(edit app: App, edit work: WorkFolder, folder: Path) -> ui.Ending {
+  receipt = explain(folder, () => work.save(app.reduction))
+  app.set_saving(:done(receipt))
+  app.set_edits(work.edits)
   ending = run_on_screen((edit provider) => with ui.View = edit provider {
     view.show(edit app, shown => work.has_candidate(shown))
     keep_saved(edit app, edit work)
@@ -103,7 +99,30 @@ fn reduce_file(file: cli.File, chosen_folder: cli.File?, is_nested: Bool) -> ui.
     fail Failure { message: "the last change wasn't saved: {e}" }
   }
 
+  ending
+}
+
+// The tester needs this part of the closing message however the run ends.
+fn print_reminders(work: WorkFolder) {
+  for path in work.edit_paths() { Console.print("Your edit is kept as {path}") }
+}
+
+fn reduce_file(file: cli.File, chosen_folder: cli.File?, is_nested: Bool) -> ui.Ending {
+  original = io.read(file.path()) catch e { fail Failure { message: "can't read {e}" } }
+  name = file.text().cut_last('/').1 else file.text()
+  folder: Path = if chosen_folder is some(chosen) { chosen.path() } else { "reduced/{name}" }
+  var work = explain(folder, () => WorkFolder.open(folder, file.path(), name))
+  var reduction = explain(folder, () => work.load(original, is_nested))
+  reduction.set_nested(is_nested)  // The command line decides, whatever a saved session had.
+
+  var app = App.new(name, :real(Files { paths: work.paths(), saving: :due }), reduction)
+  ending = run_saved(edit app, edit work, folder) catch failure {
+    print_reminders(work)
+    fail failure
+  }
+
   Console.print("{status.byte_count(app.text().bytes.size)} left in {work.paths().smallest}")
+  print_reminders(work)
   ending
 }
 

@@ -532,7 +532,7 @@ test "whatever their permissions were, the copies get those that the original ha
           write_file("mine.txt", "mine")
           set_mode("mine.txt", bits)
           replace_by_hard_link(smallest, "mine.txt")
-          scenarios.remove_file("mine.txt")
+          main_host().run_function(() => io.remove("mine.txt") catch e { panic("{e}") })
         }
         :chmod_original(bits) => {
           mode = bits | 0o400
@@ -552,9 +552,22 @@ test "whatever their permissions were, the copies get those that the original ha
       // needs some text to be left.
       process.type_text("{key.typed}vkvk")
       scenarios.wait(500ms)
+
+      // An edit that can't be read can't be kept, so it stays until it can.
+      if tampering is :chmod_copies(bits) and (bits & 0o400) == 0 {
+        expect screen(process).contains("Not saved") and read_file(smallest) == "mine"
+        set_mode(smallest, bits | 0o400)
+        scenarios.wait(2s)
+      }
+
       if read_file(smallest) == "" { break }
 
       expected = (mode_at_start | 0o600) & ~umask
+      if tampering is :chmod_copies(_) {
+        edits = edits_in("reduced/crash.txt").size
+        expect mode_of("reduced/crash.txt/edited-{edits}.txt") == expected
+      }
+
       expect mode_of(smallest) == expected and mode_of("crash.txt") == mode
       expect mode_of(candidate)
         == if screen(process).contains("Finished") { none } else { expected }
@@ -1083,7 +1096,7 @@ fn start_with_keys(arguments: Str, keys: [u8]) -> HostProcess {
   process = start_command(arguments, has_terminal: true)
   expect process.terminal_output().is_empty()
   process.type_bytes(keys)
-  scenarios.wait(2s)
+  scenarios.wait(500ms)
   process
 }
 
@@ -1112,7 +1125,7 @@ fn outcome_after(is_practice: Bool, waiting: [u8], later: Str) -> (Text, List<Te
   )
 
   // The practice timer has been running, so its trials are taken back.
-  if is_practice { press(process, "u".repeat(20), "no verdict to take back") }
+  if is_practice { press(process, "uuuu", "no verdict to take back") }
   process.type_text(later)
   scenarios.wait(2s)
   result = (screen(process), contents_of("w"))
@@ -1125,6 +1138,7 @@ test "whatever is typed before the first screen, the run goes as it would have w
   strokes: [Stroke; 6],
   ending: u8,
 ) with scenarios {
+  set_time_limit(120s)
   is_practice = each(false, true)
 
   // The start of an Alt-letter, an arrow or a paste mustn't swallow the keys that count.
@@ -1262,5 +1276,14 @@ test "whichever write fails, an edit stays until it has a copy, and outlasts a p
     press(process, "", "Try {candidate}")
     expect read_file(edited(1)) == "mine" and read_file(smallest) != "mine"
     quit(process)
+  })
+}
+
+test "an edit that's kept is named even if the run then fails" with scenarios {
+  with_crash_file(() => {
+    quit(open("crash.txt", "Trial 1 "))
+    write_file(smallest, "mine\n")
+    result = run_command("crash.txt")
+    expect result.stderr.contains("can't use the terminal") and result.stdout.contains(edited(1))
   })
 }

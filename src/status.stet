@@ -56,6 +56,17 @@ fn show_files(files: Files, is_finished: Bool) {
   }
 }
 
+// Unlike a notice, this row stays, so that keys which are typed ahead can't hide it.
+fn show_reminders(files: Files) {
+  reminder = match files.edits {
+    [] => return
+    [name] => "Your edit is kept as {name}."
+    [.., name] => "{files.edits.size} edits are kept, the last as {name}."
+  }
+
+  ui.text(reminder, style: styles.notice)
+}
+
 fn show_timer(practice: Practice) {
   if practice.is_running {
     ui.text("The {practice.parser.name} parser judges a candidate every {practice.interval()}.")
@@ -82,7 +93,10 @@ pub fn show_question(app: App) {
 
   is_finished = app.reduction.question is none
   match app.mode {
-    :real(files) => show_files(files, is_finished)
+    :real(files) => {
+      show_files(files, is_finished)
+      show_reminders(files)
+    }
     :practice(practice) => if not is_finished { show_timer(practice) }
   }
 

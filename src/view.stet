@@ -17,7 +17,6 @@ const help = """
     p        it passes
     x        skips it, with no verdict. It comes back at the end if it has to
     u        takes back the last verdict or skip, and then the one before
-
   Arrows, Home, End, PgUp, PgDn, g (top) and G (bottom) move the cursor.
     v        starts a selection. Without one, k and a take the cursor's line
     i        selects the item at the cursor, and then the item around that

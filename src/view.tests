@@ -298,6 +298,7 @@ test "i does nothing in an empty text" {
 
 test "the legend and the whole help fit 80 by 24, even with a notice" {
   var screen = open(four_lines)
+  screen.app.set_edits(["edited-1.txt", "edited-2.txt"])
   expect screen.text_after("").lines().last()?.trim()
     == "v select   i item   k keep   a aim   h history   ? help   q quit"
   expect screen.text_after("")
@@ -305,6 +306,7 @@ test "the legend and the whole help fit 80 by 24, even with a notice" {
   shown = screen.text_after("u?")
   expect shown.contains("x        skips it")
   expect shown.contains("no verdict to take back") and shown.contains("selects the item")
+  expect shown.contains("2 edits are kept, the last as edited-2.txt.")
   expect help.lines().all(line => shown.contains(line))
 }
 

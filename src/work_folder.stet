@@ -1,10 +1,11 @@
-// The folder that holds the session, the candidate and the smallest crashing text so far. This is
-// the only module that writes files.
+// The folder that holds the session, the candidate, the smallest crashing text so far and any edits
+// of that. This is the only module that writes files.
 import file_changes { PendingFile, SaveOptions }
 import file_details
 import io
-import system { OpenFile }
+import system { OpenFile, Overwrite }
 import unix { FileInfo }
+import ./history { Fingerprint, fingerprint }
 import ./reduction { Reduction }
 import ./session
 
@@ -51,6 +52,11 @@ pub type WorkFolder {
   smallest: Text,
   // Tells a copy of this folder from one that has another session.
   last_saved: Text? = none,
+  // What this run last left in the smallest file, which tells that from an edit.
+  last_smallest: Fingerprint? = none,
+  // The names that this run has kept edits under, and whether the last one is yet to be replaced.
+  pub readonly edits: List<Text> = [],
+  is_replacing_edit: Bool = false,
 }
   claim every method {
     @original_mode == old @original_mode and @extension == old @extension
@@ -111,6 +117,8 @@ pub fn WorkFolder.paths(self) -> Paths {
   Paths { candidate: @folder.name_of(@candidate), smallest: @folder.name_of(@smallest) }
 }
 
+pub fn WorkFolder.edit_paths(self) -> List<Text> { @edits.map(name => @folder.name_of(name)) }
+
 // Returns none if the folder has no session, and nothing else that a save would overwrite.
 fn WorkFolder.session_in(self, folder: io.Folder) -> List<u8>? {
   folder.read(session_name) catch io.Error { reason: :missing, .. } {
@@ -158,8 +166,8 @@ fn WorkFolder.reopen(edit self) {
 
 // How a copy of the text is made: with the original's permissions, plus read and write for the
 // owner. The system takes away the umask.
-fn WorkFolder.copy_options(self) -> SaveOptions {
-  SaveOptions { mode: (@original_mode & 0o777) | 0o600, overwrite: :any_file }
+fn WorkFolder.copy_options(self, overwrite: Overwrite) -> SaveOptions {
+  SaveOptions { mode: (@original_mode & 0o777) | 0o600, overwrite }
 }
 
 // Returns the permissions that this copy would get if it were written now. The program may not ask
@@ -167,7 +175,7 @@ fn WorkFolder.copy_options(self) -> SaveOptions {
 fn WorkFolder.new_mode(self, name: Str) -> Int {
   claim never uses files except [files.read, file_changes.with_uncommitted_file_in]
 
-  file_changes.with_uncommitted_file_in(@folder, name, @copy_options(), draft => {
+  file_changes.with_uncommitted_file_in(@folder, name, @copy_options(:any_file), draft => {
     match FileInfo.stat_of(draft.file) {
       :ok(details) => details.mode
       :failed(reason) => fail @folder.error(name, reason)
@@ -206,9 +214,12 @@ fn WorkFolder.is_up_to_date(self, name: Str, bytes: [u8]) -> Bool {
 }
 
 // Replaces the file by a new one, which has its permissions before it has any of the text.
-fn WorkFolder.write_copy(self, name: Str, bytes: [u8]) {
+fn WorkFolder.write_copy(self, name: Str, bytes: [u8], overwrite: Overwrite = :any_file) {
   // The file is given just these bytes, by the commit that's durable.
-  claim before file_changes.with_uncommitted_file_in(_, replaced) { replaced == name }
+  claim before file_changes.with_uncommitted_file_in(_, replaced, options) {
+    replaced == name and options.overwrite == overwrite
+  }
+
   claim before OpenFile.write_at(_, at, written) { at == 0 and written == bytes }
   claim before PendingFile.commit(_) { OpenFile.write_at returned _ }
   claim if succeeds { PendingFile.commit returned _ }
@@ -222,10 +233,26 @@ fn WorkFolder.write_copy(self, name: Str, bytes: [u8]) {
   // The call below refuses a link too, but only says that access is denied.
   if @folder.stat(name)?.kind == :link { fail @folder.error(name, :link) }
 
-  file_changes.with_uncommitted_file_in(@folder, name, @copy_options(), draft => {
+  file_changes.with_uncommitted_file_in(@folder, name, @copy_options(overwrite), draft => {
     draft.file.write_at(0, bytes) catch reason { fail @folder.error(name, reason) }
     draft.commit()
   })
+}
+
+// Makes it safe to replace the smallest file by this text, by copying any edit that it has.
+fn WorkFolder.keep_edit(edit self, text: [u8]) {
+  found = @folder.read(@smallest) catch io.Error { reason: :missing, .. } { return }
+  if found == text or @last_smallest == fingerprint(found) { return }
+
+  // A save that keeps failing mustn't make another copy at each retry.
+  if @is_replacing_edit and @edits.last() is some(kept) and holds(@folder, kept, found) { return }
+
+  var number = 1
+  while @folder.exists("edited-{number}{@extension}") { number += 1 }
+  name = "edited-{number}{@extension}"
+  @write_copy(name, found, overwrite: :nothing)
+  @edits.push(name)
+  @is_replacing_edit = true
 }
 
 // Brings the files up to date. One that's right is left alone, since the tester may be using it.
@@ -260,9 +287,12 @@ pub fn WorkFolder.save(edit self, reduction: Reduction) -> Receipt {
     any io.Folder.save(_, name) returned _ { name == session_name }
   }
 
-  claim before WorkFolder.write_copy(_, name, bytes) {
+  claim before WorkFolder.write_copy(_, name, bytes, overwrite) {
     name == old @smallest and bytes == reduction.history.text.bytes
       or name == old @candidate and reduction.candidate() is some(asked) and bytes == asked
+      or overwrite is :nothing and any io.Folder.read(_, edited) returned found {
+        edited == old @smallest and found == bytes
+      }
   }
 
   // This call keeps the permissions of the file that it replaces, so it's never given the text.
@@ -273,7 +303,8 @@ pub fn WorkFolder.save(edit self, reduction: Reduction) -> Receipt {
   // No copy is made with a permission for the group or for others that the original lacks, and none
   // inherits any from the file that it replaces.
   claim before file_changes.with_uncommitted_file_in(_, _, options) {
-    options.overwrite is :any_file and (options.mode & 0o077 & ~(old @original_mode)) == 0
+    options.overwrite is :any_file | :nothing
+      and (options.mode & 0o077 & ~(old @original_mode)) == 0
   }
 
   // The tester goes by the path. So once all is written, that has to lead to the folder it went to.
@@ -311,7 +342,12 @@ pub fn WorkFolder.save(edit self, reduction: Reduction) -> Receipt {
   @last_saved = encoded
 
   smallest = reduction.history.text.bytes
-  if not @is_up_to_date(@smallest, smallest) { @write_copy(@smallest, smallest) }
+  if not @is_up_to_date(@smallest, smallest) {
+    @keep_edit(smallest)
+    @write_copy(@smallest, smallest)
+  }
+
+  (@last_smallest, @is_replacing_edit) = (fingerprint(smallest), false)
   if not is_current and candidate is some(bytes) { @write_copy(@candidate, bytes) }
   if not @is_in_place() { fail io.error(@path, :changed) }
   Receipt { reduction: proof_only(reduction) }

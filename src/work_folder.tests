@@ -50,3 +50,27 @@ test "a link in place of the smallest file is refused as one" {
   file_details.make_symlink("../crash.txt", "work/smallest.txt")
   expect work.save(Reduction.new(copy "BOOM".bytes)) fails io.Error { reason: :link, .. }
 }
+
+test "an edit stays while there's no room to keep it, or to replace it, and gets one copy" {
+  (text, mine) =
+    each(("BOOM".repeat(5000), "mine".repeat(1)), ("BOOM".repeat(1), "mine".repeat(5000)))
+  Fs.files["crash"] = copy text.bytes
+  reduction = Reduction.new(copy text.bytes)
+  var work = WorkFolder.open("work", "crash", "crash")
+  _ = work.save(reduction)
+  io.save("work/smallest", mine)
+  file_details.make_symlink("nowhere", "work/edited-1")
+
+  Fs.free_bytes = 10_000
+  for _ in 0..3 {
+    expect work.save(reduction) fails io.Error { reason: :full, .. }
+  }
+
+  expect io.read_text("work/smallest") == mine
+  expect io.exists("work/edited-2") == (mine.size < text.size)
+
+  Fs.free_bytes = 1_000_000
+  _ = work.save(reduction)
+  expect work.edits == ["edited-2"] and io.read_text("work/edited-2") == mine
+  expect io.read_text("work/smallest") == text
+}

@@ -1287,3 +1287,45 @@ test "an edit that's kept is named even if the run then fails" with scenarios {
     expect result.stderr.contains("can't use the terminal") and result.stdout.contains(edited(1))
   })
 }
+
+const one_flagged = "1 verdict is flagged"
+
+// Returns the numbers of the trials that the history shows as flagged.
+fn flagged_trials(process: HostProcess) -> List<Int> {
+  press(process, "h", "Verdict")
+  rows = screen(process).lines().filter(row => row.contains("file changed")).map(row => Text(row))
+  press(process, "h", "v select")
+  rows.filter_map(row => (try row.words().first()).to_int())
+}
+
+test "a verdict on a changed candidate stays flagged until it's taken back" with scenarios {
+  with_text(abcd, () => {
+    first = open("crash.txt", "Trial 1 ")
+    write_file(candidate, "other\n")
+    press(first, "sp", "Trial 3 ")
+    shown = screen(first)
+    expect shown.contains(one_flagged) and flagged_trials(first) == [1]
+    quit(first)
+    expect closing_message(first).contains(one_flagged)
+
+    second = open("crash.txt", "Trial 3 ")
+    expect screen(second) == shown and flagged_trials(second) == [1]
+    press(second, "uus", "Trial 2 ")
+    expect not screen(second).contains("flagged") and flagged_trials(second).is_empty()
+    quit(second)
+    expect not closing_message(second).contains("flagged")
+  })
+}
+
+test "a change that a save has put right is flagged, unless the candidate is a new one"
+    with scenarios {
+  (keys, is_flagged) = each(("Gks", true), ("Gas", false))
+  with_text(abcd, () => {
+    process = open("crash.txt", "Trial 1 ")
+    write_file(candidate, "other\n")
+    press(process, keys, "Trial 2 ")
+    expect screen(process).contains(warning(1)) == is_flagged
+    expect screen(process).contains(one_flagged) == is_flagged
+    quit(process)
+  })
+}

@@ -1329,3 +1329,67 @@ test "a change that a save has put right is flagged, unless the candidate is a n
     quit(process)
   })
 }
+
+type Spoiling = nothing | rewritten | deleted | folder_deleted | same_bytes | chmod
+type Action = judge(Verdict) | undo | protect | aim_at_first | aim_at_last | resume
+
+test "just the verdicts whose candidate changed while it waited are flagged, while they stand" (
+  steps: [(Spoiling, Action); 8],
+) with scenarios {
+  set_time_limit(120s)
+  with_crash_file(() => {
+    var process = open("crash.txt", "Trial 1"), flags = List<Bool>()
+    var asked: Text = "BOOM\nfour\n", is_spoiled = false, was_changed = false
+
+    for (spoiling, action) in steps {
+      if screen(process).contains("Finished") { break }
+      match spoiling {
+        _ if is_spoiled => {}
+        :nothing => {}
+        :rewritten => write_file(candidate, "other\n")
+        :deleted => scenarios.remove_file(candidate)
+        :folder_deleted => delete_folder("reduced")
+        :same_bytes => write_file(candidate, asked)
+        :chmod => set_mode(candidate, 0o400)
+      }
+
+      if spoiling is :rewritten | :deleted | :folder_deleted { was_changed = true }
+      match action {
+        :judge(verdict) => {
+          process.type_text(if verdict is :skipped { "x" } else { verdict.name[..1] })
+          flags.push(was_changed and verdict is not :skipped)
+        }
+        :undo => {
+          process.type_text("u")
+          _ = flags.pop()
+        }
+        :protect => process.type_text("Gk")
+        :aim_at_first => process.type_text("ga")
+        :aim_at_last => process.type_text("Ga")
+        :resume => {
+          quit(process)
+          (process, was_changed) = (open("crash.txt", "Trial"), false)
+        }
+      }
+
+      // The g that's typed ahead would clear a notice before it was drawn.
+      process.type_text("g")
+      scenarios.wait(500ms)
+
+      // A key that's refused leads to no save, and so leaves the file as it is.
+      found = read_file(candidate)
+      is_spoiled = found is none or found == "other\n"
+      if not is_spoiled and found is some(next) and next != asked {
+        (asked, was_changed) = (next, false)
+      }
+
+      expected = List.filled_by(flags.size, at => at + 1).filter(trial => flags[trial - 1])
+      expect flagged_trials(process) == expected
+      counted = "{expected.size.with_noun("verdict is", "verdicts are")} flagged"
+      expect screen(process).contains(counted) == (expected.size > 0)
+    }
+
+    quit(process)
+    expect closing_message(process).contains("flagged") == flags.has(true)
+  })
+}

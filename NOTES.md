@@ -1,7 +1,9 @@
 # Notes
 
 ## Open questions
-None.
+- Is it still "that same waiting candidate" after another one has waited in between? Say that a save
+  puts a changed candidate right, and I then aim elsewhere and back, or skip it and undo that. It's
+  taken as a new candidate, since its file has been written afresh, so its verdict isn't flagged.
 
 ## Rules that must always hold
 1. A cut is kept only if I said that the same crash came back.
@@ -21,6 +23,7 @@ None.
 10. A skip never changes my text or its protection.
 11. Nothing that I type before the first screen changes my work.
 12. An edit that the reducer finds in the smallest file is never lost.
+13. A flagged verdict stays flagged for as long as it stands.
 
 ## Other rules
 - A piece is a line or a character. Protected text splits a line, and each unprotected part is then a
@@ -35,7 +38,7 @@ None.
   the heading "retrying skipped cuts". The one whose last skip is oldest comes first, so `x` goes round
   them, and brings the same one back if it's the only one. No other skipped candidate comes back.
   So one that can never be run has to be protected, or the work left unfinished.
-- A skip is refused while the screen says "Not saved", as a verdict is. It never warns of a changed file.
+- A skip is refused while the screen says "Not saved", as a verdict is. It's never flagged or warned of.
 - The input needn't be valid UTF-8. A byte that's no part of a character counts as one, and is
   shown as `\xff`. Characters that can't be seen are spelled out too.
 - A cut can join stray bytes into a character. Each byte keeps its own protection, and each
@@ -81,11 +84,12 @@ None.
   screen names the latest one for the rest of the run. The closing message names each, even if the run
   ends in a failure.
 - A verdict is taken even if the file that the screen names is missing, can't be read, is a link or
-  has other bytes, since a program under test may do that to its input. The next screen then warns,
-  with that trial's number. Like any notice, the warning isn't saved, and goes at the next verdict,
-  skip, undo or steering key, even one that was typed ahead.
-- Every save puts the files right. So a change isn't warned of if a save comes before the verdict, as
-  one does after protecting or aiming.
+  has other bytes, since a program under test may do that to its input. It's then flagged, and the
+  next screen warns, with that trial's number. Like any notice, the warning goes at the next verdict,
+  skip, undo or steering key, even one that was typed ahead. The flag and the count of flags stay.
+- Every save puts the files right. If it finds the waiting candidate changed in one of those ways, the
+  verdict is flagged all the same, provided that a candidate with just those bytes has been waiting
+  ever since, in this run. Other permissions, or the same bytes written again, are no change.
 - Keys that arrive together are taken in order, each after the save for the one before. A verdict
   that's refused because a save failed isn't kept for later.
 - Each repeat of a held key is a verdict or a skip, since it can't be told from typing ahead.

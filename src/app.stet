@@ -64,6 +64,13 @@ pub type App {
     @reduction.history.trials == (old @reduction).history.trials
   }
 
+  // A trial stays as it is, flag and all, until it's taken back.
+  claim every method {
+    every at, trial in old @reduction.history.trials {
+      if at < @reduction.history.trials.size { @reduction.history.trials[at] == trial }
+    }
+  }
+
   // No other key changes what's protected.
   claim every method except [toggle_protection] {
     @reduction.history.text.protected_bytes() == (old @reduction.history.text).protected_bytes()
@@ -140,17 +147,17 @@ pub fn App.return_to_cut(edit self) {
   (@moved_cursor, @anchor, @item) = (none, none, none)
 }
 
-fn App.record(edit self, verdict: Verdict) {
+fn App.record(edit self, verdict: Verdict, is_flagged: Bool) {
   proved require if @mode is :real(files) { files.saving is :done(_) }
 
   @return_to_cut()
-  @reduction.judge(verdict)
+  @reduction.judge(verdict, is_flagged)
   @mode.set_saving(:due)
   if verdict is :same_crash { @follow_text_change() }
 }
 
 // Takes the tester's verdict, even if the file no longer has the candidate, since the program under
-// test may rewrite its input.
+// test may rewrite its input. Such a verdict is flagged.
 pub fn App.judge(edit self, verdict: Verdict, is_file_intact: Bool) {
   // No verdict is taken on a candidate that hasn't been written.
   claim if old @mode is not :real(Files { saving: :done(_), .. }) { @reduction == old @reduction }
@@ -160,6 +167,7 @@ pub fn App.judge(edit self, verdict: Verdict, is_file_intact: Bool) {
       and receipt.reduction.candidate() is some(written) {
     @reduction.history.trials.last() is some(trial)
       and trial.verdict == verdict
+      and trial.is_flagged != is_file_intact
       and trial.candidate == history.fingerprint(written)
   }
 
@@ -169,7 +177,7 @@ pub fn App.judge(edit self, verdict: Verdict, is_file_intact: Bool) {
   :real(files) = @mode else return
   if @reduction.question is none { return }
   if files.saving is :done(_) {
-    @record(verdict)
+    @record(verdict, is_flagged: not is_file_intact)
     if not is_file_intact {
       trial = @reduction.history.trials.size
       @notice = "Trial {trial}'s file was changed. If you ran it after that, press u and try again."
@@ -191,6 +199,7 @@ pub fn App.skip(edit self) {
     @reduction.history.trials.last() is some(trial)
       and @reduction.history.trials == old @reduction.history.trials + [trial]
       and trial.cut == cut
+      and not trial.is_flagged
       and not @reduction.history.is_judged(cut)
   } else {
     @reduction == old @reduction
@@ -203,7 +212,7 @@ pub fn App.skip(edit self) {
 pub fn App.run_trial(edit self) {
   :practice(practice) = @mode else return
   (verdict, message) = practice.parser.judge(@reduction.candidate() else return)
-  @record(verdict)
+  @record(verdict, is_flagged: false)
   @notice = "Trial {@reduction.history.trials.size}: {verdict.words} ({message})"
 }
 

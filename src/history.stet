@@ -14,8 +14,15 @@ pub table Verdict   | words: Str {
 // so that a thousand trials of a large file don't hold a thousand copies of it.
 pub data Fingerprint { sha256: [u8; 32] }
 
-// `cut` is a span of the text as it was at this trial, and `piece` is what it held.
-pub data Trial { cut: Span, piece: List<u8>, candidate: Fingerprint, verdict: Verdict }
+// `cut` is a span of the text as it was at this trial, and `piece` is what it held. A verdict is
+// flagged if its candidate's file had been changed, so that the tester may have run another text.
+pub data Trial {
+  cut: Span,
+  piece: List<u8>,
+  candidate: Fingerprint,
+  verdict: Verdict,
+  is_flagged: Bool,
+}
 
 pub type History {
   pub readonly original: List<u8>,
@@ -128,13 +135,14 @@ pub fn History.last_skip(self, cut: Span) -> Size? {
 
 pub fn History.can_ask(self, cut: Span) -> Bool { @text.can_cut(cut) and not @is_judged(cut) }
 
-pub fn History.record(edit self, cut: Span, verdict: Verdict) {
+pub fn History.record(edit self, cut: Span, verdict: Verdict, is_flagged: Bool = false) {
   proved require @can_ask(cut)
   claim @original == old @original
   claim @trials.size == (old @trials).size + 1 and @trials[..@trials.size - 1] == old @trials
   claim @trials.last() is some(trial)
     and trial.cut == cut
     and trial.verdict == verdict
+    and trial.is_flagged == is_flagged
     and trial.candidate == fingerprint(without(old @text.bytes, cut))
   claim if verdict is :same_crash {
     @text.bytes == without(old @text.bytes, cut) and keeps_protected(old @text, @text, cut)
@@ -143,7 +151,8 @@ pub fn History.record(edit self, cut: Span, verdict: Verdict) {
   }
 
   candidate = fingerprint(without(@text.bytes, cut))
-  @trials.push(Trial { cut, piece: copy @text.bytes[cut.start..cut.end], candidate, verdict })
+  piece = copy @text.bytes[cut.start..cut.end]
+  @trials.push(Trial { cut, piece, candidate, verdict, is_flagged })
   if verdict is :same_crash { @text.remove(cut) }
 }
 

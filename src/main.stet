@@ -91,7 +91,7 @@ fn run_saved(edit app: App, edit work: WorkFolder, folder: Path) -> ui.Ending {
   app.set_saving(:done(receipt))
   app.set_edits(work.edits)
   ending = run_on_screen((edit provider) => with ui.View = edit provider {
-    view.show(edit app, shown => work.has_candidate(shown))
+    view.show(edit app, shown => work.is_candidate_intact(shown))
     keep_saved(edit app, edit work)
   })
 
@@ -103,7 +103,11 @@ fn run_saved(edit app: App, edit work: WorkFolder, folder: Path) -> ui.Ending {
 }
 
 // The tester needs this part of the closing message however the run ends.
-fn print_reminders(work: WorkFolder) {
+fn print_reminders(app: App, work: WorkFolder) {
+  if status.flag_count(app) is some(count) {
+    Console.print("{count}, since the candidate's file had changed. The history shows which.")
+  }
+
   for path in work.edit_paths() { Console.print("Your edit is kept as {path}") }
 }
 
@@ -117,12 +121,12 @@ fn reduce_file(file: cli.File, chosen_folder: cli.File?, is_nested: Bool) -> ui.
 
   var app = App.new(name, :real(Files { paths: work.paths(), saving: :due }), reduction)
   ending = run_saved(edit app, edit work, folder) catch failure {
-    print_reminders(work)
+    print_reminders(app, work)
     fail failure
   }
 
   Console.print("{status.byte_count(app.text().bytes.size)} left in {work.paths().smallest}")
-  print_reminders(work)
+  print_reminders(app, work)
   ending
 }
 

@@ -367,17 +367,20 @@ test "whatever befalls the folder, the named files are this trial's or nothing i
     copy_work_folder("work", "backup")
 
     for (mishap, key) in steps {
-      match key {
-        :undo => if model.take_back() is none { continue }
-        _ if model.question is none => continue
-        :same_crash => model.judge(:same_crash)
-        :pass => model.judge(:pass)
-        :skip => model.judge(:skipped)
-      }
+      if key is :undo and model.history.trials.is_empty() { continue }
+      if key is not :undo and model.question is none { continue }
 
       saved = contents_of("work")
       befall(mishap)
       found = contents_of("work")
+      is_flagged = read_file_bytes("work/candidate.txt") != model.candidate()
+      match key {
+        :undo => _ = model.take_back()
+        :same_crash => model.judge(:same_crash, is_flagged)
+        :pass => model.judge(:pass, is_flagged)
+        :skip => model.judge(:skipped)
+      }
+
       process.type_text(key.typed)
       scenarios.wait(500ms)
 
@@ -408,6 +411,7 @@ test "a session that the built program wrote is resumed, and its files are made 
     newer = session.sample
       .replace(`"answers"`, `"extension":".txt","is_nested":false,"answers"`)
       .replace(`"is_recheck":false`, `"is_recheck":false,"is_retry":false`)
+      .replace(`","sweep"`, `","is_flagged":false,"sweep"`)
     expect read_file_bytes("work/session.json") == newer
     expect read_file("work/smallest.txt") == "one\ntwo\nBOOM\n"
     expect read_file("work/candidate.txt") == "e\ntwo\nBOOM\n"
@@ -1391,5 +1395,35 @@ test "just the verdicts whose candidate changed while it waited are flagged, whi
 
     quit(process)
     expect closing_message(process).contains("flagged") == flags.has(true)
+  })
+}
+
+test "a candidate that the reducer itself failed to write isn't flagged" with scenarios {
+  (keys, trial) = each(("p", 3), ("Gk", 2))
+  with_text(abcd, () => {
+    process = open("crash.txt", "Trial 1 ")
+    set_mode(candidate, 0o400)
+    set_disk_fault(:error_after(each(0..12)), optional: true)
+    process.type_text(keys)
+    scenarios.wait(1500ms)
+    set_disk_fault(:ok)
+    press(process, "", "Try {candidate}")
+    press(process, "p", "Trial {trial} ")
+    expect not screen(process).contains("flagged")
+    quit(process)
+  })
+}
+
+test "a change that a save put right is forgotten with its verdict, but not with a skip"
+    with scenarios {
+  // With just "a", the candidate that's skipped goes on waiting.
+  (text, keys, flagged) = each((abcd, "Gksus", List<Int>()), ("a", "xs", List.filled(1, 2)))
+  with_text(text, () => {
+    process = open("crash.txt", "Trial 1 ")
+    write_file(candidate, "other\n")
+    process.type_text(keys)
+    scenarios.wait(2s)
+    expect flagged_trials(process) == flagged
+    quit(process)
   })
 }

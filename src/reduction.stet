@@ -195,7 +195,7 @@ pub fn Reduction.resume(take original: List<u8>, session: Session) -> Reduction?
     }
 
     if not history.can_ask(answer.cut) { return none }
-    history.record(answer.cut, answer.verdict)
+    history.record(answer.cut, answer.verdict, answer.is_flagged)
     earlier_sweeps.push(answer.sweep)
   }
 
@@ -213,12 +213,13 @@ pub fn Reduction.resume(take original: List<u8>, session: Session) -> Reduction?
 pub fn Reduction.candidate(self) -> List<u8>? { without(@history.text.bytes, try @question) }
 
 // Records the verdict on the candidate, or that it's skipped, and asks the next question.
-pub fn Reduction.judge(edit self, verdict: Verdict) {
+pub fn Reduction.judge(edit self, verdict: Verdict, is_flagged: Bool = false) {
   require @question is not none
   claim @history.original == old @history.original
   claim @history.trials[..@history.trials.size - 1] == old @history.trials
   claim @history.trials.last() is some(trial)
     and trial.verdict == verdict
+    and trial.is_flagged == is_flagged
     and (old self).candidate() is some(asked)
     and trial.candidate == history.fingerprint(asked)
   claim if verdict is :same_crash {
@@ -236,7 +237,7 @@ pub fn Reduction.judge(edit self, verdict: Verdict) {
 
   cut = @question else panic("a finished reduction has nothing to judge")
   @earlier_sweeps.push(@sweep)
-  @history.record(cut, verdict)
+  @history.record(cut, verdict, is_flagged)
   if verdict is :same_crash { @sweep.follow_removal(cut) }
   @question = propose(@history, @is_nested, edit @sweep)
 }

@@ -8,7 +8,7 @@ import ./history { Trial, Verdict, fingerprint }
 import ./reduction { Reduction }
 import ./sweep { Sweep }
 
-pub data Answer { cut: Span, verdict: Verdict, sweep: Sweep }
+pub data Answer { cut: Span, verdict: Verdict, is_flagged: Bool = false, sweep: Sweep }
 
 // `protected` and `question` are spans of the text that the answers leave.
 pub data Session {
@@ -31,6 +31,7 @@ pub spec fn are_answers(answers: [Answer], trials: [Trial], sweeps: [Sweep]) -> 
   answers.size == trials.size == sweeps.size and every at, answer in answers {
     answer.cut == trials[at].cut
       and answer.verdict == trials[at].verdict
+      and answer.is_flagged == trials[at].is_flagged
       and answer.sweep == sweeps[at]
   }
 }
@@ -51,7 +52,12 @@ pub fn encode(reduction: Reduction, extension: Str) -> Text {
   history = reduction.history
   answers = List.filled_by(history.trials.size, at => {
     trial = history.trials[at]
-    Answer { cut: trial.cut, verdict: trial.verdict, sweep: reduction.earlier_sweeps[at] }
+    Answer {
+      cut: trial.cut,
+      verdict: trial.verdict,
+      is_flagged: trial.is_flagged,
+      sweep: reduction.earlier_sweeps[at],
+    }
   })
 
   json.encode(Session {

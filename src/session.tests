@@ -1,6 +1,6 @@
 const original = "one\ntwo é\nBOOM\nfour\n"
 
-type Step = judge(Verdict) | take_back | protect(u8, u8) | aim(u8, u8) | set_nested(Bool)
+type Step = judge(Verdict, Bool) | take_back | protect(u8, u8) | aim(u8, u8) | set_nested(Bool)
 
 fn some_passage(reduction: Reduction, from: u8, to: u8) -> Span {
   positions = reduction.history.text.bytes.size + 1
@@ -12,7 +12,9 @@ test "a session resumes exactly where it was" (steps: List<Step>) {
   var reduction = Reduction.new(copy original.bytes)
   for step in steps {
     match step {
-      :judge(verdict) => if reduction.question is not none { reduction.judge(verdict) }
+      :judge(verdict, is_flagged) => if reduction.question is not none {
+        reduction.judge(verdict, is_flagged)
+      }
       :take_back => _ = reduction.take_back()
       :protect(from, to) => reduction.set_protected(some_passage(reduction, from, to), true)
       :aim(from, to) => reduction.aim(some_passage(reduction, from, to)) catch _ {}

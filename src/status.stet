@@ -56,15 +56,23 @@ fn show_files(files: Files, is_finished: Bool) {
   }
 }
 
+// Says how many verdicts are flagged, if any are.
+pub fn flag_count(app: App) -> Text? {
+  flagged = app.reduction.history.trials.count(trial => trial.is_flagged)
+  if flagged == 0 { none } else { "{flagged.with_noun("verdict is", "verdicts are")} flagged" }
+}
+
 // Unlike a notice, this row stays, so that keys which are typed ahead can't hide it.
-fn show_reminders(files: Files) {
-  reminder = match files.edits {
-    [] => return
-    [name] => "Your edit is kept as {name}."
-    [.., name] => "{files.edits.size} edits are kept, the last as {name}."
+fn show_reminders(app: App, edits: [Text]) {
+  var reminders = List<Text>()
+  if flag_count(app) is some(count) { reminders.push("{count}.") }
+  match edits {
+    [] => {}
+    [name] => reminders.push("Your edit is kept as {name}.")
+    [.., name] => reminders.push("{edits.size} edits are kept, the last as {name}.")
   }
 
-  ui.text(reminder, style: styles.notice)
+  if not reminders.is_empty() { ui.text(reminders.join(" "), style: styles.notice) }
 }
 
 fn show_timer(practice: Practice) {
@@ -95,7 +103,7 @@ pub fn show_question(app: App) {
   match app.mode {
     :real(files) => {
       show_files(files, is_finished)
-      show_reminders(files)
+      show_reminders(app, files.edits)
     }
     :practice(practice) => if not is_finished { show_timer(practice) }
   }

@@ -8,6 +8,7 @@ import ./styles
 
 const marks_shown = 24
 const excerpt_columns = 200
+const flag = "  file changed "
 
 table mark(verdict: Verdict) -> Str {
   :same_crash        => "●"
@@ -35,13 +36,16 @@ pub fn show_marks(trials: [Trial]) {
 }
 
 pub fn show_all(trials: [Trial]) {
-  ui.label("Trial    Verdict                  Size  Cut", style: styles.heading)
+  // The flags only get a column while there are any.
+  no_flag = " ".repeat(if trials.any(trial => trial.is_flagged) { flag.size } else { 0 })
+  ui.label("Trial    Verdict{no_flag}                  Size  Cut", style: styles.heading)
   ui.scroll_list("trials", trials.size, follows_end: true, at => {
     trial = trials[at]
     verdict = "{mark(trial.verdict)} {trial.verdict.words.pad_end(17)}"
     runs: List<Run> = [
       Run { text: "{at + 1}".pad_start(5) + "  " },
       Run { text: verdict, style: styles.of_verdict(trial.verdict) },
+      Run { text: if trial.is_flagged { flag } else { no_flag }, style: styles.notice },
       Run { text: status.byte_count(trial.piece.size).pad_start(12) + "  ", style: styles.muted },
       Run { text: excerpt(trial.piece) },
     ]

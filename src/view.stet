@@ -30,8 +30,8 @@ const help = """
 
 // This runs again after every key or timer, so change the state only inside a handler, such as
 // `if ui.is_pressed(…)` or `if ui.every(…)`.
-// At each verdict, `has_candidate` says whether the tester's file is as it was written.
-pub fn show(edit app: App, has_candidate: fn(Reduction) -> Bool) {
+// At each verdict, `is_candidate_intact` says whether the tester's file has stayed as written.
+pub fn show(edit app: App, is_candidate_intact: fn(Reduction) -> Bool) {
   status.show_heading(app)
   overview.show(app)
   match app.page {
@@ -48,7 +48,7 @@ pub fn show(edit app: App, has_candidate: fn(Reduction) -> Bool) {
     if app.mode is :practice(_) {
       handle_timer(edit app)
     } else {
-      handle_verdicts(edit app, has_candidate)
+      handle_verdicts(edit app, is_candidate_intact)
     }
   }
 
@@ -102,10 +102,13 @@ fn show_keys(app: App) {
   }
 }
 
-fn handle_verdicts(edit app: App, has_candidate: fn(Reduction) -> Bool) {
-  if ui.is_pressed(:char('s')) { app.judge(:same_crash, has_candidate(app.reduction)) }
-  if ui.is_pressed(:char('d')) { app.judge(:different_failure, has_candidate(app.reduction)) }
-  if ui.is_pressed(:char('p')) { app.judge(:pass, has_candidate(app.reduction)) }
+fn handle_verdicts(edit app: App, is_candidate_intact: fn(Reduction) -> Bool) {
+  if ui.is_pressed(:char('s')) { app.judge(:same_crash, is_candidate_intact(app.reduction)) }
+  if ui.is_pressed(:char('d')) {
+    app.judge(:different_failure, is_candidate_intact(app.reduction))
+  }
+
+  if ui.is_pressed(:char('p')) { app.judge(:pass, is_candidate_intact(app.reduction)) }
   if ui.is_pressed(:char('x')) { app.skip() }
 }
 

@@ -310,6 +310,17 @@ test "the legend and the whole help fit 80 by 24, even with a notice" {
   expect help.lines().all(line => shown.contains(line))
 }
 
+test "the whole help fits beside a warning, the count of flags and a kept edit" {
+  var screen = open(four_lines)
+  _ = screen.press("")
+  screen.app.set_edits(["edited-1.txt"])
+  screen.app.judge(:different_failure, is_file_intact: false)
+  shown = screen.text_after("?")
+  expect shown.contains("1 verdict is flagged. Your edit is kept as edited-1.txt.")
+  expect shown.contains("press u and try again.") and help.lines().all(line => shown.contains(line))
+  expect screen.text_after("h").contains("1  × different failure  file changed      8 bytes  one↵")
+}
+
 fn Screen.candidate_after(edit self, keys: Str) -> Text? {
   _ = @press(keys)
   (try @app.reduction.candidate()).utf8_lossy()

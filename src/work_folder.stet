@@ -40,6 +40,14 @@ Refusal is Shown {
 // Where the tester finds the files.
 pub data Paths { candidate: Text, smallest: Text }
 
+// What this run's saves know of the candidate that's waiting for a verdict.
+data Waiting {
+  candidate: Fingerprint? = none,
+  // While this is false, a missing file is the reducer's own doing.
+  is_written: Bool = false,
+  was_changed: Bool = false,
+}
+
 pub type WorkFolder {
   path: Path,
   original: Path,
@@ -52,6 +60,7 @@ pub type WorkFolder {
   smallest: Text,
   // Tells a copy of this folder from one that has another session.
   last_saved: Text? = none,
+  waiting: Waiting = Waiting {},
   // What this run last left in the smallest file, which tells that from an edit.
   last_smallest: Fingerprint? = none,
   // The names that this run has kept edits under, and whether the last one is yet to be replaced.
@@ -190,8 +199,9 @@ fn holds(folder: io.Folder, name: Str, bytes: [u8]) -> Bool {
   contents == bytes
 }
 
-// Returns whether the file that the tester was told to try has just this reduction's candidate.
-pub fn WorkFolder.has_candidate(self, reduction: Reduction) -> Bool {
+// Returns whether the file that the tester was told to try has just this reduction's candidate, and
+// no save has had to put that right while it waited.
+pub fn WorkFolder.is_candidate_intact(self, reduction: Reduction) -> Bool {
   // The tester goes by the path, which may no longer lead to the folder that's open.
   claim before io.Folder.read(folder, _) {
     any io.Folder.open_to_read(path) returned opened {
@@ -205,12 +215,15 @@ pub fn WorkFolder.has_candidate(self, reduction: Reduction) -> Bool {
     }
   }
 
+  claim if @waiting.was_changed { not result }
+
+  if @waiting.was_changed { return false }
   folder = io.Folder.open_to_read(@path) catch _ { return false }
   reduction.candidate() is some(bytes) and holds(folder, @candidate, bytes)
 }
 
-fn WorkFolder.is_up_to_date(self, name: Str, bytes: [u8]) -> Bool {
-  holds(@folder, name, bytes) and file_details.metadata_in(@folder, name)?.mode == @new_mode(name)
+fn WorkFolder.has_right_mode(self, name: Str) -> Bool {
+  file_details.metadata_in(@folder, name)?.mode == @new_mode(name)
 }
 
 // Replaces the file by a new one, which has its permissions before it has any of the text.
@@ -331,10 +344,15 @@ pub fn WorkFolder.save(edit self, reduction: Reduction) -> Receipt {
     WorkFolder.write_copy,
   ]
 
+  candidate = reduction.candidate()
+  waiting = Waiting { candidate: candidate.map(bytes => fingerprint(bytes)) }
+  if waiting.candidate != @waiting.candidate { @waiting = waiting }
   if not @is_in_place() { @reopen() }
 
-  candidate = reduction.candidate()
-  is_current = candidate is some(bytes) and @is_up_to_date(@candidate, bytes)
+  is_intact = candidate is some(bytes) and holds(@folder, @candidate, bytes)
+  if @waiting.is_written and not is_intact { @waiting.was_changed = true }
+  is_current = is_intact and @has_right_mode(@candidate)
+  @waiting.is_written = is_current
   if not is_current { @folder.remove(@candidate) }
 
   encoded = session.encode(reduction, @extension)
@@ -342,13 +360,17 @@ pub fn WorkFolder.save(edit self, reduction: Reduction) -> Receipt {
   @last_saved = encoded
 
   smallest = reduction.history.text.bytes
-  if not @is_up_to_date(@smallest, smallest) {
+  if not holds(@folder, @smallest, smallest) or not @has_right_mode(@smallest) {
     @keep_edit(smallest)
     @write_copy(@smallest, smallest)
   }
 
   (@last_smallest, @is_replacing_edit) = (fingerprint(smallest), false)
-  if not is_current and candidate is some(bytes) { @write_copy(@candidate, bytes) }
+  if not is_current and candidate is some(bytes) {
+    @write_copy(@candidate, bytes)
+    @waiting.is_written = true
+  }
+
   if not @is_in_place() { fail io.error(@path, :changed) }
   Receipt { reduction: proof_only(reduction) }
 }

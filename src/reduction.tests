@@ -295,3 +295,58 @@ test "however it was steered, a text with nothing protected takes a few dozen mo
   expect reduction.finish(has_boom).size < 40
   expect reduction.history.text.bytes == "BOOM"
 }
+
+// Returns the number in a first line such as "Rows: 9", and what follows that line.
+fn read_header(text: [u8], label: Str) -> (Int, Text)? {
+  (digits, some(body)) = (try text.strip_prefix(label)).cut('\n') else return none
+  (try digits.parse_digits(10), body.utf8_lossy())
+}
+
+fn by_length(text: [u8]) -> Verdict {
+  (length, body) = read_header(text, "Length: ") else return :different_failure
+  if 64 < length <= body.size { :same_crash } else { :pass }
+}
+
+fn by_rows(text: [u8]) -> Verdict {
+  (rows, body) = read_header(text, "Rows: ") else return :different_failure
+  if body != "r\n".repeat(body.size / 2) { return :different_failure }
+  if 8 < rows <= body.size / 2 { :same_crash } else { :pass }
+}
+
+// Answers until this trial is waiting, or the reduction is finished.
+fn Reduction.answer_until(edit self, trial: Int, judge: fn([u8]) -> Verdict) {
+  while @history.trials.size + 1 < trial and @candidate() is some(text) { @judge(judge(text)) }
+}
+
+fn with_length(length: Size) -> Text { "Length: {length}\n" + "A".repeat(length) }
+
+test "a body that a late cut has freed goes in big cuts, with or without a resume" {
+  var reduction = start(with_length(9999))
+  reduction.answer_until(36, by_length)
+  if each(false, true) {
+    reduction = session.decode(session.encode(reduction, ""), reduction.history.original, "")
+  }
+
+  reduction.answer_until(40, by_length)
+  expect reduction.history.trials[31..].all(trial => trial.verdict is :same_crash)
+  expect reduction.candidate() == "A".repeat(9983).bytes
+  reduction.answer_until(200, by_length)
+  expect reduction.history.trials.size == 80 and reduction.history.text.bytes == with_length(99)
+}
+
+test "taking back the eighth verdict takes back the new start" {
+  var reduction = start(with_length(9999))
+  reduction.answer_until(40, by_length)
+  _ = reduction.take_back()
+  reduction.judge(:pass)
+  expect reduction.sweep.grain.unit is :character
+}
+
+test "rows that a late cut has freed go in big cuts, with or without nesting" {
+  is_nested = each(false, true)
+  var reduction = Reduction.new(concat(["Rows: 999\n", "r\n".repeat(999)]), is_nested)
+  reduction.answer_until(200, by_rows)
+  trials = reduction.history.trials.size
+  expect if is_nested { trials <= 100 } else { trials == 89 }
+  expect reduction.history.text.bytes == "Rows: 9\n" + "r\n".repeat(9)
+}

@@ -350,3 +350,57 @@ test "rows that a late cut has freed go in big cuts, with or without nesting" {
   expect if is_nested { trials <= 100 } else { trials == 89 }
   expect reduction.history.text.bytes == "Rows: 9\n" + "r\n".repeat(9)
 }
+
+test "however much a late cut frees, it takes a few dozen trials" (extra: u16, has_rows: Bool) {
+  size = 1000 + Int(extra) % 9000
+  text = if has_rows { "Rows: {size}\n" + "r\n".repeat(size) } else { with_length(size) }
+  var reduction = Reduction.new(copy text.bytes, is_nested: each(false, true))
+  reduction.answer_until(150, candidate => if has_rows {
+    by_rows(candidate)
+  } else {
+    by_length(candidate)
+  })
+
+  expect reduction.question is none
+}
+
+// Returns the first candidate that fresh work on this text would have, of those with no trial yet.
+fn Reduction.fresh_candidate(self) -> List<u8>? {
+  var fresh = Reduction.new(@history.text.bytes, @is_nested)
+  while @history.is_passed_over(try fresh.question, 0) { fresh.judge(:pass) }
+  fresh.candidate()
+}
+
+// Returns how big the cuts are, in a form that can be compared.
+fn Reduction.cut_size(self) -> (Bool, Bool, Int) {
+  (@sweep.items is not none, @sweep.grain.unit is :line, @sweep.grain.count)
+}
+
+test "the cuts start big again at every eighth same crash in a row, and only then" (
+  rows: [(u8, Verdict); 3],
+  is_nested: Bool,
+) {
+  var reduction = Reduction.new(long_log().into_bytes(), is_nested), in_a_row = 0
+  for _ in 0..20 { reduction.judge(:pass) }
+  for (length, ending) in rows {
+    for at, verdict in List.filled(length % 20, Verdict.same_crash) + [ending] {
+      if at < length % 20 {
+        reduction.aim(span(0, 1)) catch _ {}
+      }
+
+      before = copy reduction
+      reduction.judge(verdict)
+      in_a_row = if verdict is :same_crash { in_a_row + 1 } else { 0 }
+      if in_a_row > 0 and in_a_row % 8 == 0 {
+        expect reduction.candidate() == reduction.fresh_candidate()
+      } else {
+        expect reduction.cut_size() <= before.cut_size()
+      }
+
+      var resumed = session.decode(session.encode(reduction, ""), reduction.history.original, "")
+      expect resumed == reduction
+      expect resumed.take_back() is not none and resumed == before
+      if reduction.question is none { return }
+    }
+  }
+}

@@ -62,6 +62,8 @@
   `--nested` single items are too, ahead of them, and the heading then says "rechecking items".
 - Protecting leaves the trial as it is, unless its cut is in the way. After text is set free, the
   cuts start big again, with nesting if that's on, also if verdicts are then taken back.
+- A row of "same crash" starts the cuts big again in practice too, and protecting doesn't end a row.
+  Older work keeps its waiting trial, and starts big when its row next reaches a multiple of eight.
 - The command line decides whether work goes on with nesting. If that differs from last time, the
   verdicts, the skips, the protection and a waiting trial stay, and the cuts start big again in the
   same way. So finished work may have more trials, whichever way it changed.

@@ -133,6 +133,13 @@ pub fn History.last_skip(self, cut: Span) -> Size? {
   @trials.find_last_where(trial => trial.verdict is :skipped and trial.candidate == candidate)
 }
 
+// Returns how many of the latest trials in a row brought the same crash back.
+pub fn History.crashes_in_a_row(self) -> Size {
+  other =
+    @trials.find_last_where(trial => trial.verdict is not :same_crash) else return @trials.size
+  @trials.size - other - 1
+}
+
 pub fn History.can_ask(self, cut: Span) -> Bool { @text.can_cut(cut) and not @is_judged(cut) }
 
 pub fn History.record(edit self, cut: Span, verdict: Verdict, is_flagged: Bool = false) {

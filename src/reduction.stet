@@ -9,6 +9,9 @@ import ./pieces { is_free_part, is_whole }
 import ./session { Session, are_answers }
 import ./sweep { Sweep, are_tried }
 
+// So many kept cuts in a row suggest that a late cut has freed much more than these can take.
+const crashes_to_start_big = 8
+
 pub type Reduction {
   pub readonly history: History,
   // Whether there are cuts by nesting, ahead of the ordinary ones.
@@ -238,7 +241,15 @@ pub fn Reduction.judge(edit self, verdict: Verdict, is_flagged: Bool = false) {
   cut = @question else panic("a finished reduction has nothing to judge")
   @earlier_sweeps.push(@sweep)
   @history.record(cut, verdict, is_flagged)
-  if verdict is :same_crash { @sweep.follow_removal(cut) }
+  if verdict is :same_crash {
+    @sweep.follow_removal(cut)
+
+    // Unlike `start_big`, this leaves the earlier sweeps alone, so it's undone with the verdict.
+    if @history.crashes_in_a_row() % crashes_to_start_big == 0 {
+      @sweep = Sweep.first(@history.text, @is_nested)
+    }
+  }
+
   @question = propose(@history, @is_nested, edit @sweep)
 }
 

@@ -351,17 +351,19 @@ test "rows that a late cut has freed go in big cuts, with or without nesting" {
   expect reduction.history.text.bytes == "Rows: 9\n" + "r\n".repeat(9)
 }
 
-test "however much a late cut frees, it takes a few dozen trials" (extra: u16, has_rows: Bool) {
+test "however much a late cut frees, it goes in a few dozen cuts" (extra: u16, has_rows: Bool) {
   size = 1000 + Int(extra) % 9000
   text = if has_rows { "Rows: {size}\n" + "r\n".repeat(size) } else { with_length(size) }
   var reduction = Reduction.new(copy text.bytes, is_nested: each(false, true))
-  reduction.answer_until(150, candidate => if has_rows {
+  reduction.answer_until(500, candidate => if has_rows {
     by_rows(candidate)
   } else {
     by_length(candidate)
   })
 
+  // Most of the trials go on checking what has to stay, which may be 99 rows.
   expect reduction.question is none
+  expect reduction.history.trials.count(trial => trial.verdict is :same_crash) < 50
 }
 
 // Returns the first candidate that fresh work on this text would have, of those with no trial yet.

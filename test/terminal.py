@@ -45,10 +45,13 @@ class Reducer:
             output += os.read(self.keyboard, 65536)
 
     def quit(self):
+        """Returns all that's written from then on."""
         os.write(self.keyboard, b"q")
+        output = b""
         try:
-            while os.read(self.keyboard, 65536):
-                pass
+            while more := os.read(self.keyboard, 65536):
+                output += more
         except OSError:
             pass  # On Linux, this is how a read says that the program has closed the terminal.
         assert self.process.wait() == 0
+        return output

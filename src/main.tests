@@ -1,5 +1,6 @@
 // These tests run the real main on a simulated machine, where waiting takes no time.
 import file_details
+import system
 import extra/tui
 import server/scenarios { HostProcess, main_host, becomes_true, read_file, run_command }
 import server/scenarios { read_file_bytes, set_disk_fault, start_command, write_file }
@@ -1425,5 +1426,43 @@ test "a change that a save put right is forgotten with its verdict, but not with
     scenarios.wait(2s)
     expect flagged_trials(process) == flagged
     quit(process)
+  })
+}
+
+// Returns the screen without its white space, since a path may be wrapped.
+fn unwrapped(process: HostProcess) -> Text { screen(process).words().list().join("") }
+
+test "a byte that can't be printed is spelled out wherever a name is given" (choice: u8)
+    with scenarios {
+  odd: List<u8> = match each("control", "delete", "wide control", "stray") {
+    "control" => [1 + choice % 31]
+    "delete" => [0x7f]
+    "wide control" => [0xc2, 0x80 + choice % 32]
+    else => [choice | 0x80]
+  }
+
+  part = system.decode_file_name(odd)
+  spelled = odd.map(byte => "\\x{byte.hex(2)}").join("")
+  (name, folder) = ("é{part}.t{part}", "reduced/é{spelled}.t{spelled}")
+  with_crash_file(() => {
+    write_file(name, original)
+    process = open("'{name}'", "Trial 1 ")
+    expect screen(process).starts_with("é{spelled}.t{spelled} ")
+    expect unwrapped(process).contains("{folder}/candidate.t{spelled}")
+
+    // The library spells out the path in a failure, with braces around a stray byte.
+    set_disk_fault(:full)
+    press(process, "s", "Not saved")
+    expect unwrapped(process).replace("\{", "").replace("}", "").contains("{folder}/session.json")
+    set_disk_fault(:ok)
+    press(process, "", "Try ")
+
+    write_file("reduced/{name}/smallest.t{part}", "mine")
+    press(process, "s", "Finished")
+    expect unwrapped(process).contains("{folder}/smallest.t{spelled}")
+    expect screen(process).contains("edited-1.t{spelled}.")
+    quit(process)
+    expect closing_message(process).contains("{folder}/smallest.t{spelled}\r\n")
+    expect closing_message(process).contains("{folder}/edited-1.t{spelled}\r\n")
   })
 }

@@ -41,6 +41,9 @@
 - A skip is refused while the screen says "Not saved", as a verdict is. It's never flagged or warned of.
 - The input needn't be valid UTF-8. A byte that's no part of a character counts as one, and is
   shown as `\xff`. Characters that can't be seen are spelled out too.
+- In a name or a path, on the screen or in the closing message, control characters and bytes that
+  aren't UTF-8 are spelled out byte by byte, as `\xe9`, or in a failure as `\x{e9}`. Direction marks and
+  Unicode's line and paragraph separators count as control characters. A backslash stays as it is.
 - A cut can join stray bytes into a character. Each byte keeps its own protection, and each
   unprotected part is a piece. A character is drawn as protected, or as cut, if any of its bytes is,
   and the question says when its cut splits one. The cursor always takes a whole character.

@@ -108,7 +108,9 @@ fn print_reminders(app: App, work: WorkFolder) {
     Console.print("{count}, since the candidate's file had changed. The history shows which.")
   }
 
-  for path in work.edit_paths() { Console.print("Your edit is kept as {path}") }
+  for path in work.edit_paths() {
+    Console.print("Your edit is kept as {status.spelled_out(path)}")
+  }
 }
 
 fn reduce_file(file: cli.File, chosen_folder: cli.File?, is_nested: Bool) -> ui.Ending {
@@ -125,7 +127,8 @@ fn reduce_file(file: cli.File, chosen_folder: cli.File?, is_nested: Bool) -> ui.
     fail failure
   }
 
-  Console.print("{status.byte_count(app.text().bytes.size)} left in {work.paths().smallest}")
+  smallest = status.spelled_out(work.paths().smallest)
+  Console.print("{status.byte_count(app.text().bytes.size)} left in {smallest}")
   print_reminders(app, work)
   ending
 }

@@ -1,4 +1,5 @@
 // The rows above and below the text, which say how far the reduction has come and what it asks.
+import system
 import extra/term_ui as ui
 import ./app { App, Files }
 import ./characters
@@ -10,6 +11,20 @@ import ./trial_list
 
 pub fn byte_count(size: Size) -> Text {
   if size == 1 { "1 byte" } else { "{size.with_commas()} bytes" }
+}
+
+// Returns a name or a path with its control characters, and its bytes that aren't UTF-8, as `\xe9`.
+pub fn spelled_out(name: Str) -> Text {
+  var spelled = ""
+  for character in name.chars {
+    if character.is_unsafe_to_print() {
+      for byte in system.raw_name_bytes("{character}") { spelled.add("\\x{byte.hex(2)}") }
+    } else {
+      spelled.push_char(character)
+    }
+  }
+
+  spelled
 }
 
 fn stage(sweep: Sweep) -> Text {
@@ -32,7 +47,7 @@ pub fn show_heading(app: App) {
   doing = if app.reduction.question is none { "finished" } else { stage(app.reduction.sweep) }
   progress = "{sizes} · {doing}"
   ui.row(gap: 2, () => {
-    ui.label(app.title, style: styles.heading, width: :fill)
+    ui.label(spelled_out(app.title), style: styles.heading, width: :fill)
     ui.label(progress, width: :fit)
   })
 }
@@ -50,9 +65,9 @@ fn show_files(files: Files, is_finished: Bool) {
   if files.saving is :failed(reason) {
     ui.text("Not saved, and trying again: {reason}", style: styles.error)
   } else if is_finished {
-    ui.text("The result is {files.paths.smallest}")
+    ui.text("The result is {spelled_out(files.paths.smallest)}")
   } else {
-    ui.text("Try {files.paths.candidate}")
+    ui.text("Try {spelled_out(files.paths.candidate)}")
   }
 }
 
@@ -68,8 +83,8 @@ fn show_reminders(app: App, edits: [Text]) {
   if flag_count(app) is some(count) { reminders.push("{count}.") }
   match edits {
     [] => {}
-    [name] => reminders.push("Your edit is kept as {name}.")
-    [.., name] => reminders.push("{edits.size} edits are kept, the last as {name}.")
+    [name] => reminders.push("Your edit is kept as {spelled_out(name)}.")
+    [.., name] => reminders.push("{edits.size} edits are kept, the last as {spelled_out(name)}.")
   }
 
   if not reminders.is_empty() { ui.text(reminders.join(" "), style: styles.notice) }
@@ -110,3 +125,5 @@ pub fn show_question(app: App) {
 
   if not app.notice.is_empty() { ui.text(app.notice, style: styles.notice) }
 }
+
+expect spelled_out("\{\"e\u{301} \\ \u{fffd}日") == "\{\"e\u{301} \\ \u{fffd}日"

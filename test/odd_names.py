@@ -13,7 +13,7 @@ for name, spelled, raw in [
 ]:
     Path(os.fsdecode(name)).write_text("a\nb\n")
     with Reducer(name) as reducer:
-        reducer.wait_for(f"Try reduced/{spelled}/candidate.txt")
+        reducer.wait_for(f"reduced/{spelled}/candidate.txt")
         closing = reducer.quit()
 
     assert closing.endswith(f"4 bytes left in reduced/{spelled}/smallest.txt\r\n".encode()), closing

@@ -1,5 +1,7 @@
 # Reviews
 
+All that these two reviews list has since been fixed, or settled by the owner as it is.
+
 ## 2027-01-06, after `x` was added
 One small bug, in the closing message. None was found in the verdicts, the cuts or the saved work.
 

@@ -67,6 +67,7 @@ pub type WorkFolder {
   pub readonly edits: List<Text> = [],
   is_replacing_edit: Bool = false,
 }
+  claim @smallest.starts_with("smallest") and @candidate != @smallest and not @edits.has(@smallest)
   claim every method {
     @original_mode == old @original_mode and @extension == old @extension
   }
@@ -252,6 +253,13 @@ fn WorkFolder.write_copy(self, name: Str, bytes: [u8], overwrite: Overwrite = :a
   })
 }
 
+// These bytes have been written to a new file, or found in one with another name than this.
+spec fn is_kept(edited: [u8], replaced: Str) -> Bool {
+  (any WorkFolder.write_copy(_, _, bytes, overwrite) returned _ {
+    overwrite is :nothing and bytes == edited
+  }) or (any io.Folder.read(_, name) returned bytes { name != replaced and bytes == edited })
+}
+
 // Makes it safe to replace the smallest file by this text, by copying any edit that it has.
 fn WorkFolder.keep_edit(edit self, text: [u8]) {
   found = @folder.read(@smallest) catch io.Error { reason: :missing, .. } { return }
@@ -306,6 +314,35 @@ pub fn WorkFolder.save(edit self, reduction: Reduction) -> Receipt {
       or overwrite is :nothing and any io.Folder.read(_, edited) returned found {
         edited == old @smallest and found == bytes
       }
+  }
+
+  // The smallest file is replaced only if it was missing, or what was read from it is the reducer's
+  // own text, or has been written or found under another name.
+  claim before WorkFolder.write_copy(_, replaced, _, overwrite) {
+    if replaced == old @smallest and overwrite is not :nothing {
+      (any io.Folder.read(_, name) failed io.Error { reason: :missing, .. } { name == replaced })
+        or any io.Folder.read(_, name) returned found {
+          name == replaced
+            and (found == reduction.history.text.bytes
+              or old @last_smallest == fingerprint(found)
+              or is_kept(found, replaced))
+        }
+    }
+  }
+
+  claim @last_smallest == old @last_smallest
+    or @last_smallest == fingerprint(reduction.history.text.bytes)
+
+  // While the same candidate waits, a change to its file is noticed, and is never forgotten.
+  claim if reduction.candidate() is some(asked) and old @waiting.candidate == fingerprint(asked) {
+    (if old @waiting.was_changed { @waiting.was_changed })
+      and if succeeds and old @waiting.is_written and not @waiting.was_changed {
+        any io.Folder.read(_, name) returned bytes { name == @candidate and bytes == asked }
+      }
+  }
+
+  claim if succeeds and reduction.candidate() is some(asked) {
+    @waiting.candidate == fingerprint(asked) and @waiting.is_written
   }
 
   // This call keeps the permissions of the file that it replaces, so it's never given the text.

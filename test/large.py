@@ -41,3 +41,23 @@ reduce("one_line.txt", half + b"BOOM" + half, lambda text: b"BOOM" in text, b"BO
 
 # A buffer overflow needs a long run, and every character of that has to count as tried.
 reduce("overflow.txt", b"A" * 1_000_000, lambda text: len(text) > 300_000, b"A" * 300_001)
+
+# Eight aimed cuts leave nearly all of it. The last one is flagged, keeps an edit and starts big again.
+for name, options in [("plain", []), ("nested", ["--nested"])]:
+    original, work = b"".join(lines), Path("reduced") / name
+    Path(name).write_bytes(original)
+    with Reducer(name, *options) as reducer:
+        reducer.wait_for("Trial 1 ")
+        reducer.press("gas" * 7, "Trial 8 ")
+        reducer.press("Ga", "from line 399993")
+        for file in ["smallest", "candidate"]:
+            (work / file).write_bytes(original + b"mine")
+        started = time.monotonic()
+        reducer.press("s", "Trial 9 ")
+        took = time.monotonic() - started
+        assert b"1 verdict is flagged" in reducer.quit()
+
+    print(f"{name}: the eighth same crash took {took:.2f} s")
+    assert (work / "edited-1").read_bytes() == original + b"mine"
+    assert (work / "smallest").read_bytes() == b"".join(lines[7:-1])
+    assert took < 10

@@ -105,7 +105,7 @@ fn run_saved(edit app: App, edit work: WorkFolder, folder: Path) -> ui.Ending {
 // The tester needs this part of the closing message however the run ends.
 fn print_reminders(app: App, work: WorkFolder) {
   if status.flag_count(app) is some(count) {
-    Console.print("{count}, since the candidate's file had changed. The history shows which.")
+    Console.print("{count} for a changed candidate. The history shows which.")
   }
 
   for path in work.edit_paths() {

@@ -40,21 +40,21 @@ fn expect_refusal(arguments: Str, reason: Str) {
   expect result.exit_code == 1 and result.stderr.contains(reason)
 }
 
-// Runs the scene on a machine that has crash.txt, which must come out of it unchanged.
-fn with_crash_file(scene: fn()) {
+// Runs the scene on a machine where crash.txt has this text, which must come out of it unchanged.
+fn with_crash_file(text: Str, scene: fn()) {
   scenarios.run(main, autostart: false, () => {
-    write_file("crash.txt", original)
+    write_file("crash.txt", text)
     scene()
-    expect read_file("crash.txt") == original
+    expect read_file("crash.txt") == text
   })
 }
 
 test "the file is shown until q is pressed" with scenarios {
-  with_crash_file(() => quit(open("crash.txt", "BOOM")))
+  with_crash_file(original, () => quit(open("crash.txt", "BOOM")))
 }
 
 test "Ctrl-C isn't a success" with scenarios {
-  with_crash_file(() => {
+  with_crash_file(original, () => {
     process = open("crash.txt", "BOOM")
     process.type_text("\x03")
     expect process.wait_for_exit(5s) == 130
@@ -62,30 +62,36 @@ test "Ctrl-C isn't a success" with scenarios {
 }
 
 test "it says so if the file or the terminal is missing" with scenarios {
-  with_crash_file(() => {
+  with_crash_file(original, () => {
     expect_refusal("other.txt", "can't read")
     no_terminal = run_command("crash.txt")
     expect no_terminal.exit_code == 1 and no_terminal.stderr.contains("can't use the terminal")
   })
 }
 
-// Judges each candidate file by whether it has BOOM, from this trial to the end.
-fn finish(process: HostProcess, first_trial: Int) {
-  var trial = first_trial
+// Judges each candidate file to the end, and returns them all, after those of the `earlier` trials.
+// None may come twice.
+fn finish(process: HostProcess, crashes: fn(Str) -> Bool, earlier: [Text] = []) -> List<Text> {
+  var asked = copy earlier
   while read_file(candidate) is some(text) {
-    process.type_text(if text.contains("BOOM") { "s" } else { "p" })
-    trial += 1
+    expect not asked.has(text)
+    asked.push(text)
+    process.type_text(if crashes(text) { "s" } else { "p" })
     expect becomes_true(5s, () => {
-      screen(process).contains("Trial {trial} ") or screen(process).contains("Finished")
+      screen(process).contains("Trial {asked.size + 1} ") or screen(process).contains("Finished")
     })
   }
+
+  asked
 }
 
+fn has_boom(text: Str) -> Bool { text.contains("BOOM") }
+
 test "a tester who tries each candidate file ends with just the crash" with scenarios {
-  with_crash_file(() => {
+  with_crash_file(original, () => {
     process = open("crash.txt", "Try {candidate}")
     expect read_file(candidate) == "BOOM\nfour\n" and read_file(smallest) == original
-    finish(process, 1)
+    _ = finish(process, has_boom)
     press(process, "", "The result is {smallest}")
     quit(process)
     expect read_file(smallest) == "BOOM"
@@ -93,7 +99,7 @@ test "a tester who tries each candidate file ends with just the crash" with scen
 }
 
 test "an undo puts the files back too" with scenarios {
-  with_crash_file(() => {
+  with_crash_file(original, () => {
     process = open("crash.txt --work here", "Try here/candidate.txt")
     press(process, "s", "Trial 2")
     expect read_file("here/smallest.txt") == "BOOM\nfour\n"
@@ -105,7 +111,7 @@ test "an undo puts the files back too" with scenarios {
 }
 
 test "no verdict is taken while the candidate can't be written" with scenarios {
-  with_crash_file(() => {
+  with_crash_file(original, () => {
     process = open("crash.txt", "Trial 1")
     set_disk_fault(:full)
     press(process, "s", "Not saved")
@@ -120,7 +126,7 @@ test "no verdict is taken while the candidate can't be written" with scenarios {
 }
 
 test "an original in the work folder is refused" with scenarios {
-  with_crash_file(() => {
+  with_crash_file(original, () => {
     write_file("candidate.txt", original)
     expect_refusal("candidate.txt --work .", "has the original in it")
     expect read_file("candidate.txt") == original
@@ -128,7 +134,7 @@ test "an original in the work folder is refused" with scenarios {
 }
 
 test "two reducers can't share a work folder" with scenarios {
-  with_crash_file(() => {
+  with_crash_file(original, () => {
     first = open("crash.txt", "Trial 1")
     expect_refusal("crash.txt", "in use by another reducer")
     press(first, "s", "Trial 2")
@@ -138,7 +144,7 @@ test "two reducers can't share a work folder" with scenarios {
 
 test "a session resumes after a quit, a signal or a power cut" with scenarios {
   ending = each("quit", "signal", "power cut")
-  with_crash_file(() => {
+  with_crash_file(original, () => {
     first = open("crash.txt", "Trial 1")
     press(first, "sp", "Trial 3")
     asked = read_file(candidate)
@@ -152,7 +158,7 @@ test "a session resumes after a quit, a signal or a power cut" with scenarios {
     second = open("crash.txt", "Trial 3")
     expect read_file(candidate) == asked
     press(second, "uu", "Trial 1")
-    finish(second, 1)
+    _ = finish(second, has_boom)
     expect read_file(smallest) == "BOOM"
     quit(second)
   })
@@ -161,7 +167,7 @@ test "a session resumes after a quit, a signal or a power cut" with scenarios {
 test "whichever write fails, a kill or a power cut leaves no candidate but the session's"
     with scenarios {
   (key, writes, is_power_cut) = (each("s", "x"), each(0..24), each(false, true))
-  with_crash_file(() => {
+  with_crash_file(original, () => {
     first = open("crash.txt", "Trial 1")
     set_disk_fault(:error_after(writes), optional: true)
     first.type_text(key)
@@ -180,7 +186,7 @@ test "whichever write fails, a kill or a power cut leaves no candidate but the s
 }
 
 test "a folder that can't be resumed is left as it is" with scenarios {
-  with_crash_file(() => {
+  with_crash_file(original, () => {
     quit(open("crash.txt --work work", "Trial 1"))
     write_file("other.txt", "something else")
     expect_refusal("other.txt --work work", "has a session for another file")
@@ -196,7 +202,7 @@ test "a folder that can't be resumed is left as it is" with scenarios {
 }
 
 test "practice finishes by itself, and writes no file" with scenarios {
-  with_crash_file(() => {
+  with_crash_file(original, () => {
     process = open("--practice csv --seed 7", "csv practice, seed 7")
     scenarios.wait(60s)
     press(process, "", "Finished")
@@ -213,11 +219,11 @@ test "a command line has to choose a file or practice" with scenarios {
     "--practice csv --work w",
     "--practice x",
   )
-  with_crash_file(() => expect run_command(arguments, has_terminal: true).exit_code == 2)
+  with_crash_file(original, () => expect run_command(arguments, has_terminal: true).exit_code == 2)
 }
 
 test "files that the program under test has changed are put right" with scenarios {
-  with_crash_file(() => {
+  with_crash_file(original, () => {
     process = open("crash.txt", "Trial 1")
     write_file(candidate, "reformatted")
     scenarios.remove_file(smallest)
@@ -227,7 +233,7 @@ test "files that the program under test has changed are put right" with scenario
 }
 
 test "protecting and aiming rewrite the candidate, and outlast a kill" with scenarios {
-  with_crash_file(() => {
+  with_crash_file(original, () => {
     first = open("--work here crash.txt", "Trial 1")
     press(first, "k", "The candidate has changed")
     expect read_file("here/candidate.txt") == "one\nfour\n"
@@ -244,7 +250,7 @@ test "protecting and aiming rewrite the candidate, and outlast a kill" with scen
 }
 
 test "quitting with a verdict that couldn't be saved isn't a success" with scenarios {
-  with_crash_file(() => {
+  with_crash_file(original, () => {
     process = open("crash.txt", "Trial 1")
     set_disk_fault(:full)
     press(process, "s", "Not saved")
@@ -257,7 +263,7 @@ test "quitting with a verdict that couldn't be saved isn't a success" with scena
 
 test "a verdict is taken after the program under test has changed its input" with scenarios {
   is_deleted = each(false, true)
-  with_crash_file(() => {
+  with_crash_file(original, () => {
     process = open("crash.txt", "Trial 1")
     if is_deleted { scenarios.remove_file(candidate) } else { write_file(candidate, "reformatted") }
     press(process, "s", "Trial 2")
@@ -267,7 +273,7 @@ test "a verdict is taken after the program under test has changed its input" wit
 }
 
 test "keys that arrive at once have each candidate written in turn" with scenarios {
-  with_crash_file(() => {
+  with_crash_file(original, () => {
     process = open("crash.txt", "Trial 1")
     press(process, "ppppp", "Trial 6")
 
@@ -282,7 +288,7 @@ test "no verdict or skip is taken behind a key whose candidate couldn't be writt
   (first_keys, trial) =
     each(("s", 3), ("d", 3), ("p", 3), ("x", 3), ("u", 1), ("Gk", 2), ("gva", 2))
   verdicts = each("s", "d", "p", "x", "spd")
-  with_crash_file(() => {
+  with_crash_file(original, () => {
     process = open("crash.txt", "Trial 1")
     press(process, "p", "Trial 2")
     set_disk_fault(:full)
@@ -298,13 +304,14 @@ test "no verdict or skip is taken behind a key whose candidate couldn't be writt
 
 const work_files: [Str] = ["session.json", "smallest.txt", "candidate.txt"]
 
-fn move_folder(from: Path, to: Path) {
-  main_host().run_function(() => io.rename(from, to) catch e { panic("{e}") })
+// Does something to the machine's files behind the reducer's back, which has to succeed.
+fn on_disk<T: Owned>(action: fn() -> T fails io.Error) -> T {
+  main_host().run_function(() => action() catch e { panic("{e}") })
 }
 
-fn delete_folder(path: Path) {
-  main_host().run_function(() => io.remove_tree(path) catch e { panic("{e}") })
-}
+fn move_folder(from: Path, to: Path) { on_disk(() => io.rename(from, to)) }
+
+fn delete_folder(path: Path) { on_disk(() => io.remove_tree(path)) }
 
 fn copy_work_folder(from: Str, to: Str) {
   for name in work_files {
@@ -313,7 +320,7 @@ fn copy_work_folder(from: Str, to: Str) {
 }
 
 test "the named candidate is this trial's after its folder is replaced by a copy" with scenarios {
-  with_crash_file(() => {
+  with_crash_file(original, () => {
     process = open("crash.txt", "Trial 1")
     move_folder("reduced", "moved")
     copy_work_folder("moved/crash.txt", "reduced/crash.txt")
@@ -324,7 +331,7 @@ test "the named candidate is this trial's after its folder is replaced by a copy
 }
 
 test "no verdict is lost when the work folder is deleted during a run" with scenarios {
-  with_crash_file(() => {
+  with_crash_file(original, () => {
     first = open("crash.txt", "Trial 1")
     press(first, "s", "Trial 2")
     delete_folder("reduced")
@@ -362,7 +369,7 @@ fn befall(mishap: Mishap) {
 test "whatever befalls the folder, the named files are this trial's or nothing is written" (
   steps: [(Mishap, Key); 5],
 ) with scenarios {
-  with_crash_file(() => {
+  with_crash_file(original, () => {
     process = open("crash.txt --work work", "Trial 1")
     var model = Reduction.new(copy original.bytes)
     copy_work_folder("work", "backup")
@@ -405,7 +412,7 @@ test "whatever befalls the folder, the named files are this trial's or nothing i
 
 test "a session that the built program wrote is resumed, and its files are made again"
     with scenarios {
-  with_crash_file(() => {
+  with_crash_file(original, () => {
     write_file("work/session.json", session.sample)
     result = run_command("crash.txt --work work")
     expect result.stderr.contains("can't use the terminal")
@@ -420,7 +427,7 @@ test "a session that the built program wrote is resumed, and its files are made 
 }
 
 test "a work folder that's been made again isn't taken from another reducer" with scenarios {
-  with_crash_file(() => {
+  with_crash_file(original, () => {
     first = open("crash.txt", "Trial 1")
     delete_folder("reduced")
     second = open("crash.txt", "Trial 1")
@@ -436,29 +443,20 @@ test "a work folder that's been made again isn't taken from another reducer" wit
 }
 
 fn mode_of(path: Path) -> Int? {
-  main_host().run_function(() => {
-    (file_details.metadata(path, follow: false) catch e { panic("{e}") })?.mode
-  })
+  on_disk(() => file_details.metadata(path, follow: false)?.mode)
 }
 
-fn set_mode(path: Path, mode: Int) {
-  main_host().run_function(() => file_details.chmod(path, mode) catch e { panic("{e}") })
-}
+fn set_mode(path: Path, mode: Int) { on_disk(() => file_details.chmod(path, mode)) }
 
 fn set_umask(mask: Int) {
   main_host().edit_disk(disk => { disk.default_umask = mask })
 }
 
 fn replace_by_hard_link(at: Path, to: Path) {
-  main_host()
-    .run_function(
-      () => {
-        io.remove(at)
-        file_details.make_hard_link(to, at)
-      } catch e {
-        panic("{e}")
-      }
-    )
+  on_disk(() => {
+    io.remove(at)
+    file_details.make_hard_link(to, at)
+  })
 }
 
 test "the copies have the original's permissions, and the owner can write them" with scenarios {
@@ -469,7 +467,7 @@ test "the copies have the original's permissions, and the owner can write them" 
     (0o444, 0o022, 0o644),
     (0o755, 0o077, 0o700),
   )
-  with_crash_file(() => {
+  with_crash_file(original, () => {
     set_mode("crash.txt", given)
     set_umask(umask)
     process = open("crash.txt", "Trial 1")
@@ -483,7 +481,7 @@ test "the copies have the original's permissions, and the owner can write them" 
 }
 
 test "resuming gives the original's permissions to the files that are there" with scenarios {
-  with_crash_file(() => {
+  with_crash_file(original, () => {
     first = open("crash.txt", "Trial 1")
     press(first, "p", "Trial 2")
     quit(first)
@@ -497,7 +495,7 @@ test "resuming gives the original's permissions to the files that are there" wit
 }
 
 test "a hard link doesn't carry new permissions to the original" with scenarios {
-  with_crash_file(() => {
+  with_crash_file(original, () => {
     set_mode("crash.txt", 0o444)
     quit(open("crash.txt", "Trial 1"))
     replace_by_hard_link(smallest, "crash.txt")
@@ -523,7 +521,7 @@ test "whatever their permissions were, the copies get those that the original ha
   first_mode: Mode,
   steps: [(Tampering, Key); 5],
 ) with scenarios {
-  with_crash_file(() => {
+  with_crash_file(original, () => {
     // The owner has to be able to read the original, and to use a new folder.
     var mode = first_mode | 0o400, umask = 0o022
     set_mode("crash.txt", mode)
@@ -537,7 +535,7 @@ test "whatever their permissions were, the copies get those that the original ha
           write_file("mine.txt", "mine")
           set_mode("mine.txt", bits)
           replace_by_hard_link(smallest, "mine.txt")
-          main_host().run_function(() => io.remove("mine.txt") catch e { panic("{e}") })
+          on_disk(() => io.remove("mine.txt"))
         }
         :chmod_original(bits) => {
           mode = bits | 0o400
@@ -585,7 +583,7 @@ test "whatever their permissions were, the copies get those that the original ha
 const escape = "\x1b"
 
 test "Alt with a letter does nothing" with scenarios {
-  with_crash_file(() => {
+  with_crash_file(original, () => {
     process = open("crash.txt", "Trial 1")
     before = (screen(process), contents_of("reduced/crash.txt"))
     for letter in "sdpxkq".chars {
@@ -648,7 +646,7 @@ test "keys that are typed ahead do what they would one by one, without the Alt-l
   is_practice: Bool,
   strokes: [Stroke; 8],
 ) with scenarios {
-  with_crash_file(() => {
+  with_crash_file(original, () => {
     all_at_once = strokes.map(stroke => stroke.typed().0).join("")
     one_by_one = strokes.flat_map(stroke => stroke.typed().1)
     expect outcome(is_practice, [all_at_once]) == outcome(is_practice, one_by_one)
@@ -658,7 +656,7 @@ test "keys that are typed ahead do what they would one by one, without the Alt-l
 test "Alt does nothing if its letter comes a moment late, or the practice timer comes between"
     with scenarios {
   (arguments, gap) = (each("crash.txt", "--practice csv --seed 7"), each(5ms, 30ms))
-  with_crash_file(() => {
+  with_crash_file(original, () => {
     process = open(arguments, "Trial")
     process.type_text("++++")
     for _ in 0..20 {
@@ -680,7 +678,7 @@ fn warning(trial: Int) -> Text {
 }
 
 test "a verdict on a candidate that was changed is taken, with a warning" with scenarios {
-  with_crash_file(() => {
+  with_crash_file(original, () => {
     process = open("crash.txt", "Trial 1")
     write_file(candidate, "other\n")
     press(process, "s", "Trial 2 ")
@@ -703,7 +701,7 @@ test "a verdict on a candidate that was changed is taken, with a warning" with s
 }
 
 test "the warning shows on the finished screen" with scenarios {
-  with_crash_file(() => {
+  with_crash_file(original, () => {
     write_file("x.txt", "x")
     process = open("x.txt --work work", "Trial 1")
     write_file("work/candidate.txt", "y")
@@ -715,7 +713,7 @@ test "the warning shows on the finished screen" with scenarios {
 
 test "the warning is seen beside a failed save, on any page, and outlasts it" with scenarios {
   page = each("", "h", "?")
-  with_crash_file(() => {
+  with_crash_file(original, () => {
     process = open("crash.txt", "Trial 1")
     write_file(candidate, "other\n")
     set_disk_fault(:full)
@@ -742,30 +740,25 @@ type Damage =
 
 // Does something to work/candidate.txt, which has these bytes.
 fn damage_candidate(damage: Damage, bytes: [u8]) {
-  main_host()
-    .run_function(
-      () => {
-        if damage is not :nothing | :chmod(_) { io.remove("work/candidate.txt") }
-        match damage {
-          :nothing | :deleted => {}
-          :rewritten(other) => io.save("work/candidate.txt", other)
-          :written_again => io.save("work/candidate.txt", bytes)
-          :lengthened => io.save("work/candidate.txt", concat([bytes, "\n"]))
-          :chmod(mode) => file_details.chmod("work/candidate.txt", mode)
-          :made_a_link => file_details.make_symlink("../crash.txt", "work/candidate.txt")
-          :made_a_folder => io.make_folders("work/candidate.txt")
-          :made_a_pipe => file_details.make_pipe("work/candidate.txt", 0o644)
-        }
-      } catch e {
-        panic("{e}")
-      }
-    )
+  on_disk(() => {
+    if damage is not :nothing | :chmod(_) { io.remove("work/candidate.txt") }
+    match damage {
+      :nothing | :deleted => {}
+      :rewritten(other) => io.save("work/candidate.txt", other)
+      :written_again => io.save("work/candidate.txt", bytes)
+      :lengthened => io.save("work/candidate.txt", concat([bytes, "\n"]))
+      :chmod(mode) => file_details.chmod("work/candidate.txt", mode)
+      :made_a_link => file_details.make_symlink("../crash.txt", "work/candidate.txt")
+      :made_a_folder => io.make_folders("work/candidate.txt")
+      :made_a_pipe => file_details.make_pipe("work/candidate.txt", 0o644)
+    }
+  })
 }
 
 test "every verdict is taken, with a warning just if the file is wrong, and a skip with none" (
   steps: [(Mishap, Damage, Verdict); 4],
 ) with scenarios {
-  with_crash_file(() => {
+  with_crash_file(original, () => {
     process = open("crash.txt --work work", "Trial 1")
     var model = Reduction.new(copy original.bytes)
 
@@ -793,14 +786,7 @@ test "every verdict is taken, with a warning just if the file is wrong, and a sk
 }
 
 fn files_in(folder: Path) -> List<(Text, List<u8>)> {
-  main_host()
-    .run_function(
-      () => {
-        io.list_names(folder).map(name => (copy name, io.read("{folder}/{name}")))
-      } catch e {
-        panic("{e}")
-      }
-    )
+  on_disk(() => io.list_names(folder).map(name => (copy name, io.read("{folder}/{name}"))))
 }
 
 // Runs a copy of the original under this name, which the folder w has to refuse.
@@ -812,7 +798,7 @@ fn expect_other_extension(name: Str, reason: Str) {
 }
 
 test "the same contents under another extension are refused" with scenarios {
-  with_crash_file(() => {
+  with_crash_file(original, () => {
     first = open("crash.txt --work w", "Trial 1")
     press(first, "p", "Trial 2")
     quit(first)
@@ -829,7 +815,7 @@ const older_session = `{"original_sha256":"abd786913678887c36ef45ff0b643dda3a19d
 
 test "older work resumes under any extension, and is then for that one" with scenarios {
   (resumed_as, reason) = each(("c.txt", ".txt"), ("c.csv", ".csv"), ("c", "no extension"))
-  with_crash_file(() => {
+  with_crash_file(original, () => {
     write_file("w/session.json", older_session)
     write_file("w/candidate.txt", "one\ntwo\n")
     write_file("w/smallest.txt", original)
@@ -855,7 +841,7 @@ const names_and_extensions: [(Str, Str)] = [
 test "of any two names, the second resumes the work just if it has the same extension"
     with scenarios {
   (first, extension) = names_and_extensions[each(0..names_and_extensions.size)]
-  with_crash_file(() => {
+  with_crash_file(original, () => {
     write_file(first, original)
     process = open("{first} --work w", "Trial 1")
     press(process, "p", "Trial 2")
@@ -903,36 +889,23 @@ type Detour = nothing | undo | resume
 test "--nested cuts items first, and an undo or a resume brings back the same trial"
     with scenarios {
   detour = each(Detour.all)
-  scenarios.run(main, autostart: false, () => {
-    write_file("crash.txt", "[1,2,3]")
+  with_crash_file("[1,2,3]", () => {
     expect pass_items("crash.txt --nested", detour) == ["", "[]", "[3]", "[1,2]", "[2,3]", "[1,3]"]
   })
 }
 
-// Judges each candidate file to the end, and adds it to `asked`, which mustn't have it yet.
-fn finish_with(crashes: [Str], process: HostProcess, edit asked: List<Text>) {
-  while read_file(candidate) is some(text) {
-    expect not asked.has(text)
-    asked.push(text)
-    process.type_text(if crashes.any(crash => crash == text) { "s" } else { "p" })
-    expect becomes_true(5s, () => {
-      screen(process).contains("Trial {asked.size + 1} ") or screen(process).contains("Finished")
-    })
-  }
-}
+fn is_short_list(text: Str) -> Bool { text == "[a,b]" or text == "[a]" }
 
 test "finished work goes on when it's resumed with --nested" with scenarios {
-  scenarios.run(main, autostart: false, () => {
-    write_file("crash.txt", "x[a,b]")
-    var asked = List<Text>()
+  with_crash_file("x[a,b]", () => {
     first = open("crash.txt", "Trial 1 ")
-    finish_with(["[a,b]", "[a]"], first, edit asked)
+    earlier = finish(first, is_short_list)
     press(first, "", "every unprotected line and character was tried.")
     quit(first)
     expect read_file(smallest) == "[a,b]"
 
     second = open("crash.txt --nested", "cutting items")
-    finish_with(["[a,b]", "[a]"], second, edit asked)
+    asked = finish(second, is_short_list, earlier)
     press(second, "", "every unprotected item, line and character was tried.")
     quit(second)
     expect read_file(smallest) == "[a]"
@@ -942,7 +915,7 @@ test "finished work goes on when it's resumed with --nested" with scenarios {
 
 test "older work keeps its waiting trial and its protection, with --nested and then without"
     with scenarios {
-  with_crash_file(() => {
+  with_crash_file(original, () => {
     write_file("w/session.json", session.sample)
     first = open("crash.txt --work w --nested", "Trial 5 ")
     expect read_file("w/candidate.txt") == "e\ntwo\nBOOM\n"
@@ -959,7 +932,7 @@ test "older work keeps its waiting trial and its protection, with --nested and t
 }
 
 test "practice with --nested finishes too, and writes no file" with scenarios {
-  with_crash_file(() => {
+  with_crash_file(original, () => {
     process = open("--practice json --seed 7 --nested", "cutting items")
     scenarios.wait(60s)
     press(process, "", "every unprotected item, line and character was tried.")
@@ -969,14 +942,6 @@ test "practice with --nested finishes too, and writes no file" with scenarios {
 }
 
 const abcd = "a\nb\nc\nd\n"
-
-// Runs the scene on a machine where crash.txt has this text.
-fn with_text(text: Str, scene: fn()) {
-  scenarios.run(main, autostart: false, () => {
-    write_file("crash.txt", text)
-    scene()
-  })
-}
 
 // Types the keys, which have to lead to this trial and this candidate.
 fn expect_trial(process: HostProcess, keys: Str, trial: Int, expected: Str) {
@@ -1002,7 +967,7 @@ fn expect_x_does_nothing(process: HostProcess) {
 
 test "a skip keeps the text and takes up a trial, and does nothing once it's finished"
     with scenarios {
-  with_text(abcd, () => {
+  with_crash_file(abcd, () => {
     process = open("crash.txt", "Trial 1 ")
     expect read_file(candidate) == "c\nd\n"
     expect_trial(process, "x", 2, "a\nb\n")
@@ -1016,7 +981,7 @@ test "a skip keeps the text and takes up a trial, and does nothing once it's fin
 }
 
 test "skips that are typed at once outlast a kill, and are taken back one by one" with scenarios {
-  with_text(abcd, () => {
+  with_crash_file(abcd, () => {
     first = open("crash.txt", "Trial 1 ")
     expect_trial(first, "xx", 3, "b\nc\nd\n")
     first.signal(:kill)
@@ -1034,7 +999,7 @@ test "skips that are typed at once outlast a kill, and are taken back one by one
 const aim_at_line_2 = "g\x1b[Ba"
 
 test "an aimed cut that's skipped is passed over when its turn comes" with scenarios {
-  with_text(abcd, () => {
+  with_crash_file(abcd, () => {
     process = open("crash.txt", "Trial 1 ")
     expect_trial(process, "{aim_at_line_2}x", 2, "c\nd\n")
     expect_trial(process, "p", 3, "a\nb\n")
@@ -1045,7 +1010,7 @@ test "an aimed cut that's skipped is passed over when its turn comes" with scena
 }
 
 test "a skipped candidate is passed over by another cut too, but can be aimed at" with scenarios {
-  with_text("a\na\nb\nc\n", () => {
+  with_crash_file("a\na\nb\nc\n", () => {
     process = open("crash.txt", "Trial 1 ")
     expect_trial(process, "pp", 3, "a\nb\nc\n")
     expect_trial(process, "x", 4, "a\na\nc\n")
@@ -1058,7 +1023,7 @@ test "a skipped candidate is passed over by another cut too, but can be aimed at
 }
 
 test "a skip works with --nested, and doesn't warn of a missing file" with scenarios {
-  with_text("[1,2,3]", () => {
+  with_crash_file("[1,2,3]", () => {
     process = open("crash.txt --nested", "Trial 1 ")
     scenarios.remove_file(candidate)
     expect_trial(process, "x", 2, "[]")
@@ -1071,7 +1036,7 @@ test "a skip works with --nested, and doesn't warn of a missing file" with scena
 
 test "x does nothing in practice" with scenarios {
   (option, trials) = each(("", 153), (" --nested", 100))
-  with_crash_file(() => {
+  with_crash_file(original, () => {
     process = open("--practice json --seed 7{option}", "Trial")
     press(process, "nnh", "Verdict")
     expect_x_does_nothing(process)
@@ -1083,7 +1048,7 @@ test "x does nothing in practice" with scenarios {
 }
 
 test "work with only skipped cuts left resumes at the same one, and isn't finished" with scenarios {
-  with_text("ab", () => {
+  with_crash_file("ab", () => {
     first = open("crash.txt", "Trial 1 ")
     expect_trial(first, "pxxx", 5, "a")
     quit(first)
@@ -1108,7 +1073,7 @@ fn start_with_keys(arguments: Str, keys: [u8]) -> HostProcess {
 test "keys that are waiting at the start do nothing, and those after the first screen count"
     with scenarios {
   waiting = each("ls\r", "sxq")
-  with_text(abcd, () => {
+  with_crash_file(abcd, () => {
     first = start_with_keys("crash.txt", waiting)
     expect screen(first).contains("Trial 1 ") and read_file(smallest) == abcd
     expect_trial(first, "sp", 3, "d\n")
@@ -1149,13 +1114,13 @@ test "whatever is typed before the first screen, the run goes as it would have w
   // The start of an Alt-letter, an arrow or a paste mustn't swallow the keys that count.
   endings: [Str] = ["", "\r", "q", escape, "\x1b[", "\x1b[200~"]
   waiting = strokes.map(stroke => stroke.typed().0).join("") + endings[ending % endings.size]
-  with_crash_file(() => {
+  with_crash_file(original, () => {
     expect outcome_after(is_practice, waiting, "pn") == outcome_after(is_practice, "", "pn")
   })
 }
 
 test "Ctrl-C before the first screen stops it, and the keys around it do nothing" with scenarios {
-  with_text(abcd, () => {
+  with_crash_file(abcd, () => {
     process = start_with_keys("crash.txt", "s\x03s")
     expect process.wait_for_exit(5s) == 130
     quit(open("crash.txt", "Trial 1 "))
@@ -1170,7 +1135,7 @@ fn closing_message(process: HostProcess) -> Text {
 }
 
 test "an edit to the result is kept beside it, at a quit and at a resume" with scenarios {
-  with_text(abcd, () => {
+  with_crash_file(abcd, () => {
     set_mode("crash.txt", 0o600)
     first = open("crash.txt", "Trial 1 ")
     press(first, "sppppppp", "Finished")
@@ -1201,7 +1166,7 @@ fn edits_in(folder: Path) -> Map<Text, List<u8>> {
 test "whenever the smallest file is edited, just that edit is kept, named and not taken up" (
   steps: [(Edit, Occasion, Bool); 5],
 ) with scenarios {
-  with_crash_file(() => {
+  with_crash_file(original, () => {
     var process = open("crash.txt --work work", "Trial 1")
     var model = Reduction.new(copy original.bytes)
 
@@ -1264,12 +1229,9 @@ test "whenever the smallest file is edited, just that edit is kept, named and no
 test "whichever write fails, an edit stays until it has a copy, and outlasts a power cut"
     with scenarios {
   (writes, is_power_cut) = (each(0..32), each(false, true))
-  with_crash_file(() => {
+  with_crash_file(original, () => {
     var process = open("crash.txt", "Trial 1")
-    main_host().run_function(() => io.save("reduced/crash.txt/smallest.txt", "mine") catch e {
-      panic("{e}")
-    })
-
+    on_disk(() => io.save("reduced/crash.txt/smallest.txt", "mine"))
     set_disk_fault(:error_after(writes), optional: true)
     process.type_text("s")
     scenarios.wait(3s)
@@ -1285,7 +1247,7 @@ test "whichever write fails, an edit stays until it has a copy, and outlasts a p
 }
 
 test "an edit that's kept is named even if the run then fails" with scenarios {
-  with_crash_file(() => {
+  with_crash_file(original, () => {
     quit(open("crash.txt", "Trial 1 "))
     write_file(smallest, "mine\n")
     result = run_command("crash.txt")
@@ -1304,7 +1266,7 @@ fn flagged_trials(process: HostProcess) -> List<Int> {
 }
 
 test "a verdict on a changed candidate stays flagged until it's taken back" with scenarios {
-  with_text(abcd, () => {
+  with_crash_file(abcd, () => {
     first = open("crash.txt", "Trial 1 ")
     write_file(candidate, "other\n")
     press(first, "sp", "Trial 3 ")
@@ -1325,7 +1287,7 @@ test "a verdict on a changed candidate stays flagged until it's taken back" with
 test "a change that a save has put right is flagged, unless the candidate is a new one"
     with scenarios {
   (keys, is_flagged) = each(("Gks", true), ("Gas", false))
-  with_text(abcd, () => {
+  with_crash_file(abcd, () => {
     process = open("crash.txt", "Trial 1 ")
     write_file(candidate, "other\n")
     press(process, keys, "Trial 2 ")
@@ -1342,7 +1304,7 @@ test "just the verdicts whose candidate changed while it waited are flagged, whi
   steps: [(Spoiling, Action); 8],
 ) with scenarios {
   set_time_limit(120s)
-  with_crash_file(() => {
+  with_crash_file(original, () => {
     var process = open("crash.txt", "Trial 1"), flags = List<Bool>()
     var asked: Text = "BOOM\nfour\n", is_spoiled = false, was_changed = false
 
@@ -1401,7 +1363,7 @@ test "just the verdicts whose candidate changed while it waited are flagged, whi
 
 test "a candidate that the reducer itself failed to write isn't flagged" with scenarios {
   (keys, trial) = each(("p", 3), ("Gk", 2))
-  with_text(abcd, () => {
+  with_crash_file(abcd, () => {
     process = open("crash.txt", "Trial 1 ")
     set_mode(candidate, 0o400)
     set_disk_fault(:error_after(each(0..12)), optional: true)
@@ -1419,7 +1381,7 @@ test "a change that a save put right is forgotten with its verdict, but not with
     with scenarios {
   // With just "a", the candidate that's skipped goes on waiting.
   (text, keys, flagged) = each((abcd, "Gksus", List<Int>()), ("a", "xs", List.filled(1, 2)))
-  with_text(text, () => {
+  with_crash_file(text, () => {
     process = open("crash.txt", "Trial 1 ")
     write_file(candidate, "other\n")
     process.type_text(keys)
@@ -1444,7 +1406,7 @@ test "a byte that can't be printed is spelled out wherever a name is given" (cho
   part = system.decode_file_name(odd)
   spelled = odd.map(byte => "\\x{byte.hex(2)}").join("")
   (name, folder) = ("é{part}.t{part}", "reduced/é{spelled}.t{spelled}")
-  with_crash_file(() => {
+  with_crash_file(original, () => {
     write_file(name, original)
     process = open("'{name}'", "Trial 1 ")
     expect screen(process).starts_with("é{spelled}.t{spelled} ")

@@ -343,11 +343,17 @@ test "no verdict is lost when the work folder is deleted during a run" with scen
 
 type Mishap = nothing | deleted | moved | emptied | replaced_by_copy | replaced_by_backup
 
-table Key    | typed: Str {
-  same_crash | "s"
-  pass       | "p"
-  skip       | "x"
-  undo       | "u"
+// The keys that add a trial or take one back.
+table Key           | typed: Str | verdict: Verdict? {
+  same_crash        | "s"        | :same_crash
+  different_failure | "d"        | :different_failure
+  pass              | "p"        | :pass
+  skip              | "x"        | :skipped
+  undo              | "u"        | none
+}
+
+fn key_for(verdict: Verdict) -> Key {
+  Key.all.first_where(key => key.verdict == verdict) else panic("every verdict has a key")
 }
 
 fn contents_of(folder: Str) -> List<Text?> { work_files.map(name => read_file("{folder}/{name}")) }
@@ -381,12 +387,11 @@ test "whatever befalls the folder, the named files are this trial's or nothing i
       saved = contents_of("work")
       befall(mishap)
       found = contents_of("work")
-      is_flagged = read_file_bytes("work/candidate.txt") != model.candidate()
-      match key {
-        :undo => _ = model.take_back()
-        :same_crash => model.judge(:same_crash, is_flagged)
-        :pass => model.judge(:pass, is_flagged)
-        :skip => model.judge(:skipped)
+      is_changed = read_file_bytes("work/candidate.txt") != model.candidate()
+      if key.verdict is some(verdict) {
+        model.judge(verdict, is_flagged: is_changed and verdict is not :skipped)
+      } else {
+        _ = model.take_back()
       }
 
       process.type_text(key.typed)
@@ -627,10 +632,25 @@ fn Stroke.typed(self) -> (Text, List<Text>) {
   }
 }
 
-// Returns the screen and the files after a fresh run in which these arrive one at a time.
-fn outcome(is_practice: Bool, inputs: [Text]) -> (Text, List<Text?>) {
-  process = open(if is_practice { "--practice csv --seed 7" } else { "crash.txt" }, "Trial")
-  if is_practice { press(process, "u", "Paused") }
+// Returns the screen and the files after a run that finds some keys `waiting`, and is then given
+// the inputs one at a time. Outside practice, it resumes the `saved` session if there is one.
+fn outcome(
+  is_practice: Bool,
+  inputs: [Text],
+  waiting: Str = "",
+  saved: Str? = none,
+) -> (Text, List<Text?>) {
+  if saved is some(json) { write_file("reduced/crash.txt/session.json", json) }
+  process =
+    start_with_keys(if is_practice { "--practice csv --seed 7" } else { "crash.txt" }, waiting)
+  expect screen(process).contains("Trial")
+
+  // The practice timer has been running, so its trials are taken back.
+  if is_practice {
+    press(process, "uuuu", "no verdict to take back")
+    expect screen(process).contains("Paused")
+  }
+
   for input in inputs {
     process.type_text(input)
     scenarios.wait(2s)
@@ -734,9 +754,27 @@ type Damage =
   | lengthened
   | chmod(Mode)
   | deleted
+  | folder_deleted
   | made_a_link
   | made_a_folder
   | made_a_pipe
+
+// Returns whether the tester would then no longer find these bytes in the file that had them.
+fn Damage.changes(self, bytes: [u8]) -> Bool {
+  match self {
+    :nothing | :written_again => false
+    :rewritten(other) => other != bytes
+    :chmod(mode) => (mode & 0o400) == 0
+    :lengthened | :deleted | :folder_deleted | :made_a_link | :made_a_folder | :made_a_pipe => true
+  }
+}
+
+// Returns whether work/candidate.txt is a plain file that can be read, and has these bytes.
+fn candidate_has(bytes: [u8]) -> Bool {
+  on_disk(() => {
+    (file_details.open_regular_file("work/candidate.txt").read_all() == bytes) catch _ { false }
+  })
+}
 
 // Does something to work/candidate.txt, which has these bytes.
 fn damage_candidate(damage: Damage, bytes: [u8]) {
@@ -744,6 +782,7 @@ fn damage_candidate(damage: Damage, bytes: [u8]) {
     if damage is not :nothing | :chmod(_) { io.remove("work/candidate.txt") }
     match damage {
       :nothing | :deleted => {}
+      :folder_deleted => io.remove_tree("work")
       :rewritten(other) => io.save("work/candidate.txt", other)
       :written_again => io.save("work/candidate.txt", bytes)
       :lengthened => io.save("work/candidate.txt", concat([bytes, "\n"]))
@@ -767,14 +806,12 @@ test "every verdict is taken, with a warning just if the file is wrong, and a sk
       copy_work_folder("work", "backup")
       befall(mishap)
       if read_file("work/candidate.txt") is not none { damage_candidate(damage, asked) }
-      is_intact = main_host().run_function(() => {
-        (file_details.open_regular_file("work/candidate.txt").read_all() == asked) catch _ { false }
-      })
+      is_changed = not candidate_has(asked)
 
-      process.type_text(if verdict is :skipped { "x" } else { verdict.name[..1] })
+      process.type_text(key_for(verdict).typed)
       scenarios.wait(500ms)
       model.judge(verdict)
-      is_warned = not is_intact and verdict is not :skipped
+      is_warned = is_changed and verdict is not :skipped
       expect screen(process).contains(warning(at + 1)) == is_warned
       expect screen(process).contains("was changed") == is_warned
       expect read_file_bytes("work/candidate.txt") == model.candidate()
@@ -1085,25 +1122,6 @@ test "keys that are waiting at the start do nothing, and those after the first s
   })
 }
 
-// Returns the screen and the files after a run that finds some keys waiting, and is then given
-// others. Outside practice, it resumes work that has a verdict.
-fn outcome_after(is_practice: Bool, waiting: [u8], later: Str) -> (Text, List<Text?>) {
-  write_file("w/session.json", older_session)
-  process = start_with_keys(
-    if is_practice { "--practice csv --seed 7" } else { "crash.txt --work w" },
-    waiting,
-  )
-
-  // The practice timer has been running, so its trials are taken back.
-  if is_practice { press(process, "uuuu", "no verdict to take back") }
-  process.type_text(later)
-  scenarios.wait(2s)
-  result = (screen(process), contents_of("w"))
-  quit(process)
-  delete_folder("w")
-  result
-}
-
 test "whatever is typed before the first screen, the run goes as it would have without it" (
   strokes: [Stroke; 6],
   ending: u8,
@@ -1115,7 +1133,8 @@ test "whatever is typed before the first screen, the run goes as it would have w
   endings: [Str] = ["", "\r", "q", escape, "\x1b[", "\x1b[200~"]
   waiting = strokes.map(stroke => stroke.typed().0).join("") + endings[ending % endings.size]
   with_crash_file(original, () => {
-    expect outcome_after(is_practice, waiting, "pn") == outcome_after(is_practice, "", "pn")
+    expect outcome(is_practice, ["pn"], waiting, saved: older_session)
+      == outcome(is_practice, ["pn"], saved: older_session)
   })
 }
 
@@ -1189,10 +1208,9 @@ test "whenever the smallest file is edited, just that edit is kept, named and no
 
       var expected = edits_in("work")
       match occasion {
-        :key(:same_crash) => model.judge(:same_crash)
-        :key(:pass) | :folder_replaced => model.judge(:pass)
-        :key(:skip) => model.judge(:skipped)
-        :key(:undo) | :quit | :kill => {}
+        :key(key) => if key.verdict is some(verdict) { model.judge(verdict) }
+        :folder_replaced => model.judge(:pass)
+        :quit | :kill => {}
       }
 
       // The g that's typed ahead would clear a notice before it was drawn.
@@ -1297,33 +1315,33 @@ test "a change that a save has put right is flagged, unless the candidate is a n
   })
 }
 
-type Spoiling = nothing | rewritten | deleted | folder_deleted | same_bytes | chmod
+// Returns the candidate that's waiting, according to work/session.json.
+fn saved_candidate() -> List<u8>? {
+  session.decode(try read_file_bytes("work/session.json"), copy original.bytes, ".txt").candidate()
+}
+
 type Action = judge(Verdict) | undo | protect | aim_at_first | aim_at_last | resume
 
 test "just the verdicts whose candidate changed while it waited are flagged, while they stand" (
-  steps: [(Spoiling, Action); 8],
+  steps: [(Damage, Action); 8],
 ) with scenarios {
   set_time_limit(120s)
   with_crash_file(original, () => {
-    var process = open("crash.txt", "Trial 1"), flags = List<Bool>()
-    var asked: Text = "BOOM\nfour\n", is_spoiled = false, was_changed = false
+    var process = open("crash.txt --work work", "Trial 1"), flags = List<Bool>()
+    var asked = copy "BOOM\nfour\n".bytes, was_changed = false
 
-    for (spoiling, action) in steps {
+    for (damage, action) in steps {
       if screen(process).contains("Finished") { break }
-      match spoiling {
-        _ if is_spoiled => {}
-        :nothing => {}
-        :rewritten => write_file(candidate, "other\n")
-        :deleted => scenarios.remove_file(candidate)
-        :folder_deleted => delete_folder("reduced")
-        :same_bytes => write_file(candidate, asked)
-        :chmod => set_mode(candidate, 0o400)
+
+      // A key that's refused leads to no save, so the last step's damage may still be there.
+      if candidate_has(asked) {
+        damage_candidate(damage, asked)
+        if damage.changes(asked) { was_changed = true }
       }
 
-      if spoiling is :rewritten | :deleted | :folder_deleted { was_changed = true }
       match action {
         :judge(verdict) => {
-          process.type_text(if verdict is :skipped { "x" } else { verdict.name[..1] })
+          process.type_text(key_for(verdict).typed)
           flags.push(was_changed and verdict is not :skipped)
         }
         :undo => {
@@ -1335,7 +1353,7 @@ test "just the verdicts whose candidate changed while it waited are flagged, whi
         :aim_at_last => process.type_text("Ga")
         :resume => {
           quit(process)
-          (process, was_changed) = (open("crash.txt", "Trial"), false)
+          (process, was_changed) = (open("crash.txt --work work", "Trial"), false)
         }
       }
 
@@ -1343,12 +1361,7 @@ test "just the verdicts whose candidate changed while it waited are flagged, whi
       process.type_text("g")
       scenarios.wait(500ms)
 
-      // A key that's refused leads to no save, and so leaves the file as it is.
-      found = read_file(candidate)
-      is_spoiled = found is none or found == "other\n"
-      if not is_spoiled and found is some(next) and next != asked {
-        (asked, was_changed) = (next, false)
-      }
+      if saved_candidate() is some(next) and next != asked { (asked, was_changed) = (next, false) }
 
       expected = List.filled_by(flags.size, at => at + 1).filter(trial => flags[trial - 1])
       expect flagged_trials(process) == expected

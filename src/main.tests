@@ -1,47 +1,17 @@
 // These tests run the real main on a simulated machine, where waiting takes no time.
 import file_details
 import system
-import extra/tui
 import server/scenarios { HostProcess, main_host, becomes_true, read_file, run_command }
 import server/scenarios { read_file_bytes, set_disk_fault, start_command, write_file }
 import ./history { Verdict }
+import ./scenes/disk { Mishap, befall, contents_of, copy_work_folder, delete_folder, edits_in }
+import ./scenes/disk { files_in, mode_of, move_folder, on_disk, set_mode }
+import ./scenes/tester { Key, abcd, candidate, closing_message, expect_refusal, expect_trial }
+import ./scenes/tester { finish, has_boom, key_for, open, original, press, quit, screen, smallest }
 import ./session
 
-const original = "one\ntwo\nBOOM\nfour\n"
-const candidate = "reduced/crash.txt/candidate.txt"
-const smallest = "reduced/crash.txt/smallest.txt"
-
-fn screen(process: HostProcess) -> Text {
-  var pane = tui.Pane.new(80, 24, 0)
-  _ = pane.push(process.terminal_output().bytes)
-  pane.frame(0).text()
-}
-
-// Types the keys, and waits for the screen to show the text.
-fn press(process: HostProcess, keys: Str, expected: Str) {
-  process.type_text(keys)
-  expect becomes_true(5s, () => screen(process).contains(expected))
-}
-
-// Starts the program, and waits for the screen to show the text.
-fn open(arguments: Str, expected: Str) -> HostProcess {
-  process = start_command(arguments, has_terminal: true)
-  press(process, "", expected)
-  process
-}
-
-fn quit(process: HostProcess) {
-  process.type_text("q")
-  expect process.wait_for_exit(5s) == 0
-}
-
-fn expect_refusal(arguments: Str, reason: Str) {
-  result = run_command(arguments, has_terminal: true)
-  expect result.exit_code == 1 and result.stderr.contains(reason)
-}
-
 // Runs the scene on a machine where crash.txt has this text, which must come out of it unchanged.
-fn with_crash_file(text: Str, scene: fn()) {
+pub fn with_crash_file(text: Str, scene: fn()) {
   scenarios.run(main, autostart: false, () => {
     write_file("crash.txt", text)
     scene()
@@ -68,24 +38,6 @@ test "it says so if the file or the terminal is missing" with scenarios {
     expect no_terminal.exit_code == 1 and no_terminal.stderr.contains("can't use the terminal")
   })
 }
-
-// Judges each candidate file to the end, and returns them all, after those of the `earlier` trials.
-// None may come twice.
-fn finish(process: HostProcess, crashes: fn(Str) -> Bool, earlier: [Text] = []) -> List<Text> {
-  var asked = copy earlier
-  while read_file(candidate) is some(text) {
-    expect not asked.has(text)
-    asked.push(text)
-    process.type_text(if crashes(text) { "s" } else { "p" })
-    expect becomes_true(5s, () => {
-      screen(process).contains("Trial {asked.size + 1} ") or screen(process).contains("Finished")
-    })
-  }
-
-  asked
-}
-
-fn has_boom(text: Str) -> Bool { text.contains("BOOM") }
 
 test "a tester who tries each candidate file ends with just the crash" with scenarios {
   with_crash_file(original, () => {
@@ -207,7 +159,7 @@ test "practice finishes by itself, and writes no file" with scenarios {
     scenarios.wait(60s)
     press(process, "", "Finished")
     quit(process)
-    expect main_host().edit_disk(disk => disk.files.size) == 1
+    expect main_host().edit_disk(fake => fake.files.size) == 1
   })
 }
 
@@ -302,23 +254,6 @@ test "no verdict or skip is taken behind a key whose candidate couldn't be writt
   })
 }
 
-const work_files: [Str] = ["session.json", "smallest.txt", "candidate.txt"]
-
-// Does something to the machine's files behind the reducer's back, which has to succeed.
-fn on_disk<T: Owned>(action: fn() -> T fails io.Error) -> T {
-  main_host().run_function(() => action() catch e { panic("{e}") })
-}
-
-fn move_folder(from: Path, to: Path) { on_disk(() => io.rename(from, to)) }
-
-fn delete_folder(path: Path) { on_disk(() => io.remove_tree(path)) }
-
-fn copy_work_folder(from: Str, to: Str) {
-  for name in work_files {
-    if read_file("{from}/{name}") is some(text) { write_file("{to}/{name}", text) }
-  }
-}
-
 test "the named candidate is this trial's after its folder is replaced by a copy" with scenarios {
   with_crash_file(original, () => {
     process = open("crash.txt", "Trial 1")
@@ -339,37 +274,6 @@ test "no verdict is lost when the work folder is deleted during a run" with scen
     quit(first)
     quit(open("crash.txt", "Trial 3"))
   })
-}
-
-type Mishap = nothing | deleted | moved | emptied | replaced_by_copy | replaced_by_backup
-
-// The keys that add a trial or take one back.
-table Key           | typed: Str | verdict: Verdict? {
-  same_crash        | "s"        | :same_crash
-  different_failure | "d"        | :different_failure
-  pass              | "p"        | :pass
-  skip              | "x"        | :skipped
-  undo              | "u"        | none
-}
-
-fn key_for(verdict: Verdict) -> Key {
-  Key.all.first_where(key => key.verdict == verdict) else panic("every verdict has a key")
-}
-
-fn contents_of(folder: Str) -> List<Text?> { work_files.map(name => read_file("{folder}/{name}")) }
-
-// Does something to the folder `work` behind the reducer's back.
-fn befall(mishap: Mishap) {
-  if mishap is :nothing { return }
-  delete_folder("moved")
-  move_folder("work", "moved")
-  match mishap {
-    :nothing | :moved => {}
-    :deleted => delete_folder("moved")
-    :emptied => write_file("work/notes.txt", "mine")
-    :replaced_by_copy => copy_work_folder("moved", "work")
-    :replaced_by_backup => copy_work_folder("backup", "work")
-  }
 }
 
 test "whatever befalls the folder, the named files are this trial's or nothing is written" (
@@ -447,14 +351,8 @@ test "a work folder that's been made again isn't taken from another reducer" wit
   })
 }
 
-fn mode_of(path: Path) -> Int? {
-  on_disk(() => file_details.metadata(path, follow: false)?.mode)
-}
-
-fn set_mode(path: Path, mode: Int) { on_disk(() => file_details.chmod(path, mode)) }
-
 fn set_umask(mask: Int) {
-  main_host().edit_disk(disk => { disk.default_umask = mask })
+  main_host().edit_disk(fake => { fake.default_umask = mask })
 }
 
 fn replace_by_hard_link(at: Path, to: Path) {
@@ -822,10 +720,6 @@ test "every verdict is taken, with a warning just if the file is wrong, and a sk
   })
 }
 
-fn files_in(folder: Path) -> List<(Text, List<u8>)> {
-  on_disk(() => io.list_names(folder).map(name => (copy name, io.read("{folder}/{name}"))))
-}
-
 // Runs a copy of the original under this name, which the folder w has to refuse.
 fn expect_other_extension(name: Str, reason: Str) {
   write_file(name, original)
@@ -847,13 +741,10 @@ test "the same contents under another extension are refused" with scenarios {
   })
 }
 
-// The built program wrote this after one pass, when sessions didn't have an extension.
-const older_session = `{"original_sha256":"abd786913678887c36ef45ff0b643dda3a19dc7c8dc1698e929abc90d478016f","answers":[{"cut":{"start":0,"end":8},"verdict":"pass","sweep":{"grain":{"unit":"line","count":2},"at":0,"is_recheck":false}}],"protected":[],"question":{"start":8,"end":18},"sweep":{"grain":{"unit":"line","count":2},"at":8,"is_recheck":false}}`
-
 test "older work resumes under any extension, and is then for that one" with scenarios {
   (resumed_as, reason) = each(("c.txt", ".txt"), ("c.csv", ".csv"), ("c", "no extension"))
   with_crash_file(original, () => {
-    write_file("w/session.json", older_session)
+    write_file("w/session.json", session.older_sample)
     write_file("w/candidate.txt", "one\ntwo\n")
     write_file("w/smallest.txt", original)
     write_file(resumed_as, original)
@@ -974,17 +865,8 @@ test "practice with --nested finishes too, and writes no file" with scenarios {
     scenarios.wait(60s)
     press(process, "", "every unprotected item, line and character was tried.")
     quit(process)
-    expect main_host().edit_disk(disk => disk.files.size) == 1
+    expect main_host().edit_disk(fake => fake.files.size) == 1
   })
-}
-
-const abcd = "a\nb\nc\nd\n"
-
-// Types the keys, which have to lead to this trial and this candidate.
-fn expect_trial(process: HostProcess, keys: Str, trial: Int, expected: Str) {
-  process.type_text(keys)
-  scenarios.wait(500ms)
-  expect screen(process).contains("Trial {trial} cuts") and read_file(candidate) == expected
 }
 
 // Looks at the history, which has to have rows that start like these.
@@ -1133,8 +1015,8 @@ test "whatever is typed before the first screen, the run goes as it would have w
   endings: [Str] = ["", "\r", "q", escape, "\x1b[", "\x1b[200~"]
   waiting = strokes.map(stroke => stroke.typed().0).join("") + endings[ending % endings.size]
   with_crash_file(original, () => {
-    expect outcome(is_practice, ["pn"], waiting, saved: older_session)
-      == outcome(is_practice, ["pn"], saved: older_session)
+    expect outcome(is_practice, ["pn"], waiting, saved: session.older_sample)
+      == outcome(is_practice, ["pn"], saved: session.older_sample)
   })
 }
 
@@ -1147,11 +1029,6 @@ test "Ctrl-C before the first screen stops it, and the keys around it do nothing
 }
 
 fn edited(number: Int) -> Text { "reduced/crash.txt/edited-{number}.txt" }
-
-// Returns what was printed once the full screen had been left.
-fn closing_message(process: HostProcess) -> Text {
-  process.terminal_output().cut_text("\x1b[?1049l").1 else panic("it's still on the screen")
-}
 
 test "an edit to the result is kept beside it, at a quit and at a resume" with scenarios {
   with_crash_file(abcd, () => {
@@ -1177,10 +1054,6 @@ test "an edit to the result is kept beside it, at a quit and at a resume" with s
 
 type Edit = written(List<u8>) | lengthened | emptied | made_the_original | deleted | nothing
 type Occasion = key(Key) | quit | kill | folder_replaced
-
-fn edits_in(folder: Path) -> Map<Text, List<u8>> {
-  Map.of_pairs(files_in(folder).filter(((name, _)) => name.starts_with("edited-")))
-}
 
 test "whenever the smallest file is edited, just that edit is kept, named and not taken up" (
   steps: [(Edit, Occasion, Bool); 5],

@@ -62,6 +62,9 @@ test "a session that wrongly says it's finished isn't believed" {
 pub const sample: [u8] = embed "session_sample.json"
 const four_lines = "one\ntwo\nBOOM\nfour\n"
 
+// The built program wrote this after one pass, when sessions didn't have an extension.
+pub const older_sample = `{"original_sha256":"abd786913678887c36ef45ff0b643dda3a19dc7c8dc1698e929abc90d478016f","answers":[{"cut":{"start":0,"end":8},"verdict":"pass","sweep":{"grain":{"unit":"line","count":2},"at":0,"is_recheck":false}}],"protected":[],"question":{"start":8,"end":18},"sweep":{"grain":{"unit":"line","count":2},"at":8,"is_recheck":false}}`
+
 test "a session with any one number changed is refused, or can be undone and finished" {
   digits = List
     .filled_by(sample.size, at => at)

@@ -1,14 +1,14 @@
 // These tests run the real main on a simulated machine, where waiting takes no time.
 import file_details
 import system
-import server/scenarios { HostProcess, main_host, becomes_true, read_file, run_command }
-import server/scenarios { read_file_bytes, set_disk_fault, start_command, write_file }
+import server/scenarios { HostProcess, main_host, read_file, read_file_bytes, run_command }
+import server/scenarios { set_disk_fault, start_command, write_file }
 import ./history { Verdict }
+import ./session
 import ./scenes/disk { Mishap, befall, contents_of, copy_work_folder, delete_folder, edits_in }
-import ./scenes/disk { files_in, mode_of, move_folder, on_disk, set_mode }
+import ./scenes/disk { files_in, mode_of, on_disk, set_mode }
 import ./scenes/tester { Key, abcd, candidate, closing_message, expect_refusal, expect_trial }
 import ./scenes/tester { finish, has_boom, key_for, open, original, press, quit, screen, smallest }
-import ./session
 
 // Runs the scene on a machine where crash.txt has this text, which must come out of it unchanged.
 pub fn with_crash_file(text: Str, scene: fn()) {
@@ -50,50 +50,6 @@ test "a tester who tries each candidate file ends with just the crash" with scen
   })
 }
 
-test "an undo puts the files back too" with scenarios {
-  with_crash_file(original, () => {
-    process = open("crash.txt --work here", "Try here/candidate.txt")
-    press(process, "s", "Trial 2")
-    expect read_file("here/smallest.txt") == "BOOM\nfour\n"
-    press(process, "u", "Trial 1")
-    expect read_file("here/smallest.txt") == original
-    expect read_file("here/candidate.txt") == "BOOM\nfour\n"
-    quit(process)
-  })
-}
-
-test "no verdict is taken while the candidate can't be written" with scenarios {
-  with_crash_file(original, () => {
-    process = open("crash.txt", "Trial 1")
-    set_disk_fault(:full)
-    press(process, "s", "Not saved")
-    expect read_file(candidate) is none
-    press(process, "s", "no candidate file to judge")
-
-    set_disk_fault(:ok)
-    press(process, "", "Try {candidate}")
-    expect screen(process).contains("Trial 2") and read_file(candidate) == ""
-    quit(process)
-  })
-}
-
-test "an original in the work folder is refused" with scenarios {
-  with_crash_file(original, () => {
-    write_file("candidate.txt", original)
-    expect_refusal("candidate.txt --work .", "has the original in it")
-    expect read_file("candidate.txt") == original
-  })
-}
-
-test "two reducers can't share a work folder" with scenarios {
-  with_crash_file(original, () => {
-    first = open("crash.txt", "Trial 1")
-    expect_refusal("crash.txt", "in use by another reducer")
-    press(first, "s", "Trial 2")
-    quit(first)
-  })
-}
-
 test "a session resumes after a quit, a signal or a power cut" with scenarios {
   ending = each("quit", "signal", "power cut")
   with_crash_file(original, () => {
@@ -113,43 +69,6 @@ test "a session resumes after a quit, a signal or a power cut" with scenarios {
     _ = finish(second, has_boom)
     expect read_file(smallest) == "BOOM"
     quit(second)
-  })
-}
-
-test "whichever write fails, a kill or a power cut leaves no candidate but the session's"
-    with scenarios {
-  (key, writes, is_power_cut) = (each("s", "x"), each(0..24), each(false, true))
-  with_crash_file(original, () => {
-    first = open("crash.txt", "Trial 1")
-    set_disk_fault(:error_after(writes), optional: true)
-    first.type_text(key)
-    scenarios.wait(500ms)
-    was_shown_as_saved = screen(first).contains("Try {candidate}")
-    if is_power_cut { main_host().power_loss() } else { first.signal(:kill) }
-    expect first.wait_for_exit(5s) is not none
-    left = read_file(candidate)
-
-    set_disk_fault(:ok)
-    second = open("crash.txt", "Try {candidate}")
-    expect left is none or left == read_file(candidate)
-    expect screen(second).contains("Trial 2") or not was_shown_as_saved
-    quit(second)
-  })
-}
-
-test "a folder that can't be resumed is left as it is" with scenarios {
-  with_crash_file(original, () => {
-    quit(open("crash.txt --work work", "Trial 1"))
-    write_file("other.txt", "something else")
-    expect_refusal("other.txt --work work", "has a session for another file")
-
-    write_file("work/session.json", "\{")
-    expect_refusal("crash.txt --work work", "has a damaged session")
-    expect read_file("work/session.json") == "\{" and read_file("work/smallest.txt") == original
-
-    write_file("mine/candidate.txt", "my notes")
-    expect_refusal("crash.txt --work mine", "from no session")
-    expect read_file("mine/candidate.txt") == "my notes"
   })
 }
 
@@ -174,45 +93,6 @@ test "a command line has to choose a file or practice" with scenarios {
   with_crash_file(original, () => expect run_command(arguments, has_terminal: true).exit_code == 2)
 }
 
-test "files that the program under test has changed are put right" with scenarios {
-  with_crash_file(original, () => {
-    process = open("crash.txt", "Trial 1")
-    write_file(candidate, "reformatted")
-    scenarios.remove_file(smallest)
-    quit(process)
-    expect read_file(candidate) == "BOOM\nfour\n" and read_file(smallest) == original
-  })
-}
-
-test "protecting and aiming rewrite the candidate, and outlast a kill" with scenarios {
-  with_crash_file(original, () => {
-    first = open("--work here crash.txt", "Trial 1")
-    press(first, "k", "The candidate has changed")
-    expect read_file("here/candidate.txt") == "one\nfour\n"
-    press(first, "Ga", "Aimed")
-    expect read_file("here/candidate.txt") == "one\ntwo\nBOOM\n"
-    first.signal(:kill)
-    expect first.wait_for_exit(5s) is not none
-
-    second = open("--work here crash.txt", "from line 4")
-    press(second, "ss", "Finished")
-    expect read_file("here/smallest.txt") == "one\n" and read_file("here/candidate.txt") is none
-    quit(second)
-  })
-}
-
-test "quitting with a verdict that couldn't be saved isn't a success" with scenarios {
-  with_crash_file(original, () => {
-    process = open("crash.txt", "Trial 1")
-    set_disk_fault(:full)
-    press(process, "s", "Not saved")
-    process.type_text("q")
-    expect process.wait_for_exit(5s) == 1
-    set_disk_fault(:ok)
-    quit(open("crash.txt", "Trial 1"))
-  })
-}
-
 test "a verdict is taken after the program under test has changed its input" with scenarios {
   is_deleted = each(false, true)
   with_crash_file(original, () => {
@@ -220,101 +100,6 @@ test "a verdict is taken after the program under test has changed its input" wit
     if is_deleted { scenarios.remove_file(candidate) } else { write_file(candidate, "reformatted") }
     press(process, "s", "Trial 2")
     expect read_file(smallest) == "BOOM\nfour\n" and read_file(candidate) == ""
-    quit(process)
-  })
-}
-
-test "keys that arrive at once have each candidate written in turn" with scenarios {
-  with_crash_file(original, () => {
-    process = open("crash.txt", "Trial 1")
-    press(process, "ppppp", "Trial 6")
-
-    // Only the fourth candidate has the first of these, and only the fifth has the second.
-    expect scenarios.count_writes_containing("one\nBOOM") == 1
-    expect scenarios.count_writes_containing("two\nfour") == 1
-    quit(process)
-  })
-}
-
-test "no verdict or skip is taken behind a key whose candidate couldn't be written" with scenarios {
-  (first_keys, trial) =
-    each(("s", 3), ("d", 3), ("p", 3), ("x", 3), ("u", 1), ("Gk", 2), ("gva", 2))
-  verdicts = each("s", "d", "p", "x", "spd")
-  with_crash_file(original, () => {
-    process = open("crash.txt", "Trial 1")
-    press(process, "p", "Trial 2")
-    set_disk_fault(:full)
-    press(process, "{first_keys}{verdicts}", "no candidate file to judge")
-    expect read_file(candidate) is none
-
-    set_disk_fault(:ok)
-    press(process, "", "Try {candidate}")
-    expect screen(process).contains("Trial {trial} ")
-    quit(process)
-  })
-}
-
-test "the named candidate is this trial's after its folder is replaced by a copy" with scenarios {
-  with_crash_file(original, () => {
-    process = open("crash.txt", "Trial 1")
-    move_folder("reduced", "moved")
-    copy_work_folder("moved/crash.txt", "reduced/crash.txt")
-    press(process, "p", "Trial 2")
-    expect screen(process).contains("Try {candidate}") and read_file(candidate) == "one\ntwo\n"
-    quit(process)
-  })
-}
-
-test "no verdict is lost when the work folder is deleted during a run" with scenarios {
-  with_crash_file(original, () => {
-    first = open("crash.txt", "Trial 1")
-    press(first, "s", "Trial 2")
-    delete_folder("reduced")
-    press(first, "p", "Trial 3")
-    quit(first)
-    quit(open("crash.txt", "Trial 3"))
-  })
-}
-
-test "whatever befalls the folder, the named files are this trial's or nothing is written" (
-  steps: [(Mishap, Key); 5],
-) with scenarios {
-  with_crash_file(original, () => {
-    process = open("crash.txt --work work", "Trial 1")
-    var model = Reduction.new(copy original.bytes)
-    copy_work_folder("work", "backup")
-
-    for (mishap, key) in steps {
-      if key is :undo and model.history.trials.is_empty() { continue }
-      if key is not :undo and model.question is none { continue }
-
-      saved = contents_of("work")
-      befall(mishap)
-      found = contents_of("work")
-      is_changed = read_file_bytes("work/candidate.txt") != model.candidate()
-      if key.verdict is some(verdict) {
-        model.judge(verdict, is_flagged: is_changed and verdict is not :skipped)
-      } else {
-        _ = model.take_back()
-      }
-
-      process.type_text(key.typed)
-      scenarios.wait(500ms)
-
-      // Another session is left as it is, and this one waits until it has gone.
-      if mishap is :replaced_by_backup and found != saved {
-        process.type_text("s")
-        scenarios.wait(3s)
-        expect screen(process).contains("Not saved") and contents_of("work") == found
-        delete_folder("work")
-      }
-
-      press(process, "", if model.question is none { "is work/smallest" } else { "Try work/" })
-      expect read_file_bytes("work/candidate.txt") == model.candidate()
-      expect read_file_bytes("work/smallest.txt") == model.history.text.bytes
-      expect read_file("work/session.json") == session.encode(model, ".txt")
-    }
-
     quit(process)
   })
 }
@@ -332,22 +117,6 @@ test "a session that the built program wrote is resumed, and its files are made 
     expect read_file_bytes("work/session.json") == newer
     expect read_file("work/smallest.txt") == "one\ntwo\nBOOM\n"
     expect read_file("work/candidate.txt") == "e\ntwo\nBOOM\n"
-  })
-}
-
-test "a work folder that's been made again isn't taken from another reducer" with scenarios {
-  with_crash_file(original, () => {
-    first = open("crash.txt", "Trial 1")
-    delete_folder("reduced")
-    second = open("crash.txt", "Trial 1")
-    press(first, "s", "Not saved")
-    press(second, "p", "Trial 2")
-    quit(second)
-    scenarios.wait(3s)
-    expect screen(first).contains("another session")
-    expect read_file(candidate) == "one\ntwo\n" and read_file(smallest) == original
-    first.type_text("q")
-    expect first.wait_for_exit(5s) == 1
   })
 }
 

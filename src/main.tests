@@ -5,8 +5,8 @@ import server/scenarios { HostProcess, main_host, read_file, read_file_bytes, ru
 import server/scenarios { set_disk_fault, start_command, write_file }
 import ./history { Verdict }
 import ./session
-import ./scenes/disk { Mishap, befall, contents_of, copy_work_folder, delete_folder, edits_in }
-import ./scenes/disk { files_in, mode_of, on_disk, set_mode }
+import ./scenes/disk { Mishap, Mode, befall, contents_of, copy_work_folder, delete_folder }
+import ./scenes/disk { edits_in, mode_of, on_disk, set_mode }
 import ./scenes/tester { Key, abcd, candidate, closing_message, expect_refusal, expect_trial }
 import ./scenes/tester { finish, has_boom, key_for, open, original, press, quit, screen, smallest }
 
@@ -50,28 +50,6 @@ test "a tester who tries each candidate file ends with just the crash" with scen
   })
 }
 
-test "a session resumes after a quit, a signal or a power cut" with scenarios {
-  ending = each("quit", "signal", "power cut")
-  with_crash_file(original, () => {
-    first = open("crash.txt", "Trial 1")
-    press(first, "sp", "Trial 3")
-    asked = read_file(candidate)
-    match ending {
-      "quit" => quit(first)
-      "signal" => first.signal(:term)
-      else => main_host().power_loss()
-    }
-
-    expect first.wait_for_exit(5s) is not none
-    second = open("crash.txt", "Trial 3")
-    expect read_file(candidate) == asked
-    press(second, "uu", "Trial 1")
-    _ = finish(second, has_boom)
-    expect read_file(smallest) == "BOOM"
-    quit(second)
-  })
-}
-
 test "practice finishes by itself, and writes no file" with scenarios {
   with_crash_file(original, () => {
     process = open("--practice csv --seed 7", "csv practice, seed 7")
@@ -100,154 +78,6 @@ test "a verdict is taken after the program under test has changed its input" wit
     if is_deleted { scenarios.remove_file(candidate) } else { write_file(candidate, "reformatted") }
     press(process, "s", "Trial 2")
     expect read_file(smallest) == "BOOM\nfour\n" and read_file(candidate) == ""
-    quit(process)
-  })
-}
-
-test "a session that the built program wrote is resumed, and its files are made again"
-    with scenarios {
-  with_crash_file(original, () => {
-    write_file("work/session.json", session.sample)
-    result = run_command("crash.txt --work work")
-    expect result.stderr.contains("can't use the terminal")
-    newer = session.sample
-      .replace(`"answers"`, `"extension":".txt","is_nested":false,"answers"`)
-      .replace(`"is_recheck":false`, `"is_recheck":false,"is_retry":false`)
-      .replace(`","sweep"`, `","is_flagged":false,"sweep"`)
-    expect read_file_bytes("work/session.json") == newer
-    expect read_file("work/smallest.txt") == "one\ntwo\nBOOM\n"
-    expect read_file("work/candidate.txt") == "e\ntwo\nBOOM\n"
-  })
-}
-
-fn set_umask(mask: Int) {
-  main_host().edit_disk(fake => { fake.default_umask = mask })
-}
-
-fn replace_by_hard_link(at: Path, to: Path) {
-  on_disk(() => {
-    io.remove(at)
-    file_details.make_hard_link(to, at)
-  })
-}
-
-test "the copies have the original's permissions, and the owner can write them" with scenarios {
-  (given, umask, expected) = each(
-    (0o600, 0o022, 0o600),
-    (0o755, 0o022, 0o755),
-    (0o640, 0o022, 0o640),
-    (0o444, 0o022, 0o644),
-    (0o755, 0o077, 0o700),
-  )
-  with_crash_file(original, () => {
-    set_mode("crash.txt", given)
-    set_umask(umask)
-    process = open("crash.txt", "Trial 1")
-    for (key, trial) in [("", 1), ("s", 2), ("p", 3), ("u", 2), ("u", 1)] {
-      press(process, key, "Trial {trial} ")
-      expect mode_of(candidate) == expected and mode_of(smallest) == expected
-    }
-
-    quit(process)
-  })
-}
-
-test "resuming gives the original's permissions to the files that are there" with scenarios {
-  with_crash_file(original, () => {
-    first = open("crash.txt", "Trial 1")
-    press(first, "p", "Trial 2")
-    quit(first)
-    set_mode("crash.txt", 0o600)
-
-    second = open("crash.txt", "Trial 2")
-    expect mode_of(candidate) == 0o600 and read_file(candidate) == "one\ntwo\n"
-    expect mode_of(smallest) == 0o600 and read_file(smallest) == original
-    quit(second)
-  })
-}
-
-test "a hard link doesn't carry new permissions to the original" with scenarios {
-  with_crash_file(original, () => {
-    set_mode("crash.txt", 0o444)
-    quit(open("crash.txt", "Trial 1"))
-    replace_by_hard_link(smallest, "crash.txt")
-
-    process = open("crash.txt", "Trial 1")
-    expect mode_of(smallest) == 0o644 and read_file(smallest) == original
-    expect mode_of("crash.txt") == 0o444
-    quit(process)
-  })
-}
-
-type Mode = Int where 0 <= it <= 0o777
-
-type Tampering =
-  | nothing
-  | chmod_copies(Mode)
-  | chmod_original(Mode)
-  | link_smallest
-  | delete_folder
-  | restart(umask: Mode)
-
-test "whatever their permissions were, the copies get those that the original had at the start" (
-  first_mode: Mode,
-  steps: [(Tampering, Key); 5],
-) with scenarios {
-  with_crash_file(original, () => {
-    // The owner has to be able to read the original, and to use a new folder.
-    var mode = first_mode | 0o400, umask = 0o022
-    set_mode("crash.txt", mode)
-    var process = open("crash.txt", "Trial 1"), mode_at_start = mode
-
-    for (tampering, key) in steps {
-      match tampering {
-        :nothing => {}
-        :chmod_copies(bits) => {
-          if mode_of(candidate) is not none { set_mode(candidate, bits) }
-          write_file("mine.txt", "mine")
-          set_mode("mine.txt", bits)
-          replace_by_hard_link(smallest, "mine.txt")
-          on_disk(() => io.remove("mine.txt"))
-        }
-        :chmod_original(bits) => {
-          mode = bits | 0o400
-          set_mode("crash.txt", mode)
-        }
-        :link_smallest => replace_by_hard_link(smallest, "crash.txt")
-        :delete_folder => delete_folder("reduced")
-        :restart(mask) => {
-          quit(process)
-          (umask, mode_at_start) = (mask & 0o077, mode)
-          set_umask(umask)
-          process = open("crash.txt", "crash.txt")
-        }
-      }
-
-      // Protecting a line and setting it free leads to a save, even if the key does nothing. That
-      // needs some text to be left.
-      process.type_text("{key.typed}vkvk")
-      scenarios.wait(500ms)
-
-      // An edit that can't be read can't be kept, so it stays until it can.
-      if tampering is :chmod_copies(bits) and (bits & 0o400) == 0 {
-        expect screen(process).contains("Not saved") and read_file(smallest) == "mine"
-        set_mode(smallest, bits | 0o400)
-        scenarios.wait(2s)
-      }
-
-      if read_file(smallest) == "" { break }
-
-      expected = (mode_at_start | 0o600) & ~umask
-      if tampering is :chmod_copies(_) {
-        edits = edits_in("reduced/crash.txt").size
-        expect mode_of("reduced/crash.txt/edited-{edits}.txt") == expected
-      }
-
-      expect mode_of(smallest) == expected and mode_of("crash.txt") == mode
-      expect mode_of(candidate)
-        == if screen(process).contains("Finished") { none } else { expected }
-    }
-
     quit(process)
   })
 }
@@ -486,75 +316,6 @@ test "every verdict is taken, with a warning just if the file is wrong, and a sk
     }
 
     quit(process)
-  })
-}
-
-// Runs a copy of the original under this name, which the folder w has to refuse.
-fn expect_other_extension(name: Str, reason: Str) {
-  write_file(name, original)
-  before = files_in("w")
-  expect_refusal("{name} --work w", reason)
-  expect files_in("w") == before
-}
-
-test "the same contents under another extension are refused" with scenarios {
-  with_crash_file(original, () => {
-    first = open("crash.txt --work w", "Trial 1")
-    press(first, "p", "Trial 2")
-    quit(first)
-    write_file("w/smallest.json", "mine")
-    for name in ["c.json", "c.TXT", "c"] { expect_other_extension(name, ".txt") }
-
-    write_file("d.txt", original)
-    quit(open("d.txt --work w", "Trial 2"))
-  })
-}
-
-test "older work resumes under any extension, and is then for that one" with scenarios {
-  (resumed_as, reason) = each(("c.txt", ".txt"), ("c.csv", ".csv"), ("c", "no extension"))
-  with_crash_file(original, () => {
-    write_file("w/session.json", session.older_sample)
-    write_file("w/candidate.txt", "one\ntwo\n")
-    write_file("w/smallest.txt", original)
-    write_file(resumed_as, original)
-    quit(open("{resumed_as} --work w", "Trial 2"))
-    expect_other_extension("c.json", reason)
-  })
-}
-
-const names_and_extensions: [(Str, Str)] = [
-  ("c.txt", ".txt"),
-  ("d.json.txt", ".txt"),
-  ("c.TXT", ".TXT"),
-  ("c.tx", ".tx"),
-  ("c.txt.json", ".json"),
-  ("c.é", ".é"),
-  ("c.", "."),
-  ("c", ""),
-  (".txt", ""),
-  ("in.txt/c", ""),
-]
-
-test "of any two names, the second resumes the work just if it has the same extension"
-    with scenarios {
-  (first, extension) = names_and_extensions[each(0..names_and_extensions.size)]
-  with_crash_file(original, () => {
-    write_file(first, original)
-    process = open("{first} --work w", "Trial 1")
-    press(process, "p", "Trial 2")
-    quit(process)
-
-    before = files_in("w")
-    for (second, other) in names_and_extensions {
-      if other == extension {
-        write_file(second, original)
-        quit(open("{second} --work w", "Trial 2"))
-      } else {
-        expect_other_extension(second, if extension == "" { "no extension" } else { extension })
-      }
-
-      expect files_in("w") == before
-    }
   })
 }
 

@@ -22,6 +22,8 @@ pub fn contents_of(folder: Str) -> List<Text?> {
   work_files.map(name => read_file("{folder}/{name}"))
 }
 
+pub type Mode = Int where 0 <= it <= 0o777
+
 pub fn mode_of(path: Path) -> Int? {
   on_disk(() => file_details.metadata(path, follow: false)?.mode)
 }

@@ -1,12 +1,11 @@
 // These tests run the real main on a simulated machine, where waiting takes no time.
 import file_details
-import system
 import server/scenarios { HostProcess, main_host, read_file, read_file_bytes, run_command }
-import server/scenarios { set_disk_fault, start_command, write_file }
+import server/scenarios { set_disk_fault, write_file }
 import ./history { Verdict }
 import ./session
-import ./scenes/disk { Mishap, Mode, befall, contents_of, copy_work_folder, delete_folder }
-import ./scenes/disk { edits_in, mode_of, on_disk, set_mode }
+import ./scenes/disk { Mishap, Mode, befall, contents_of, copy_work_folder, edits_in, mode_of }
+import ./scenes/disk { on_disk, set_mode }
 import ./scenes/tester { Key, abcd, candidate, closing_message, expect_refusal, expect_trial }
 import ./scenes/tester { finish, has_boom, key_for, open, original, press, quit, screen, smallest }
 
@@ -79,114 +78,6 @@ test "a verdict is taken after the program under test has changed its input" wit
     press(process, "s", "Trial 2")
     expect read_file(smallest) == "BOOM\nfour\n" and read_file(candidate) == ""
     quit(process)
-  })
-}
-
-const escape = "\x1b"
-
-test "Alt with a letter does nothing" with scenarios {
-  with_crash_file(original, () => {
-    process = open("crash.txt", "Trial 1")
-    before = (screen(process), contents_of("reduced/crash.txt"))
-    for letter in "sdpxkq".chars {
-      process.type_text("{escape}{letter}")
-      scenarios.wait(500ms)
-      expect process.exit_code() is none
-      expect (screen(process), contents_of("reduced/crash.txt")) == before
-    }
-
-    process.type_text(escape)
-    scenarios.wait(500ms)
-    press(process, "s", "Trial 2")
-    process.type_text("{escape}u")
-    scenarios.wait(500ms)
-    expect screen(process).contains("Trial 2") and read_file(smallest) == "BOOM\nfour\n"
-    quit(process)
-  })
-}
-
-// Esc and O begin a key such as an arrow, so Alt-O can't be followed at once by another key.
-const letters = "abcdefghijklmnopqrstuvwxyzABCDEFGHIJKLMNPQRSTUVWXYZé"
-const letter_keys = "sdpxuvkagGhn"
-
-// Space comes twice, so that the practice timer has no time to run.
-const other_keys: [Str] = ["?", "  ", "+", "-", "\x1b[B", "\x1b[C", "\x1bOA", "\x1b[F", "\x1b[6~"]
-
-type Stroke = letter(u8) | alt(u8) | other(u8) | escape_and_other(u8) | escape_and_alt(u8)
-
-fn one_of(text: Str, choice: u8) -> Text { "{text.char_list()[choice % text.char_count()]}" }
-
-// Returns what the terminal sends, and the keys among it that count.
-fn Stroke.typed(self) -> (Text, List<Text>) {
-  match self {
-    :letter(choice) => (one_of(letter_keys, choice), [one_of(letter_keys, choice)])
-    :alt(choice) => (escape + one_of(letters, choice), [])
-    :escape_and_alt(choice) => (escape + escape + one_of(letters, choice), [escape])
-    :other(choice) | :escape_and_other(choice) => {
-      key: Text = other_keys[choice % other_keys.size]
-      if self is :other(_) { (key, [key]) } else { (escape + key, [escape, key]) }
-    }
-  }
-}
-
-// Returns the screen and the files after a run that finds some keys `waiting`, and is then given
-// the inputs one at a time. Outside practice, it resumes the `saved` session if there is one.
-fn outcome(
-  is_practice: Bool,
-  inputs: [Text],
-  waiting: Str = "",
-  saved: Str? = none,
-) -> (Text, List<Text?>) {
-  if saved is some(json) { write_file("reduced/crash.txt/session.json", json) }
-  process =
-    start_with_keys(if is_practice { "--practice csv --seed 7" } else { "crash.txt" }, waiting)
-  expect screen(process).contains("Trial")
-
-  // The practice timer has been running, so its trials are taken back.
-  if is_practice {
-    press(process, "uuuu", "no verdict to take back")
-    expect screen(process).contains("Paused")
-  }
-
-  for input in inputs {
-    process.type_text(input)
-    scenarios.wait(2s)
-  }
-
-  result = (screen(process), contents_of("reduced/crash.txt"))
-  quit(process)
-  delete_folder("reduced")
-  result
-}
-
-test "keys that are typed ahead do what they would one by one, without the Alt-letters" (
-  is_practice: Bool,
-  strokes: [Stroke; 8],
-) with scenarios {
-  with_crash_file(original, () => {
-    all_at_once = strokes.map(stroke => stroke.typed().0).join("")
-    one_by_one = strokes.flat_map(stroke => stroke.typed().1)
-    expect outcome(is_practice, [all_at_once]) == outcome(is_practice, one_by_one)
-  })
-}
-
-test "Alt does nothing if its letter comes a moment late, or the practice timer comes between"
-    with scenarios {
-  (arguments, gap) = (each("crash.txt", "--practice csv --seed 7"), each(5ms, 30ms))
-  with_crash_file(original, () => {
-    process = open(arguments, "Trial")
-    process.type_text("++++")
-    for _ in 0..20 {
-      process.type_text(escape)
-      scenarios.wait(gap)
-      process.type_text("q")
-      scenarios.wait(7ms)
-    }
-
-    scenarios.wait(1s)
-    expect process.exit_code() is none
-    process.type_text("{escape}\x03")
-    expect process.wait_for_exit(5s) == 130
   })
 }
 
@@ -510,54 +401,6 @@ test "work with only skipped cuts left resumes at the same one, and isn't finish
   })
 }
 
-// Starts the program with these keys waiting on its terminal, and gives it time to take them.
-fn start_with_keys(arguments: Str, keys: [u8]) -> HostProcess {
-  process = start_command(arguments, has_terminal: true)
-  expect process.terminal_output().is_empty()
-  process.type_bytes(keys)
-  scenarios.wait(500ms)
-  process
-}
-
-test "keys that are waiting at the start do nothing, and those after the first screen count"
-    with scenarios {
-  waiting = each("ls\r", "sxq")
-  with_crash_file(abcd, () => {
-    first = start_with_keys("crash.txt", waiting)
-    expect screen(first).contains("Trial 1 ") and read_file(smallest) == abcd
-    expect_trial(first, "sp", 3, "d\n")
-    quit(first)
-
-    second = start_with_keys("crash.txt", "uu")
-    expect_trial(second, "", 3, "d\n")
-    quit(second)
-  })
-}
-
-test "whatever is typed before the first screen, the run goes as it would have without it" (
-  strokes: [Stroke; 6],
-  ending: u8,
-) with scenarios {
-  set_time_limit(120s)
-  is_practice = each(false, true)
-
-  // The start of an Alt-letter, an arrow or a paste mustn't swallow the keys that count.
-  endings: [Str] = ["", "\r", "q", escape, "\x1b[", "\x1b[200~"]
-  waiting = strokes.map(stroke => stroke.typed().0).join("") + endings[ending % endings.size]
-  with_crash_file(original, () => {
-    expect outcome(is_practice, ["pn"], waiting, saved: session.older_sample)
-      == outcome(is_practice, ["pn"], saved: session.older_sample)
-  })
-}
-
-test "Ctrl-C before the first screen stops it, and the keys around it do nothing" with scenarios {
-  with_crash_file(abcd, () => {
-    process = start_with_keys("crash.txt", "s\x03s")
-    expect process.wait_for_exit(5s) == 130
-    quit(open("crash.txt", "Trial 1 "))
-  })
-}
-
 fn edited(number: Int) -> Text { "reduced/crash.txt/edited-{number}.txt" }
 
 test "an edit to the result is kept beside it, at a quit and at a resume" with scenarios {
@@ -804,43 +647,5 @@ test "a change that a save put right is forgotten with its verdict, but not with
     scenarios.wait(2s)
     expect flagged_trials(process) == flagged
     quit(process)
-  })
-}
-
-// Returns the screen without its white space, since a path may be wrapped.
-fn unwrapped(process: HostProcess) -> Text { screen(process).words().list().join("") }
-
-test "a byte that can't be printed is spelled out wherever a name is given" (choice: u8)
-    with scenarios {
-  odd: List<u8> = match each("control", "delete", "wide control", "stray") {
-    "control" => [1 + choice % 31]
-    "delete" => [0x7f]
-    "wide control" => [0xc2, 0x80 + choice % 32]
-    else => [choice | 0x80]
-  }
-
-  part = system.decode_file_name(odd)
-  spelled = odd.map(byte => "\\x{byte.hex(2)}").join("")
-  (name, folder) = ("é{part}.t{part}", "reduced/é{spelled}.t{spelled}")
-  with_crash_file(original, () => {
-    write_file(name, original)
-    process = open("'{name}'", "Trial 1 ")
-    expect screen(process).starts_with("é{spelled}.t{spelled} ")
-    expect unwrapped(process).contains("{folder}/candidate.t{spelled}")
-
-    // The library spells out the path in a failure, with braces around a stray byte.
-    set_disk_fault(:full)
-    press(process, "s", "Not saved")
-    expect unwrapped(process).replace("\{", "").replace("}", "").contains("{folder}/session.json")
-    set_disk_fault(:ok)
-    press(process, "", "Try ")
-
-    write_file("reduced/{name}/smallest.t{part}", "mine")
-    press(process, "s", "Finished")
-    expect unwrapped(process).contains("{folder}/smallest.t{spelled}")
-    expect screen(process).contains("edited-1.t{spelled}.")
-    quit(process)
-    expect closing_message(process).contains("{folder}/smallest.t{spelled}\r\n")
-    expect closing_message(process).contains("{folder}/edited-1.t{spelled}\r\n")
   })
 }

@@ -1,0 +1,24 @@
+// Practice, where a built-in parser gives the verdicts.
+import server/scenarios { main_host }
+import ../main { with_crash_file }
+import ./tester { open, original, press, quit }
+
+test "practice finishes by itself, and writes no file" with scenarios {
+  with_crash_file(original, () => {
+    process = open("--practice csv --seed 7", "csv practice, seed 7")
+    scenarios.wait(60s)
+    press(process, "", "Finished")
+    quit(process)
+    expect main_host().edit_disk(fake => fake.files.size) == 1
+  })
+}
+
+test "practice with --nested finishes too, and writes no file" with scenarios {
+  with_crash_file(original, () => {
+    process = open("--practice json --seed 7 --nested", "cutting items")
+    scenarios.wait(60s)
+    press(process, "", "every unprotected item, line and character was tried.")
+    quit(process)
+    expect main_host().edit_disk(fake => fake.files.size) == 1
+  })
+}

@@ -1,3 +1,5 @@
+pub fn span(start: Size, end: Size) -> Span { Span { start, end } }
+
 // Divides the unprotected text into cuts of this size.
 fn cuts(document: Document, unit: Unit, count: Count) -> List<Text> {
   var found = List<Text>(), at = 0
@@ -25,21 +27,21 @@ test "a text divides into blocks, lines, runs and characters" {
 
 test "a protected passage splits its line, and ends a block" {
   var document = Document.new(copy "a\nb KEEP c\nd\n".bytes)
-  document.set_protected(Span { start: 4, end: 8 }, true)
+  document.set_protected(span(4, 8), true)
   expect cuts(document, :line, 1) == ["a\n", "b ", " c\n", "d\n"]
   expect cuts(document, :line, 8) == ["a\nb ", " c\nd\n"]
-  expect not document.can_cut(Span { start: 0, end: 5 })
+  expect not document.can_cut(span(0, 5))
 }
 
 test "protection moves with its text" {
   var document = Document.new(copy "aaXbbYY".bytes)
-  document.set_protected(Span { start: 2, end: 3 }, true)
-  document.set_protected(Span { start: 5, end: 7 }, true)
+  document.set_protected(span(2, 3), true)
+  document.set_protected(span(5, 7), true)
   before = document
 
-  document.remove(Span { start: 3, end: 5 })
-  expect document.bytes == "aaXYY" and document.passages() == [Span { start: 2, end: 5 }]
+  document.remove(span(3, 5))
+  expect document.bytes == "aaXYY" and document.passages() == [span(2, 5)]
   document.put_back(3, "bb")
   expect document == before
-  expect document.passages() == [Span { start: 2, end: 3 }, Span { start: 5, end: 7 }]
+  expect document.passages() == [span(2, 3), span(5, 7)]
 }

@@ -1,4 +1,4 @@
-fn span(start: Size, end: Size) -> Span { Span { start, end } }
+import ./document { span }
 
 fn History.answer(edit self, cut: Span, verdict: Verdict) {
   expect @can_ask(cut)

@@ -1,10 +1,8 @@
-import ./document { without }
+import ./document { span, without }
 import ./plain_nesting { Token }
 import ./reduction { Reduction }
 
 fn start(text: [u8]) -> Reduction { Reduction.new(copy text, is_nested: true) }
-
-fn span(start: Size, end: Size) -> Span { Span { start, end } }
 
 // Passes every candidate by nesting up to the first ordinary cut, and returns them.
 fn pass_items(edit reduction: Reduction) -> List<List<u8>> {

@@ -1,3 +1,5 @@
+import ./document { span }
+
 fn start(text: Str) -> Reduction { Reduction.new(copy text.bytes) }
 
 // Returns the text that the question would cut.
@@ -58,8 +60,6 @@ test "taking back every verdict retraces the questions" (verdicts: List<Verdict>
 
   expect reduction.take_back() is none
 }
-
-fn span(start: Size, end: Size) -> Span { Span { start, end } }
 
 test "a protected passage is all that's left if everything crashes" {
   var reduction = start("one\nt KEEP wo\nthree\n")

@@ -77,6 +77,14 @@ test "the rechecks go on once a skipped cut has been kept" {
   expect screen.text_after("s").contains("rechecking single characters")
 }
 
+test "protecting doesn't end a row of same crashes, whose eighth starts the cuts big again" {
+  var screen = open("abcdefghijklmnop".char_list().map(letter => "{letter}\n").join(""))
+  expect screen.text_after("p".repeat(14) + "ssssGksss").contains("cutting single lines")
+  shown = screen.text_after("s")
+  expect shown.contains("Trial 23 ") and shown.contains("cutting blocks of 4 lines")
+  expect screen.candidate_after("") == "m\nn\no\np\n"
+}
+
 test "it says when it's finished, and then takes no verdicts" {
   var screen = open("ab")
   expect not screen.text_after("pp").lower_ascii().contains("finished")
@@ -120,6 +128,15 @@ test "a aims the next cut at the line or the selection" {
   expect screen.app.text().bytes == "one\ntOM\nfour\n"
 }
 
+test "an aim says if it stopped at protected text, and if the candidate changed" {
+  var screen = open("abcdef")
+  _ = screen.press("{go_to(3)}vk")
+  for ending in [" The candidate has changed.", ""] {
+    expect screen.candidate_after("{go_to(1)}vGa") == "adef"
+    expect screen.app.notice == "Aimed. The cut stops at protected text.{ending}"
+  }
+}
+
 test "an aim that can't be taken says why" {
   var screen = open(four_lines)
   expect screen.text_after("GapGa").contains("already been judged")
@@ -144,6 +161,16 @@ test "the latest verdicts are marked, and h lists them all" {
   rows = screen.text_after("h").lines().map(line => line.words().list().join(" "))
   expect rows.has("1 ● same crash 8 bytes one↵two↵") and rows.has("3 ○ pass 5 bytes BOOM↵")
   expect screen.text_after("h").contains("1 BOOM↵")
+}
+
+test "the history takes verdicts but no steering, and Esc leaves it" {
+  var screen = open("a\nb\nc\nd\n")
+  expect screen.candidate_after("hGvika") == "c\nd\n" and screen.app.passages.is_empty()
+  expect screen.text_after("").contains("Verdict")
+  expect screen.candidate_after("p") == "a\nb\n" and screen.text_after("").contains("1  ○ pass")
+
+  screen.session.send_event(:key(:escape, :plain))
+  expect screen.text_after("").contains("Trial 2 ") and screen.cut_after("") == "c↵\nd↵"
 }
 
 test "? explains the keys" {

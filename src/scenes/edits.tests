@@ -32,6 +32,29 @@ test "an edit to the result is kept beside it, at a quit and at a resume" with s
   })
 }
 
+test "the screen counts flags and kept edits, and the closing message names each edit"
+    with scenarios {
+  with_crash_file(abcd, () => {
+    process = open("crash.txt", "Trial 1 ")
+    for (mine, next_trial) in [("one\n", 2), ("two\n", 3)] {
+      write_file(candidate, mine)
+      write_file(smallest, mine)
+      press(process, "p", "Trial {next_trial} ")
+    }
+
+    press(process, "", "2 verdicts are flagged. 2 edits are kept, the last as edited-2.txt.")
+    process.type_text("\x03")
+    expect process.wait_for_exit(5s) == 130
+    lines = [
+      "8 bytes left in reduced/crash.txt/smallest.txt",
+      "2 verdicts are flagged for a changed candidate. The history shows which.",
+      "Your edit is kept as reduced/crash.txt/edited-1.txt",
+      "Your edit is kept as reduced/crash.txt/edited-2.txt",
+    ]
+    expect closing_message(process).ends_with(lines.join("\r\n") + "\r\n")
+  })
+}
+
 test "an edit that's kept is named even if the run then fails" with scenarios {
   with_crash_file(original, () => {
     quit(open("crash.txt", "Trial 1 "))

@@ -7,7 +7,9 @@ import ../main { with_crash_file }
 import ../reduction { Reduction }
 import ../session
 import ./disk { Mishap, Mode, befall, copy_work_folder, on_disk, set_mode }
-import ./tester { abcd, candidate, closing_message, key_for, open, original, press, quit, screen }
+import ./tester {
+  abcd, candidate, closing_message, expect_trial, key_for, open, original, press, quit, screen,
+}
 import ./tester { smallest }
 
 const one_flagged = "1 verdict is flagged"
@@ -179,6 +181,18 @@ test "a change that a save put right is forgotten with its verdict, but not with
     process.type_text(keys)
     scenarios.wait(2s)
     expect flagged_trials(process) == flagged
+    quit(process)
+  })
+}
+
+test "a changed candidate is a new one if another has waited in between" with scenarios {
+  (away, back) = each(("ga", "gv\x1b[B\x1b[Fa"), ("x", "u"))
+  with_crash_file(abcd, () => {
+    process = open("crash.txt", "Trial 1 ")
+    write_file(candidate, "other\n")
+    expect_trial(process, "Gk{away}{back}", 1, "c\nd\n")
+    press(process, "s", "Trial 2 ")
+    expect not screen(process).contains("flagged") and not screen(process).contains("was changed")
     quit(process)
   })
 }

@@ -7,6 +7,17 @@ import ./tester { closing_message, open, original, press, quit, screen }
 // Returns the screen without its white space, since a path may be wrapped.
 fn unwrapped(process: HostProcess) -> Text { screen(process).words().list().join("") }
 
+test "a direction mark is spelled out, and a backslash isn't" with scenarios {
+  (name, spelled) = ("a\u{202e}b\\c.txt", `a\xe2\x80\xaeb\c.txt`)
+  with_crash_file(original, () => {
+    write_file(name, "a\nb\n")
+    process = open("'{name}'", "Trial 1 ")
+    expect screen(process).starts_with(spelled)
+    quit(process)
+    expect closing_message(process).ends_with("4 bytes left in reduced/{spelled}/smallest.txt\r\n")
+  })
+}
+
 test "a byte that can't be printed is spelled out wherever a name is given" (choice: u8)
     with scenarios {
   odd: List<u8> = match each("control", "delete", "wide control", "stray") {

@@ -39,6 +39,18 @@ test "--nested cuts items first, and an undo or a resume brings back the same tr
   })
 }
 
+test "the heading says when items are rechecked" with scenarios {
+  with_crash_file("x[a,b]", () => {
+    process = open("crash.txt --nested", "Trial 1 ")
+    for next_trial in 2..=13 {
+      press(process, if read_file(candidate) == "[a,b]" { "s" } else { "p" }, "Trial {next_trial} ")
+    }
+
+    expect read_file(candidate) == "[a]" and screen(process).contains("rechecking items")
+    quit(process)
+  })
+}
+
 test "finished work goes on when it's resumed with --nested" with scenarios {
   with_crash_file("x[a,b]", () => {
     first = open("crash.txt", "Trial 1 ")

@@ -22,3 +22,15 @@ test "practice with --nested finishes too, and writes no file" with scenarios {
     expect main_host().edit_disk(fake => fake.files.size) == 1
   })
 }
+
+test "the timer goes from 2s to 25ms, and = is the same as +" with scenarios {
+  steps = [("", "250ms"), ("-", "500ms"), ("---", "2s"), ("=", "1s"), ("+++++", "25ms")]
+  with_crash_file(original, () => {
+    process = open("--practice json --seed 7", "Trial")
+    for (keys, interval) in steps {
+      press(process, keys, "The json parser judges a candidate every {interval}.")
+    }
+
+    quit(process)
+  })
+}

@@ -1,43 +1,17 @@
 #!/usr/bin/env python3
 """Takes steps with --nested and with i on the largest and the deepest texts, and times each."""
-import os
-import time
 from pathlib import Path
 
-from terminal import Reducer
+from timed import Timed
 
 SIZE = 19_000_000
 DEPTH = 100_000
 LEFT, RIGHT = "\x1b[D", "\x1b[C"
 
-# A step should take under a second. The gate runs scripts side by side, maybe on a slow machine.
-LIMIT = float(os.environ.get("STEP_LIMIT", 5))
 
-
-class Timed(Reducer):
-    def __init__(self, name, original):
-        Path(name).write_bytes(original)
-        self.name, self.trial, self.slowest = name, 1, 0
-        super().__init__(name, "--nested")
-        self.step("", "Trial 1 ")
-
-    def __exit__(self, *failure):
-        super().__exit__(*failure)
-        print(f"{self.name}: slowest step {self.slowest:.2f} s")
-        assert self.slowest < LIMIT
-
-    def step(self, keys, *expected):
-        started = time.monotonic()
-        shown = self.press(keys, *expected)
-        self.slowest = max(self.slowest, time.monotonic() - started)
-        return shown
-
-    def judge(self, key):
-        self.trial += 1
-        return self.step(key, f"Trial {self.trial} ", "Finished")
-
-    def read(self, file):
-        return (Path("reduced") / self.name / file).read_bytes()
+def nested(name, original):
+    Path(name).write_bytes(original)
+    return Timed(name, "--nested", limit=5)  # A step should take under a second.
 
 
 def filled(piece):
@@ -45,10 +19,10 @@ def filled(piece):
 
 
 deep = b"[" * DEPTH + b"]" * DEPTH
-with Timed("deep", deep) as reducer:
+with nested("deep", deep) as reducer:
     for depth in range(4):
         assert reducer.read("candidate") == b"[" * depth + b"]" * depth
-        reducer.judge("p")
+        reducer.answer("p")
 
     # Rows are 76 columns wide, and a page has 17 of them.
     rows, columns = divmod(DEPTH - 1, 76)
@@ -63,11 +37,11 @@ with Timed("deep", deep) as reducer:
 
 order = b'{"id":12345,"items":[{"sku":"A","qty":1},{"sku":"B\\"","qty":2}]},'
 half = order * (SIZE // len(order) // 2)
-with Timed("orders", b"[" + half + b'{"id":null},' + half + b"0]") as reducer:
+with nested("orders", b"[" + half + b'{"id":null},' + half + b"0]") as reducer:
     shown = None
     while shown != "Finished":
         candidate = reducer.read("candidate")
-        shown = reducer.judge("s" if candidate.startswith(b"[") and b"null" in candidate else "p")
+        shown = reducer.answer("s" if candidate.startswith(b"[") and b"null" in candidate else "p")
     assert reducer.read("smallest") == b"[null"
 
 # These have the most items, the most lists, the greatest depth and the most quotes with no partner.
@@ -78,18 +52,18 @@ for name, original in [
     ("unclosed", filled(b"[")),
     ("quotes", filled(b'\\"')),
 ]:
-    with Timed(name, original) as reducer:
+    with nested(name, original) as reducer:
         for _ in range(4):
-            reducer.judge("p")
+            reducer.answer("p")
         reducer.step("gk", "Finished")
         reducer.step("k", "No longer protected")
-        reducer.judge("p")
+        reducer.answer("p")
         reducer.step("G" + LEFT + "ia", "Aimed", "already been judged")
 
 # Here the ordinary blocks and lines have all been tried as items, and are skipped in one step.
 long_lines = b"".join(b"%d" % n * (SIZE // 64) + b"\n" for n in range(10, 42))
 for name, original, trials in [("long_lines", long_lines, 62), ("same_lines", filled(b"x\n"), 31)]:
-    with Timed(name, original) as reducer:
+    with nested(name, original) as reducer:
         for _ in range(trials):
-            reducer.judge("p")
+            reducer.answer("p")
         reducer.press("", "characters")

@@ -1,10 +1,9 @@
 // The folder that holds the session, the candidate, the smallest crashing text so far and any edits
-// of that. This is the only module that writes files.
-import file_changes { PendingFile, SaveOptions }
+// of that. Every write starts from this module.
+import file_changes
 import file_details
 import io
-import system { OpenFile, Overwrite }
-import unix { FileInfo }
+import ./copies
 import ./history { Fingerprint, fingerprint }
 import ./reduction { Reduction }
 import ./session
@@ -174,32 +173,6 @@ fn WorkFolder.reopen(edit self) {
   (@folder, @_lock) = (folder, lock)
 }
 
-// How a copy of the text is made: with the original's permissions, plus read and write for the
-// owner. The system takes away the umask.
-fn WorkFolder.copy_options(self, overwrite: Overwrite) -> SaveOptions {
-  SaveOptions { mode: (@original_mode & 0o777) | 0o600, overwrite }
-}
-
-// Returns the permissions that this copy would get if it were written now. The program may not ask
-// for the umask, so this looks at an empty draft, which is then dropped.
-fn WorkFolder.new_mode(self, name: Str) -> Int {
-  claim never uses files except [files.read, file_changes.with_uncommitted_file_in]
-
-  file_changes.with_uncommitted_file_in(@folder, name, @copy_options(:any_file), draft => {
-    match FileInfo.stat_of(draft.file) {
-      :ok(details) => details.mode
-      :failed(reason) => fail @folder.error(name, reason)
-    }
-  })
-}
-
-// This reads the file, since the program under test may have changed or removed it. One that can't
-// be read, for whatever reason, counts as changed.
-fn holds(folder: io.Folder, name: Str, bytes: [u8]) -> Bool {
-  contents = folder.read(name, max_bytes: bytes.size) catch _ { return false }
-  contents == bytes
-}
-
 // Returns whether the file that the tester was told to try has just this reduction's candidate, and
 // no save has had to put that right while it waited.
 pub fn WorkFolder.is_candidate_intact(self, reduction: Reduction) -> Bool {
@@ -220,42 +193,12 @@ pub fn WorkFolder.is_candidate_intact(self, reduction: Reduction) -> Bool {
 
   if @waiting.was_changed { return false }
   folder = io.Folder.open_to_read(@path) catch _ { return false }
-  reduction.candidate() is some(bytes) and holds(folder, @candidate, bytes)
-}
-
-fn WorkFolder.has_right_mode(self, name: Str) -> Bool {
-  file_details.metadata_in(@folder, name)?.mode == @new_mode(name)
-}
-
-// Replaces the file by a new one, which has its permissions before it has any of the text.
-fn WorkFolder.write_copy(self, name: Str, bytes: [u8], overwrite: Overwrite = :any_file) {
-  // The file is given just these bytes, by the commit that's durable.
-  claim before file_changes.with_uncommitted_file_in(_, replaced, options) {
-    replaced == name and options.overwrite == overwrite
-  }
-
-  claim before OpenFile.write_at(_, at, written) { at == 0 and written == bytes }
-  claim before PendingFile.commit(_) { OpenFile.write_at returned _ }
-  claim if succeeds { PendingFile.commit returned _ }
-  claim never uses files except [
-    files.read,
-    file_changes.with_uncommitted_file_in,
-    OpenFile.write_at,
-    PendingFile.commit,
-  ]
-
-  // The call below refuses a link too, but only says that access is denied.
-  if @folder.stat(name)?.kind == :link { fail @folder.error(name, :link) }
-
-  file_changes.with_uncommitted_file_in(@folder, name, @copy_options(overwrite), draft => {
-    draft.file.write_at(0, bytes) catch reason { fail @folder.error(name, reason) }
-    draft.commit()
-  })
+  reduction.candidate() is some(bytes) and copies.holds(folder, @candidate, bytes)
 }
 
 // These bytes have been written to a new file, or found in one with another name than this.
 spec fn is_kept(edited: [u8], replaced: Str) -> Bool {
-  (any WorkFolder.write_copy(_, _, bytes, overwrite) returned _ {
+  (any copies.write(_, _, bytes, _, overwrite) returned _ {
     overwrite is :nothing and bytes == edited
   }) or (any io.Folder.read(_, name) returned bytes { name != replaced and bytes == edited })
 }
@@ -266,12 +209,14 @@ fn WorkFolder.keep_edit(edit self, text: [u8]) {
   if found == text or @last_smallest == fingerprint(found) { return }
 
   // A save that keeps failing mustn't make another copy at each retry.
-  if @is_replacing_edit and @edits.last() is some(kept) and holds(@folder, kept, found) { return }
+  if @is_replacing_edit and @edits.last() is some(kept) and copies.holds(@folder, kept, found) {
+    return
+  }
 
   var number = 1
   while @folder.exists("edited-{number}{@extension}") { number += 1 }
   name = "edited-{number}{@extension}"
-  @write_copy(name, found, overwrite: :nothing)
+  copies.write(@folder, name, found, @original_mode, overwrite: :nothing)
   @edits.push(name)
   @is_replacing_edit = true
 }
@@ -285,22 +230,19 @@ pub fn WorkFolder.save(edit self, reduction: Reduction) -> Receipt {
 
   // The candidate was the last thing written, or else it was found there and left alone.
   claim if succeeds and reduction.candidate() is some(asked) {
-    (last WorkFolder.write_copy(_, name, bytes) returned _
-        and name == @candidate
-        and bytes == asked)
-      or (io.Folder.remove never called
-        and any io.Folder.read(_, name) returned bytes { name == @candidate and bytes == asked })
+    (last copies.write(_, name, bytes) returned _ and name == @candidate and bytes == asked)
+      or (io.Folder.remove never called and copies.was_found(@candidate, asked))
   }
 
   // The smallest text was written, or else it was found there.
   claim if succeeds {
     text = reduction.history.text.bytes
-    (any WorkFolder.write_copy(_, name, bytes) returned _ { name == @smallest and bytes == text })
-      or (any io.Folder.read(_, name) returned bytes { name == @smallest and bytes == text })
+    (any copies.write(_, name, bytes) returned _ { name == @smallest and bytes == text })
+      or copies.was_found(@smallest, text)
   }
 
   claim before io.Folder.remove(_, name) {
-    name == old @candidate and io.Folder.save never called and WorkFolder.write_copy never called
+    name == old @candidate and io.Folder.save never called and copies.write never called
   }
 
   // The session is saved, and each file is only ever given what belongs in it.
@@ -308,7 +250,7 @@ pub fn WorkFolder.save(edit self, reduction: Reduction) -> Receipt {
     any io.Folder.save(_, name) returned _ { name == session_name }
   }
 
-  claim before WorkFolder.write_copy(_, name, bytes, overwrite) {
+  claim before copies.write(_, name, bytes, _, overwrite) {
     name == old @smallest and bytes == reduction.history.text.bytes
       or name == old @candidate and reduction.candidate() is some(asked) and bytes == asked
       or overwrite is :nothing and any io.Folder.read(_, edited) returned found {
@@ -318,7 +260,7 @@ pub fn WorkFolder.save(edit self, reduction: Reduction) -> Receipt {
 
   // The smallest file is replaced only if it was missing, or what was read from it is the reducer's
   // own text, or has been written or found under another name.
-  claim before WorkFolder.write_copy(_, replaced, _, overwrite) {
+  claim before copies.write(_, replaced, _, _, overwrite) {
     if replaced == old @smallest and overwrite is not :nothing {
       (any io.Folder.read(_, name) failed io.Error { reason: :missing, .. } { name == replaced })
         or any io.Folder.read(_, name) returned found {
@@ -337,7 +279,7 @@ pub fn WorkFolder.save(edit self, reduction: Reduction) -> Receipt {
   claim if reduction.candidate() is some(asked) and old @waiting.candidate == fingerprint(asked) {
     (if old @waiting.was_changed { @waiting.was_changed })
       and if succeeds and old @waiting.is_written and not @waiting.was_changed {
-        any io.Folder.read(_, name) returned bytes { name == @candidate and bytes == asked }
+        copies.was_found(@candidate, asked)
       }
   }
 
@@ -353,8 +295,7 @@ pub fn WorkFolder.save(edit self, reduction: Reduction) -> Receipt {
   // No copy is made with a permission for the group or for others that the original lacks, and none
   // inherits any from the file that it replaces.
   claim before file_changes.with_uncommitted_file_in(_, _, options) {
-    options.overwrite is :any_file | :nothing
-      and (options.mode & 0o077 & ~(old @original_mode)) == 0
+    copies.adds_no_permission(options, old @original_mode)
   }
 
   // The tester goes by the path. So once all is written, that has to lead to the folder it went to.
@@ -368,7 +309,7 @@ pub fn WorkFolder.save(edit self, reduction: Reduction) -> Receipt {
 
   claim if succeeds {
     (after io.Folder.save(_, _) returned _ { io.stat called })
-      and (after WorkFolder.write_copy(_, _) returned _ { io.stat called })
+      and (after copies.write(_, _) returned _ { io.stat called })
   }
 
   // A file is replaced and never written to, since it may be a hard link to the original.
@@ -377,8 +318,8 @@ pub fn WorkFolder.save(edit self, reduction: Reduction) -> Receipt {
     open_and_lock,
     io.Folder.save,
     io.Folder.remove,
-    WorkFolder.new_mode,
-    WorkFolder.write_copy,
+    copies.has_right_mode,
+    copies.write,
   ]
 
   candidate = reduction.candidate()
@@ -386,9 +327,9 @@ pub fn WorkFolder.save(edit self, reduction: Reduction) -> Receipt {
   if waiting.candidate != @waiting.candidate { @waiting = waiting }
   if not @is_in_place() { @reopen() }
 
-  is_intact = candidate is some(bytes) and holds(@folder, @candidate, bytes)
+  is_intact = candidate is some(bytes) and copies.holds(@folder, @candidate, bytes)
   if @waiting.is_written and not is_intact { @waiting.was_changed = true }
-  is_current = is_intact and @has_right_mode(@candidate)
+  is_current = is_intact and copies.has_right_mode(@folder, @candidate, @original_mode)
   @waiting.is_written = is_current
   if not is_current { @folder.remove(@candidate) }
 
@@ -397,14 +338,15 @@ pub fn WorkFolder.save(edit self, reduction: Reduction) -> Receipt {
   @last_saved = encoded
 
   smallest = reduction.history.text.bytes
-  if not holds(@folder, @smallest, smallest) or not @has_right_mode(@smallest) {
+  if not copies.holds(@folder, @smallest, smallest)
+      or not copies.has_right_mode(@folder, @smallest, @original_mode) {
     @keep_edit(smallest)
-    @write_copy(@smallest, smallest)
+    copies.write(@folder, @smallest, smallest, @original_mode)
   }
 
   (@last_smallest, @is_replacing_edit) = (fingerprint(smallest), false)
   if not is_current and candidate is some(bytes) {
-    @write_copy(@candidate, bytes)
+    copies.write(@folder, @candidate, bytes, @original_mode)
     @waiting.is_written = true
   }
 

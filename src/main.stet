@@ -69,7 +69,7 @@ fn keep_saved(edit app: App, edit work: WorkFolder) {
   if files.saving is :due or is_retrying {
     saving = Saving.done(work.save(app.reduction)) catch e { :failed("{e}") }
     app.set_saving(saving)
-    app.set_edits(work.edits)
+    app.set_edits(work.edits())
   }
 }
 
@@ -89,7 +89,7 @@ fn explain<T: Owned>(folder: Path, action: fn() -> T fails io.Error | work_folde
 fn run_saved(edit app: App, edit work: WorkFolder, folder: Path) -> ui.Ending {
   receipt = explain(folder, () => work.save(app.reduction))
   app.set_saving(:done(receipt))
-  app.set_edits(work.edits)
+  app.set_edits(work.edits())
   ending = run_on_screen((edit provider) => with ui.View = edit provider {
     view.show(edit app, shown => work.is_candidate_intact(shown))
     keep_saved(edit app, edit work)

@@ -7,6 +7,7 @@ import ./copies
 import ./history { Fingerprint, fingerprint }
 import ./reduction { Reduction }
 import ./session
+import ./smallest_file { SmallestFile }
 
 const session_name = "session.json"
 
@@ -56,17 +57,12 @@ pub type WorkFolder {
   _lock: io.Lock,
   extension: Text,
   candidate: Text,
-  smallest: Text,
+  smallest_file: SmallestFile,
   // Tells a copy of this folder from one that has another session.
   last_saved: Text? = none,
   waiting: Waiting = Waiting {},
-  // What this run last left in the smallest file, which tells that from an edit.
-  last_smallest: Fingerprint? = none,
-  // The names that this run has kept edits under, and whether the last one is yet to be replaced.
-  pub readonly edits: List<Text> = [],
-  is_replacing_edit: Bool = false,
 }
-  claim @smallest.starts_with("smallest") and @candidate != @smallest and not @edits.has(@smallest)
+  claim @candidate != @smallest_file.name
   claim every method {
     @original_mode == old @original_mode and @extension == old @extension
   }
@@ -118,20 +114,23 @@ pub fn WorkFolder.open(path: Path, original: Path, file_name: Str) -> WorkFolder
     _lock: lock,
     extension: extension(file_name),
     candidate: "candidate{extension(file_name)}",
-    smallest: "smallest{extension(file_name)}",
+    smallest_file: SmallestFile.new(extension(file_name)),
   }
 }
 
 pub fn WorkFolder.paths(self) -> Paths {
-  Paths { candidate: @folder.name_of(@candidate), smallest: @folder.name_of(@smallest) }
+  Paths { candidate: @folder.name_of(@candidate), smallest: @folder.name_of(@smallest_file.name) }
 }
 
-pub fn WorkFolder.edit_paths(self) -> List<Text> { @edits.map(name => @folder.name_of(name)) }
+// Returns the names that this run has kept edits of the smallest file under.
+pub fn WorkFolder.edits(self) -> List<Text> { @smallest_file.edits }
+
+pub fn WorkFolder.edit_paths(self) -> List<Text> { @edits().map(name => @folder.name_of(name)) }
 
 // Returns none if the folder has no session, and nothing else that a save would overwrite.
 fn WorkFolder.session_in(self, folder: io.Folder) -> List<u8>? {
   folder.read(session_name) catch io.Error { reason: :missing, .. } {
-    if folder.exists(@candidate) or folder.exists(@smallest) { fail Refusal.other_files }
+    if folder.exists(@candidate) or folder.exists(@smallest_file.name) { fail Refusal.other_files }
 
     return none
   }
@@ -196,31 +195,6 @@ pub fn WorkFolder.is_candidate_intact(self, reduction: Reduction) -> Bool {
   reduction.candidate() is some(bytes) and copies.holds(folder, @candidate, bytes)
 }
 
-// These bytes have been written to a new file, or found in one with another name than this.
-spec fn is_kept(edited: [u8], replaced: Str) -> Bool {
-  (any copies.write(_, _, bytes, _, overwrite) returned _ {
-    overwrite is :nothing and bytes == edited
-  }) or (any io.Folder.read(_, name) returned bytes { name != replaced and bytes == edited })
-}
-
-// Makes it safe to replace the smallest file by this text, by copying any edit that it has.
-fn WorkFolder.keep_edit(edit self, text: [u8]) {
-  found = @folder.read(@smallest) catch io.Error { reason: :missing, .. } { return }
-  if found == text or @last_smallest == fingerprint(found) { return }
-
-  // A save that keeps failing mustn't make another copy at each retry.
-  if @is_replacing_edit and @edits.last() is some(kept) and copies.holds(@folder, kept, found) {
-    return
-  }
-
-  var number = 1
-  while @folder.exists("edited-{number}{@extension}") { number += 1 }
-  name = "edited-{number}{@extension}"
-  copies.write(@folder, name, found, @original_mode, overwrite: :nothing)
-  @edits.push(name)
-  @is_replacing_edit = true
-}
-
 // Brings the files up to date. One that's right is left alone, since the tester may be using it.
 //
 // An old candidate is removed first, so that a failure or a kill can't leave it to be tried in
@@ -234,12 +208,7 @@ pub fn WorkFolder.save(edit self, reduction: Reduction) -> Receipt {
       or (io.Folder.remove never called and copies.was_found(@candidate, asked))
   }
 
-  // The smallest text was written, or else it was found there.
-  claim if succeeds {
-    text = reduction.history.text.bytes
-    (any copies.write(_, name, bytes) returned _ { name == @smallest and bytes == text })
-      or copies.was_found(@smallest, text)
-  }
+  claim if succeeds { @smallest_file.is_saved(reduction.history.text.bytes) }
 
   claim before io.Folder.remove(_, name) {
     name == old @candidate and io.Folder.save never called and copies.write never called
@@ -251,29 +220,14 @@ pub fn WorkFolder.save(edit self, reduction: Reduction) -> Receipt {
   }
 
   claim before copies.write(_, name, bytes, _, overwrite) {
-    name == old @smallest and bytes == reduction.history.text.bytes
+    name == old @smallest_file.name and bytes == reduction.history.text.bytes
       or name == old @candidate and reduction.candidate() is some(asked) and bytes == asked
       or overwrite is :nothing and any io.Folder.read(_, edited) returned found {
-        edited == old @smallest and found == bytes
+        edited == old @smallest_file.name and found == bytes
       }
   }
 
-  // The smallest file is replaced only if it was missing, or what was read from it is the reducer's
-  // own text, or has been written or found under another name.
-  claim before copies.write(_, replaced, _, _, overwrite) {
-    if replaced == old @smallest and overwrite is not :nothing {
-      (any io.Folder.read(_, name) failed io.Error { reason: :missing, .. } { name == replaced })
-        or any io.Folder.read(_, name) returned found {
-          name == replaced
-            and (found == reduction.history.text.bytes
-              or old @last_smallest == fingerprint(found)
-              or is_kept(found, replaced))
-        }
-    }
-  }
-
-  claim @last_smallest == old @last_smallest
-    or @last_smallest == fingerprint(reduction.history.text.bytes)
+  claim before SmallestFile.save(_, _, text) { text == reduction.history.text.bytes }
 
   // While the same candidate waits, a change to its file is noticed, and is never forgotten.
   claim if reduction.candidate() is some(asked) and old @waiting.candidate == fingerprint(asked) {
@@ -320,6 +274,7 @@ pub fn WorkFolder.save(edit self, reduction: Reduction) -> Receipt {
     io.Folder.remove,
     copies.has_right_mode,
     copies.write,
+    SmallestFile.save,
   ]
 
   candidate = reduction.candidate()
@@ -337,14 +292,7 @@ pub fn WorkFolder.save(edit self, reduction: Reduction) -> Receipt {
   @folder.save(session_name, encoded)
   @last_saved = encoded
 
-  smallest = reduction.history.text.bytes
-  if not copies.holds(@folder, @smallest, smallest)
-      or not copies.has_right_mode(@folder, @smallest, @original_mode) {
-    @keep_edit(smallest)
-    copies.write(@folder, @smallest, smallest, @original_mode)
-  }
-
-  (@last_smallest, @is_replacing_edit) = (fingerprint(smallest), false)
+  @smallest_file.save(@folder, reduction.history.text.bytes, @original_mode)
   if not is_current and candidate is some(bytes) {
     copies.write(@folder, @candidate, bytes, @original_mode)
     @waiting.is_written = true

@@ -71,6 +71,6 @@ test "an edit stays while there's no room to keep it, or to replace it, and gets
 
   Fs.free_bytes = 1_000_000
   _ = work.save(reduction)
-  expect work.edits == ["edited-2"] and io.read_text("work/edited-2") == mine
+  expect work.edits() == ["edited-2"] and io.read_text("work/edited-2") == mine
   expect io.read_text("work/smallest") == text
 }

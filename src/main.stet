@@ -127,7 +127,7 @@ fn reduce_file(file: cli.File, chosen_folder: cli.File?, is_nested: Bool) -> ui.
     fail failure
   }
 
-  smallest = status.spelled_out(work.paths().smallest)
+  smallest = status.spelled_out(work.paths().smallest_path)
   Console.print("{status.byte_count(app.text().bytes.size)} left in {smallest}")
   print_reminders(app, work)
   ending

@@ -65,9 +65,9 @@ fn show_files(files: Files, is_finished: Bool) {
   if files.saving is :failed(reason) {
     ui.text("Not saved, and trying again: {reason}", style: styles.error)
   } else if is_finished {
-    ui.text("The result is {spelled_out(files.paths.smallest)}")
+    ui.text("The result is {spelled_out(files.paths.smallest_path)}")
   } else {
-    ui.text("Try {spelled_out(files.paths.candidate)}")
+    ui.text("Try {spelled_out(files.paths.candidate_path)}")
   }
 }
 

@@ -11,7 +11,7 @@ type Screen { app: App, session: ui.Session }
 const four_lines = "one\ntwo\nBOOM\nfour\n"
 
 fn open(text: [u8]) -> Screen {
-  paths = Paths { candidate: "work/candidate.txt", smallest: "work/smallest.txt" }
+  paths = Paths { candidate_path: "work/candidate.txt", smallest_path: "work/smallest.txt" }
   app = App.new("crash.txt", :real(Files { paths, saving: :due }), Reduction.new(copy text))
   Screen { app, session: ui.Session.new((80, 24)) }
 }

@@ -3,6 +3,7 @@
 import file_changes
 import file_details
 import io
+import ./candidate_file { CandidateFile }
 import ./copies
 import ./history { Fingerprint, fingerprint }
 import ./reduction { Reduction }
@@ -38,15 +39,7 @@ Refusal is Shown {
 }
 
 // Where the tester finds the files.
-pub data Paths { candidate: Text, smallest: Text }
-
-// What this run's saves know of the candidate that's waiting for a verdict.
-data Waiting {
-  candidate: Fingerprint? = none,
-  // While this is false, a missing file is the reducer's own doing.
-  is_written: Bool = false,
-  was_changed: Bool = false,
-}
+pub data Paths { candidate_path: Text, smallest_path: Text }
 
 pub type WorkFolder {
   path: Path,
@@ -56,13 +49,12 @@ pub type WorkFolder {
   folder: io.Folder,
   _lock: io.Lock,
   extension: Text,
-  candidate: Text,
+  candidate_file: CandidateFile,
   smallest_file: SmallestFile,
   // Tells a copy of this folder from one that has another session.
-  last_saved: Text? = none,
-  waiting: Waiting = Waiting {},
+  last_session: Text? = none,
 }
-  claim @candidate != @smallest_file.name
+  claim @candidate_file.name != @smallest_file.name
   claim every method {
     @original_mode == old @original_mode and @extension == old @extension
   }
@@ -113,13 +105,16 @@ pub fn WorkFolder.open(path: Path, original: Path, file_name: Str) -> WorkFolder
     folder,
     _lock: lock,
     extension: extension(file_name),
-    candidate: "candidate{extension(file_name)}",
+    candidate_file: CandidateFile.new(extension(file_name)),
     smallest_file: SmallestFile.new(extension(file_name)),
   }
 }
 
 pub fn WorkFolder.paths(self) -> Paths {
-  Paths { candidate: @folder.name_of(@candidate), smallest: @folder.name_of(@smallest_file.name) }
+  Paths {
+    candidate_path: @folder.name_of(@candidate_file.name),
+    smallest_path: @folder.name_of(@smallest_file.name),
+  }
 }
 
 // Returns the names that this run has kept edits of the smallest file under.
@@ -130,7 +125,9 @@ pub fn WorkFolder.edit_paths(self) -> List<Text> { @edits().map(name => @folder.
 // Returns none if the folder has no session, and nothing else that a save would overwrite.
 fn WorkFolder.session_in(self, folder: io.Folder) -> List<u8>? {
   folder.read(session_name) catch io.Error { reason: :missing, .. } {
-    if folder.exists(@candidate) or folder.exists(@smallest_file.name) { fail Refusal.other_files }
+    if folder.exists(@candidate_file.name) or folder.exists(@smallest_file.name) {
+      fail Refusal.other_files
+    }
 
     return none
   }
@@ -168,7 +165,7 @@ fn WorkFolder.is_in_place(self) -> Bool {
 // Changes to the folder that's at the path now, or makes one, unless that would lose its work.
 fn WorkFolder.reopen(edit self) {
   (folder, lock) = open_and_lock(@path, @original)
-  if @session_in(folder) is some(found) and found.utf8() != @last_saved { fail Refusal.replaced }
+  if @session_in(folder) is some(found) and found.utf8() != @last_session { fail Refusal.replaced }
   (@folder, @_lock) = (folder, lock)
 }
 
@@ -184,119 +181,88 @@ pub fn WorkFolder.is_candidate_intact(self, reduction: Reduction) -> Bool {
 
   claim if result {
     any io.Folder.read(_, name) returned bytes {
-      name == @candidate and reduction.candidate() == bytes
+      name == @candidate_file.name and reduction.candidate() == bytes
     }
   }
 
-  claim if @waiting.was_changed { not result }
+  claim if @candidate_file.was_changed { not result }
 
-  if @waiting.was_changed { return false }
+  if @candidate_file.was_changed { return false }
   folder = io.Folder.open_to_read(@path) catch _ { return false }
-  reduction.candidate() is some(bytes) and copies.holds(folder, @candidate, bytes)
+  reduction.candidate() is some(bytes) and copies.holds(folder, @candidate_file.name, bytes)
 }
 
-// Brings the files up to date. One that's right is left alone, since the tester may be using it.
-//
-// An old candidate is removed first, so that a failure or a kill can't leave it to be tried in
-// place of the new one. The session is saved next, since the rest can be made again from it.
-pub fn WorkFolder.save(edit self, reduction: Reduction) -> Receipt {
-  claim if succeeds { result.reduction == reduction }
-
-  // The candidate was the last thing written, or else it was found there and left alone.
-  claim if succeeds and reduction.candidate() is some(asked) {
-    (last copies.write(_, name, bytes) returned _ and name == @candidate and bytes == asked)
-      or (io.Folder.remove never called and copies.was_found(@candidate, asked))
-  }
-
-  claim if succeeds { @smallest_file.is_saved(reduction.history.text.bytes) }
-
-  claim before io.Folder.remove(_, name) {
-    name == old @candidate and io.Folder.save never called and copies.write never called
-  }
-
-  // The session is saved, and each file is only ever given what belongs in it.
-  claim if succeeds {
-    any io.Folder.save(_, name) returned _ { name == session_name }
-  }
-
-  claim before copies.write(_, name, bytes, _, overwrite) {
-    name == old @smallest_file.name and bytes == reduction.history.text.bytes
-      or name == old @candidate and reduction.candidate() is some(asked) and bytes == asked
-      or overwrite is :nothing and any io.Folder.read(_, edited) returned found {
-        edited == old @smallest_file.name and found == bytes
-      }
-  }
-
-  claim before SmallestFile.save(_, _, text) { text == reduction.history.text.bytes }
-
-  // While the same candidate waits, a change to its file is noticed, and is never forgotten.
-  claim if reduction.candidate() is some(asked) and old @waiting.candidate == fingerprint(asked) {
-    (if old @waiting.was_changed { @waiting.was_changed })
-      and if succeeds and old @waiting.is_written and not @waiting.was_changed {
-        copies.was_found(@candidate, asked)
-      }
-  }
-
-  claim if succeeds and reduction.candidate() is some(asked) {
-    @waiting.candidate == fingerprint(asked) and @waiting.is_written
-  }
-
+fn WorkFolder.save_session(edit self, reduction: Reduction) {
   // This call keeps the permissions of the file that it replaces, so it's never given the text.
   claim before io.Folder.save(_, name, bytes, _, durable) {
     durable and name == session_name and bytes == session.encode(reduction, old @extension).bytes
   }
 
-  // No copy is made with a permission for the group or for others that the original lacks, and none
-  // inherits any from the file that it replaces.
+  claim if succeeds { io.Folder.save returned _ }
+  claim never uses files except [io.Folder.save]
+
+  encoded = session.encode(reduction, @extension)
+  @folder.save(session_name, encoded)
+  @last_session = encoded
+}
+
+// The session has been saved, and the smallest text and any candidate have been written or found.
+spec fn WorkFolder.has_saved(self, reduction: Reduction) -> Bool {
+  WorkFolder.save_session returned _
+    and @smallest_file.is_saved(reduction.history.text.bytes)
+    and if reduction.candidate() is some(candidate) { @candidate_file.is_saved(candidate) }
+}
+
+// The tester goes by the path. So once all was written, that was seen to lead to where it went.
+spec fn WorkFolder.was_in_place(self) -> Bool {
+  last io.stat(path) returned some(named)
+    and last io.Folder.stat(_, name) returned some(written)
+    and identical(path, @path)
+    and name == ""
+    and named.is_same_file(written)
+    and (after io.Folder.save(_, _) returned _ { io.stat called })
+    and (after copies.write(_, _) returned _ { io.stat called })
+}
+
+// Brings the files up to date.
+//
+// An old candidate is removed first, so that a failure or a kill can't leave it to be tried in
+// place of the new one. The session is saved next, since the rest can be made again from it.
+pub fn WorkFolder.save(edit self, reduction: Reduction) -> Receipt {
+  claim if succeeds {
+    result.reduction == reduction and @has_saved(reduction) and @was_in_place()
+  }
+
+  claim if reduction.candidate() is some(asked) {
+    @candidate_file.tracks_changes(old @candidate_file, asked, is_checked: succeeds)
+  }
+
+  claim before io.Folder.remove(_, _) { io.Folder.save never called and copies.write never called }
   claim before file_changes.with_uncommitted_file_in(_, _, options) {
     copies.adds_no_permission(options, old @original_mode)
   }
 
-  // The tester goes by the path. So once all is written, that has to lead to the folder it went to.
-  claim if succeeds {
-    last io.stat(path) returned some(named)
-      and last io.Folder.stat(_, name) returned some(written)
-      and identical(path, @path)
-      and name == ""
-      and named.is_same_file(written)
-  }
-
-  claim if succeeds {
-    (after io.Folder.save(_, _) returned _ { io.stat called })
-      and (after copies.write(_, _) returned _ { io.stat called })
-  }
-
-  // A file is replaced and never written to, since it may be a hard link to the original.
+  // Each step's own claims say what it may write. Here they're given just what this reduction has.
+  claim before WorkFolder.save_session(_, saved) { saved == reduction }
+  claim before SmallestFile.save(_, _, text) { text == reduction.history.text.bytes }
+  claim before CandidateFile.write_if_removed(_, _, written) { written == reduction.candidate() }
   claim never uses files except [
     files.read,
     open_and_lock,
-    io.Folder.save,
-    io.Folder.remove,
-    copies.has_right_mode,
-    copies.write,
+    CandidateFile.remove_if_wrong,
+    WorkFolder.save_session,
     SmallestFile.save,
+    CandidateFile.write_if_removed,
   ]
 
   candidate = reduction.candidate()
-  waiting = Waiting { candidate: candidate.map(bytes => fingerprint(bytes)) }
-  if waiting.candidate != @waiting.candidate { @waiting = waiting }
+  @candidate_file.set_waiting(candidate)  // It's waiting even if all that follows fails.
   if not @is_in_place() { @reopen() }
 
-  is_intact = candidate is some(bytes) and copies.holds(@folder, @candidate, bytes)
-  if @waiting.is_written and not is_intact { @waiting.was_changed = true }
-  is_current = is_intact and copies.has_right_mode(@folder, @candidate, @original_mode)
-  @waiting.is_written = is_current
-  if not is_current { @folder.remove(@candidate) }
-
-  encoded = session.encode(reduction, @extension)
-  @folder.save(session_name, encoded)
-  @last_saved = encoded
-
+  @candidate_file.remove_if_wrong(@folder, candidate, @original_mode)
+  @save_session(reduction)
   @smallest_file.save(@folder, reduction.history.text.bytes, @original_mode)
-  if not is_current and candidate is some(bytes) {
-    copies.write(@folder, @candidate, bytes, @original_mode)
-    @waiting.is_written = true
-  }
+  @candidate_file.write_if_removed(@folder, candidate, @original_mode)
 
   if not @is_in_place() { fail io.error(@path, :changed) }
   Receipt { reduction: proof_only(reduction) }

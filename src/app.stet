@@ -147,7 +147,19 @@ pub fn App.return_to_cut(edit self) {
   (@moved_cursor, @anchor, @item) = (none, none, none)
 }
 
-fn App.record(edit self, verdict: Verdict, is_flagged: Bool) {
+// Returns whether a trial is waiting for the tester's verdict or skip. If all that's lacking is its
+// save, this leaves a notice.
+fn App.check_ready(edit self) -> Bool {
+  :real(files) = @mode else return false
+  if @reduction.question is none { return false }
+
+  is_saved = files.saving is :done(_)
+  if not is_saved { @notice = "There's no candidate file to judge yet." }
+  is_saved
+}
+
+// Ends the waiting trial, with a verdict or a skip.
+fn App.record(edit self, verdict: Verdict, is_flagged: Bool = false) {
   proved require if @mode is :real(files) { files.saving is :done(_) }
 
   @return_to_cut()
@@ -159,6 +171,8 @@ fn App.record(edit self, verdict: Verdict, is_flagged: Bool) {
 // Takes the tester's verdict, even if the file no longer has the candidate, since the program under
 // test may rewrite its input. Such a verdict is flagged.
 pub fn App.judge(edit self, verdict: Verdict, is_file_intact: Bool) {
+  proved require verdict is not :skipped
+
   // No verdict is taken on a candidate that hasn't been written.
   claim if old @mode is not :real(Files { saving: :done(_), .. }) { @reduction == old @reduction }
 
@@ -174,16 +188,12 @@ pub fn App.judge(edit self, verdict: Verdict, is_file_intact: Bool) {
   // A verdict that's taken leaves a notice just if its file had changed.
   claim if @reduction != old @reduction { @notice.is_empty() == is_file_intact }
 
-  :real(files) = @mode else return
-  if @reduction.question is none { return }
-  if files.saving is :done(_) {
-    @record(verdict, is_flagged: not is_file_intact)
-    if not is_file_intact {
-      trial = @reduction.history.trials.size
-      @notice = "Trial {trial}'s file was changed. If you ran it after that, press u and try again."
-    }
-  } else {
-    @notice = "There's no candidate file to judge yet."
+  if not @check_ready() { return }
+
+  @record(verdict, is_flagged: not is_file_intact)
+  if not is_file_intact {
+    trial = @reduction.history.trials.size
+    @notice = "Trial {trial}'s file was changed. If you ran it after that, press u and try again."
   }
 }
 
@@ -205,14 +215,14 @@ pub fn App.skip(edit self) {
     @reduction == old @reduction
   }
 
-  @judge(:skipped, is_file_intact: true)
+  if @check_ready() { @record(:skipped) }
 }
 
 // Has the practice parser judge the candidate.
 pub fn App.run_trial(edit self) {
   :practice(practice) = @mode else return
   (verdict, message) = practice.parser.judge(@reduction.candidate() else return)
-  @record(verdict, is_flagged: false)
+  @record(verdict)
   @notice = "Trial {@reduction.history.trials.size}: {verdict.words} ({message})"
 }
 

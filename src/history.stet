@@ -24,6 +24,20 @@ pub data Trial {
   is_flagged: Bool,
 }
 
+// Which skipped candidates a search passes over, as it does those that have a verdict.
+pub type Skips =
+  | no_skips
+  | all_skips
+  | skips_since(Size)  // those at this place among the trials, or later
+
+fn Skips.has(self, place: Size) -> Bool {
+  match self {
+    :no_skips => false
+    :all_skips => true
+    :skips_since(first) => place >= first
+  }
+}
+
 pub type History {
   pub readonly original: List<u8>,
   pub readonly text: Document,
@@ -108,21 +122,23 @@ pub fn History.is_judged(self, cut: Span) -> Bool {
     trial.candidate == fingerprint(without(@text.bytes, cut)) and trial.verdict is not :skipped
   }
 
-  @is_passed_over(cut, skips_from: @trials.size)
+  @is_passed_over(cut, :no_skips)
 }
 
-// The same, but a skip counts too if its place among the trials is `skips_from` or later.
-pub fn History.is_passed_over(self, cut: Span, skips_from: Size) -> Bool {
+// The same, but it's also true if that candidate has one of these skips.
+pub fn History.is_passed_over(self, cut: Span, skips: Skips) -> Bool {
   require cut.end <= @text.bytes.size
   claim result == any at, trial in @trials {
     trial.candidate == fingerprint(without(@text.bytes, cut))
-      and (trial.verdict is not :skipped or at >= skips_from)
+      and (trial.verdict is not :skipped
+        or skips is :all_skips
+        or skips is :skips_since(first) and at >= first)
   }
 
   // A candidate's verdict can only be in its last trial.
   candidate = @candidate_of(cut)
   last = @trials.find_last_where(trial => trial.candidate == candidate) else return false
-  @trials[last].verdict is not :skipped or last >= skips_from
+  @trials[last].verdict is not :skipped or skips.has(last)
 }
 
 // Returns the place among the trials of the last one that skipped what this cut would leave.

@@ -49,7 +49,9 @@ test "a skip judges nothing, and is passed over whichever cut leads to it" {
   history.answer(span(0, 2), :skipped)
   same = each(span(0, 2), span(2, 4))
   expect history.text.bytes == "xyxyz" and not history.is_judged(same)
-  expect history.is_passed_over(same, 1) and not history.is_passed_over(same, 2)
+  expect history.is_passed_over(same, :all_skips) and not history.is_passed_over(same, :no_skips)
+  expect history.is_passed_over(same, :skips_since(1))
+  expect not history.is_passed_over(same, :skips_since(2))
 
   history.answer(span(1, 3), :pass)
   expect history.is_judged(same)

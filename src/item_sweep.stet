@@ -2,7 +2,7 @@
 // before those inside it. In each one, runs of items halve down to single items.
 import ./document { Count, Span, are_in_order }
 import ./groups { is_cut_of, is_item, is_list, keeps_nesting }
-import ./history { History }
+import ./history { History, Skips }
 import ./nesting { Nesting }
 import ./sweep { half_of, repeats }
 
@@ -21,30 +21,33 @@ pub fn ItemSweep.follow_removal(edit self, cut: Span) {
 }
 
 // The cut of this item has protected text, or has been tried for removal from the text as it is
-// now, or has a skip at `skips_from` or later.
-spec fn is_settled(history: History, skips_from: Size, list: Span, item: Span) -> Bool {
+// now, or has one of these skips.
+spec fn is_settled(history: History, skips: Skips, list: Span, item: Span) -> Bool {
   every cut: Span {
     if is_cut_of(history.text.bytes, list, item, cut) and history.text.allows(cut) {
-      history.is_passed_over(cut, skips_from)
+      history.is_passed_over(cut, skips)
     }
   }
 }
 
 // That goes for each of this list's items that starts before `end`.
-spec fn is_settled_before(history: History, skips_from: Size, list: Span, end: Int) -> Bool {
+spec fn is_settled_before(history: History, skips: Skips, list: Span, end: Int) -> Bool {
   every item: Span {
     if item.start < end and is_item(history.text.bytes, list, item) {
-      is_settled(history, skips_from, list, item)
+      is_settled(history, skips, list, item)
     }
   }
 }
 
 // It goes for every item of every list.
-pub spec fn are_items_tried(history: History, skips_from: Size) -> Bool {
+pub spec fn are_items_passed_over(history: History, skips: Skips) -> Bool {
   every list: Span, item: Span {
-    if is_item(history.text.bytes, list, item) { is_settled(history, skips_from, list, item) }
+    if is_item(history.text.bytes, list, item) { is_settled(history, skips, list, item) }
   }
 }
+
+// Each item's cut has protected text, or has a verdict. A skip isn't a try.
+pub spec fn are_items_tried(history: History) -> Bool { are_items_passed_over(history, :no_skips) }
 
 // Searching the cut itself would take quadratic time when many pairs are around a protected byte.
 fn meets_a_passage(cut: Span, passages: [Span]) -> Bool {
@@ -61,7 +64,7 @@ fn ItemSweep.advance_in(
   list: Span,
   nesting: Nesting,
   history: History,
-  skips_from: Size,
+  skips: Skips,
   passages: [Span],
   is_recheck: Bool,
 ) -> Span? {
@@ -70,16 +73,16 @@ fn ItemSweep.advance_in(
   proved require history.text.is_protected_by(passages) and are_in_order(passages)
   claim if result is some(cut) {
     history.can_ask(cut)
-      and not history.is_passed_over(cut, skips_from)
+      and not history.is_passed_over(cut, skips)
       and keeps_nesting(history.text.bytes, cut)
   }
 
   claim @list == old @list
   claim if is_recheck and old @at == 0 and result is none {
-    is_settled_before(history, skips_from, list, list.end)
+    is_settled_before(history, skips, list, list.end)
   }
 
-  claim if is_recheck and are_items_tried(history, skips_from) { result is none }
+  claim if is_recheck and are_items_passed_over(history, skips) { result is none }
 
   bounds = nesting.item_bounds(list)
   items = bounds.size - 1
@@ -91,12 +94,12 @@ fn ItemSweep.advance_in(
   while first < items or count > 1 {
     invariant self == old self and first >= 0 and count >= 1
     invariant if previous is some(last) {
-      last.end <= history.text.bytes.size and history.is_passed_over(last, skips_from)
+      last.end <= history.text.bytes.size and history.is_passed_over(last, skips)
     }
 
     invariant if is_recheck { count == 1 }
     invariant if is_recheck and @at == 0 {
-      first <= items and is_settled_before(history, skips_from, list, bounds[first])
+      first <= items and is_settled_before(history, skips, list, bounds[first])
     }
 
     if first >= items { (count, first) = (half_of(min(count, items)), 0) }
@@ -116,7 +119,7 @@ fn ItemSweep.advance_in(
     prove history.text.allows(cut)
 
     is_repeat = previous is some(last) and repeats(history.text.bytes, last, cut)
-    if not is_repeat and not history.is_passed_over(cut, skips_from) {
+    if not is_repeat and not history.is_passed_over(cut, skips) {
       (@count, @at) = (count, run.start)
       return cut
     }
@@ -127,21 +130,21 @@ fn ItemSweep.advance_in(
   none
 }
 
-// Moves on to the next cut that can be asked about and has no skip at `skips_from` or later, and
+// Moves on to the next cut that can be asked about and has none of these skips, and
 // returns it. A recheck takes single items.
-pub fn ItemSweep.advance(edit self, history: History, skips_from: Size, is_recheck: Bool) -> Span? {
+pub fn ItemSweep.advance(edit self, history: History, skips: Skips, is_recheck: Bool) -> Span? {
   claim if result is some(cut) {
     history.can_ask(cut)
-      and not history.is_passed_over(cut, skips_from)
+      and not history.is_passed_over(cut, skips)
       and keeps_nesting(history.text.bytes, cut)
   }
 
   // A recheck from the start finds nothing just when every item has been tried.
   claim if is_recheck and old self == ItemSweep {} and result is none {
-    are_items_tried(history, skips_from)
+    are_items_passed_over(history, skips)
   }
 
-  claim if is_recheck and are_items_tried(history, skips_from) { result is none }
+  claim if is_recheck and are_items_passed_over(history, skips) { result is none }
 
   nesting = Nesting(history.text.bytes)
   passages = history.text.passages()
@@ -150,7 +153,7 @@ pub fn ItemSweep.advance(edit self, history: History, skips_from: Size, is_reche
     invariant if is_recheck and old self == ItemSweep {} {
       every list: Span {
         if list.start < start and is_list(history.text.bytes, list) {
-          is_settled_before(history, skips_from, list, list.end)
+          is_settled_before(history, skips, list, list.end)
         }
       }
     }
@@ -158,9 +161,7 @@ pub fn ItemSweep.advance(edit self, history: History, skips_from: Size, is_reche
     list = nesting.list_at(start) else continue
     if list.size() == 0 { continue }
     if start != @list { self = ItemSweep { list: start } }
-    if @advance_in(list, nesting, history, skips_from, passages, is_recheck) is some(cut) {
-      return cut
-    }
+    if @advance_in(list, nesting, history, skips, passages, is_recheck) is some(cut) { return cut }
   }
 
   none

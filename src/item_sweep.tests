@@ -159,7 +159,7 @@ test "turning nesting on or off keeps the waiting trial, and then the cuts start
 test "a damaged place among the lists is no harm" (place: ItemSweep, tokens: List<Token>) {
   text = plain_nesting.spell(tokens.first_items(20))
   var moved = place
-  if moved.advance(History.new(copy text), skips_from: 0, is_recheck: false) is some(cut) {
+  if moved.advance(History.new(copy text), :all_skips, is_recheck: false) is some(cut) {
     expect not plain_nesting.breaks_a_group(text, cut)
   }
 }

@@ -3,11 +3,11 @@ part proofs/reduction
 
 import ./document { Grain, Span, Unit, keeps_protected, restores, without }
 import ./groups { keeps_nesting }
-import ./history { History, Trial, Verdict, every_trial_is_true, is_trial_of }
-import ./item_sweep { ItemSweep, are_items_tried }
+import ./history { History, Skips, Trial, Verdict, every_trial_is_true, is_trial_of }
+import ./item_sweep { ItemSweep, are_items_passed_over, are_items_tried }
 import ./pieces { is_free_part, is_whole }
 import ./session { Session, are_answers }
-import ./sweep { Sweep, are_tried }
+import ./sweep { Sweep, are_passed_over }
 
 // So many kept cuts in a row suggest that a late cut has freed much more than these can take.
 const crashes_to_start_big = 8
@@ -27,10 +27,9 @@ pub type Reduction {
   // The tester is never asked to cut protected text, or about a candidate that has a verdict.
   claim if @question is some(cut) { @history.text.allows(cut) and not @history.is_judged(cut) }
 
-  // It's finished only when every unprotected piece has been tried for removal from this text. No
-  // skip is as late as `trials.size`, so none counts.
+  // It's finished only when every unprotected piece has been tried for removal from this text.
   claim if @question is none { has_tried_everything(@history) }
-  claim if @question is none and @is_nested { are_items_tried(@history, @history.trials.size) }
+  claim if @question is none and @is_nested { are_items_tried(@history) }
   claim if @question is none { is_exhausted(@history) and @sweep == recheck(:character) }
 
   claim every method except [set_nested] { @is_nested == old @is_nested }
@@ -51,15 +50,15 @@ spec fn has_tried_everything(history: History) -> Bool {
 
 // The same, of the pieces that the code draws.
 spec fn is_exhausted(history: History) -> Bool {
-  are_tried(history, history.trials.size, :line, history.text.bytes.size)
-    and are_tried(history, history.trials.size, :character, history.text.bytes.size)
+  are_passed_over(history, :no_skips, :line, history.text.bytes.size)
+    and are_passed_over(history, :no_skips, :character, history.text.bytes.size)
 }
 
 // Every line, character and, with nesting, item that has no verdict has been skipped.
 spec fn are_only_skips_left(history: History, is_nested: Bool) -> Bool {
-  are_tried(history, 0, :line, history.text.bytes.size)
-    and are_tried(history, 0, :character, history.text.bytes.size)
-    and (not is_nested or are_items_tried(history, 0))
+  are_passed_over(history, :all_skips, :line, history.text.bytes.size)
+    and are_passed_over(history, :all_skips, :character, history.text.bytes.size)
+    and (not is_nested or are_items_passed_over(history, :all_skips))
 }
 
 fn recheck(unit: Unit) -> Sweep { Sweep { grain: Grain { unit, count: 1 }, is_recheck: true } }
@@ -69,10 +68,10 @@ fn recheck(unit: Unit) -> Sweep { Sweep { grain: Grain { unit, count: 1 }, is_re
 fn propose(history: History, is_nested: Bool, edit sweep: Sweep) -> Span? {
   claim if result is some(cut) { history.can_ask(cut) } else { is_exhausted(history) }
 
-  claim if result is none and is_nested { are_items_tried(history, history.trials.size) }
+  claim if result is none and is_nested { are_items_tried(history) }
 
   // A skipped candidate comes back only when nothing else is left.
-  claim if result is some(cut) and history.is_passed_over(cut, 0) {
+  claim if result is some(cut) and history.is_passed_over(cut, :all_skips) {
     are_only_skips_left(history, is_nested)
   }
 
@@ -84,7 +83,7 @@ fn propose(history: History, is_nested: Bool, edit sweep: Sweep) -> Span? {
   // So a finished reduction is still finished when it's resumed.
   claim if result is none { sweep == recheck(:character) }
   claim if is_exhausted(history)
-      and (not is_nested or are_items_tried(history, history.trials.size))
+      and (not is_nested or are_items_tried(history))
       and old sweep == recheck(:character) {
     result is none
   }
@@ -93,18 +92,18 @@ fn propose(history: History, is_nested: Bool, edit sweep: Sweep) -> Span? {
   loop {
     invariant if is_exhausted(history) and old sweep == recheck(:character) { sweep == old sweep }
 
-    if advance(history, 0, edit sweep) is some(cut) { return cut }
+    if advance(history, :all_skips, edit sweep) is some(cut) { return cut }
     sweep = sweep.narrower(history.text) else break
   }
 
   // Whatever the sweeps did, only these searches of the whole text can end the reduction. The first
   // passes over no skip, since a skip isn't a try.
-  var cut = try search(history, is_nested, history.trials.size, edit sweep)
+  var cut = try search(history, is_nested, :no_skips, edit sweep)
 
   // A skipped piece waits for those that haven't been skipped, and for those skipped before it.
   while history.last_skip(cut) is some(skip) {
     var further = sweep
-    cut = search(history, is_nested, skip, edit further) else {
+    cut = search(history, is_nested, :skips_since(skip), edit further) else {
       sweep.is_retry = true
       break
     }
@@ -115,24 +114,24 @@ fn propose(history: History, is_nested: Bool, edit sweep: Sweep) -> Span? {
   cut
 }
 
-// Returns the first single item, line or character that has no verdict, and no skip at `skips_from`
-// or later. The sweep is left there.
-fn search(history: History, is_nested: Bool, skips_from: Size, edit sweep: Sweep) -> Span? {
+// Returns the first single item, line or character that has no verdict, and none of these skips.
+// The sweep is left there.
+fn search(history: History, is_nested: Bool, skips: Skips, edit sweep: Sweep) -> Span? {
   if is_nested {
     sweep = Sweep { ..recheck(:line), items: ItemSweep {} }
-    if advance(history, skips_from, edit sweep) is some(cut) { return cut }
+    if advance(history, skips, edit sweep) is some(cut) { return cut }
   }
 
   sweep = recheck(:line)
-  if advance(history, skips_from, edit sweep) is some(cut) { return cut }
+  if advance(history, skips, edit sweep) is some(cut) { return cut }
   sweep = recheck(:character)
-  advance(history, skips_from, edit sweep)
+  advance(history, skips, edit sweep)
 }
 
-fn advance(history: History, skips_from: Size, edit sweep: Sweep) -> Span? {
-  if edit sweep.items is some(items) { return items.advance(history, skips_from, sweep.is_recheck) }
+fn advance(history: History, skips: Skips, edit sweep: Sweep) -> Span? {
+  if edit sweep.items is some(items) { return items.advance(history, skips, sweep.is_recheck) }
 
-  cut = try sweep.next_cut(history, skips_from)
+  cut = try sweep.next_cut(history, skips)
   sweep.at = cut.start
   cut
 }
@@ -140,7 +139,7 @@ fn advance(history: History, skips_from: Size, edit sweep: Sweep) -> Span? {
 // Returns the cut that's wanted if it can be asked about, and otherwise the sweep's next one.
 fn prefer(wanted: Span?, history: History, is_nested: Bool, edit sweep: Sweep) -> Span? {
   claim if result is some(cut) { history.can_ask(cut) } else { is_exhausted(history) }
-  claim if result is none and is_nested { are_items_tried(history, history.trials.size) }
+  claim if result is none and is_nested { are_items_tried(history) }
 
   if wanted is some(cut) and history.can_ask(cut) {
     cut
@@ -234,7 +233,7 @@ pub fn Reduction.judge(edit self, verdict: Verdict, is_flagged: Bool = false) {
   }
 
   // The next trial is of a skipped candidate only when nothing else is left.
-  claim if @question is some(cut) and @history.is_passed_over(cut, 0) {
+  claim if @question is some(cut) and @history.is_passed_over(cut, :all_skips) {
     are_only_skips_left(@history, @is_nested)
   }
 

@@ -369,7 +369,7 @@ test "however much a late cut frees, it goes in a few dozen cuts" (extra: u16, h
 // Returns the first candidate that fresh work on this text would have, of those with no trial yet.
 fn Reduction.fresh_candidate(self) -> List<u8>? {
   var fresh = Reduction.new(@history.text.bytes, @is_nested)
-  while @history.is_passed_over(try fresh.question, 0) { fresh.judge(:pass) }
+  while @history.is_passed_over(try fresh.question, :all_skips) { fresh.judge(:pass) }
   fresh.candidate()
 }
 

@@ -1,7 +1,7 @@
 // The order in which cuts are proposed. Each sweep goes through the text once, with cuts half the
 // size of the last one's: blocks of lines, single lines, runs of characters and single characters.
 import ./document { Count, Document, Grain, Span, Unit }
-import ./history { History }
+import ./history { History, Skips }
 import ./item_sweep { ItemSweep }
 
 // `at` is how far the sweep has come. A cut that's kept can free a piece that was needed before,
@@ -77,11 +77,11 @@ pub fn Sweep.follow_removal(edit self, cut: Span) {
 }
 
 // Every piece that starts before `end` has been tried for removal from the text as it is now, or
-// has a skip at `skips_from` or later.
-pub spec fn are_tried(history: History, skips_from: Size, unit: Unit, end: Int) -> Bool {
+// has one of these skips.
+pub spec fn are_passed_over(history: History, skips: Skips, unit: Unit, end: Int) -> Bool {
   every piece: Span {
     if piece.start < end and history.text.is_piece(unit, piece) {
-      history.is_passed_over(piece, skips_from)
+      history.is_passed_over(piece, skips)
     }
   }
 }
@@ -112,14 +112,14 @@ fn Sweep.cut_from(self, text: Document, at: Size, previous: Span?) -> Span {
   text.cut_from(at, @grain)
 }
 
-// Returns the first cut from here on that has no verdict, and no skip at `skips_from` or later.
-pub fn Sweep.next_cut(self, history: History, skips_from: Size) -> Span? {
+// Returns the first cut from here on that has no verdict, and none of these skips.
+pub fn Sweep.next_cut(self, history: History, skips: Skips) -> Span? {
   claim if result is some(cut) {
-    history.can_ask(cut) and not history.is_passed_over(cut, skips_from)
+    history.can_ask(cut) and not history.is_passed_over(cut, skips)
   }
 
   claim if result is none and @at == 0 and @grain.count == 1 {
-    are_tried(history, skips_from, @grain.unit, history.text.bytes.size)
+    are_passed_over(history, skips, @grain.unit, history.text.bytes.size)
   }
 
   claim if result is some(cut) and @at == 0 and @grain.count == 1 {
@@ -130,11 +130,11 @@ pub fn Sweep.next_cut(self, history: History, skips_from: Size) -> Span? {
   var at = @at, previous: Span? = none
   while at < text.bytes.size {
     invariant if previous is some(last) {
-      last.end <= text.bytes.size and history.is_passed_over(last, skips_from)
+      last.end <= text.bytes.size and history.is_passed_over(last, skips)
     }
 
     // Pieces never overlap, so a search from the start meets each one.
-    invariant if @at == 0 and @grain.count == 1 { are_tried(history, skips_from, @grain.unit, at) }
+    invariant if @at == 0 and @grain.count == 1 { are_passed_over(history, skips, @grain.unit, at) }
     invariant if @at == 0
         and @grain.count == 1
         and at < text.bytes.size
@@ -150,7 +150,7 @@ pub fn Sweep.next_cut(self, history: History, skips_from: Size) -> Span? {
     // A crash often needs a long run of one character. This saves hashing the text for each.
     cut = @cut_from(text, at, previous)
     is_repeat = previous is some(last) and repeats(text.bytes, last, cut)
-    if not is_repeat and not history.is_passed_over(cut, skips_from) { return cut }
+    if not is_repeat and not history.is_passed_over(cut, skips) { return cut }
     (previous, at) = (cut, cut.end)
   }
 

@@ -92,7 +92,7 @@ fn propose(history: History, is_nested: Bool, edit sweep: Sweep) -> Span? {
   loop {
     invariant if is_exhausted(history) and old sweep == recheck(:character) { sweep == old sweep }
 
-    if advance(history, :all_skips, edit sweep) is some(cut) { return cut }
+    if sweep.advance(history, :all_skips) is some(cut) { return cut }
     sweep = sweep.narrower(history.text) else break
   }
 
@@ -119,21 +119,13 @@ fn propose(history: History, is_nested: Bool, edit sweep: Sweep) -> Span? {
 fn search(history: History, is_nested: Bool, skips: Skips, edit sweep: Sweep) -> Span? {
   if is_nested {
     sweep = Sweep { ..recheck(:line), items: ItemSweep {} }
-    if advance(history, skips, edit sweep) is some(cut) { return cut }
+    if sweep.advance(history, skips) is some(cut) { return cut }
   }
 
   sweep = recheck(:line)
-  if advance(history, skips, edit sweep) is some(cut) { return cut }
+  if sweep.advance(history, skips) is some(cut) { return cut }
   sweep = recheck(:character)
-  advance(history, skips, edit sweep)
-}
-
-fn advance(history: History, skips: Skips, edit sweep: Sweep) -> Span? {
-  if edit sweep.items is some(items) { return items.advance(history, skips, sweep.is_recheck) }
-
-  cut = try sweep.next_cut(history, skips)
-  sweep.at = cut.start
-  cut
+  sweep.advance(history, skips)
 }
 
 // Returns the cut that's wanted if it can be asked about, and otherwise the sweep's next one.

@@ -112,23 +112,24 @@ fn Sweep.cut_from(self, text: Document, at: Size, previous: Span?) -> Span {
   text.cut_from(at, @grain)
 }
 
-// Returns the first cut from here on that has no verdict, and none of these skips.
-pub fn Sweep.next_cut(self, history: History, skips: Skips) -> Span? {
+// Does the work of `advance` for lines and characters.
+fn Sweep.advance_by_grain(edit self, history: History, skips: Skips) -> Span? {
   claim if result is some(cut) {
     history.can_ask(cut) and not history.is_passed_over(cut, skips)
   }
 
-  claim if result is none and @at == 0 and @grain.count == 1 {
+  claim if result is none and old @at == 0 and @grain.count == 1 {
     are_passed_over(history, skips, @grain.unit, history.text.bytes.size)
   }
 
-  claim if result is some(cut) and @at == 0 and @grain.count == 1 {
+  claim if result is some(cut) and old @at == 0 and @grain.count == 1 {
     history.text.is_piece(@grain.unit, cut)
   }
 
   text = history.text
   var at = @at, previous: Span? = none
   while at < text.bytes.size {
+    invariant self == old self
     invariant if previous is some(last) {
       last.end <= text.bytes.size and history.is_passed_over(last, skips)
     }
@@ -150,9 +151,19 @@ pub fn Sweep.next_cut(self, history: History, skips: Skips) -> Span? {
     // A crash often needs a long run of one character. This saves hashing the text for each.
     cut = @cut_from(text, at, previous)
     is_repeat = previous is some(last) and repeats(text.bytes, last, cut)
-    if not is_repeat and not history.is_passed_over(cut, skips) { return cut }
+    if not is_repeat and not history.is_passed_over(cut, skips) {
+      @at = cut.start
+      return cut
+    }
+
     (previous, at) = (cut, cut.end)
   }
 
   none
+}
+
+// Moves on to this sweep's next cut that has no verdict and none of these skips, and returns it.
+pub fn Sweep.advance(edit self, history: History, skips: Skips) -> Span? {
+  if edit @items is some(items) { return items.advance(history, skips, @is_recheck) }
+  @advance_by_grain(history, skips)
 }

@@ -1,10 +1,11 @@
-// The order of the cuts by nesting. Lists are taken in the order in which they start, so each comes
+// The sweep of the cuts by nesting. Lists are taken in the order in which they start, so each comes
 // before those inside it. In each one, runs of items halve down to single items.
+import ./cut_order { half_of }
 import ./document { Count, Span, are_in_order }
 import ./groups { is_cut_of, is_item, is_list, keeps_nesting }
 import ./history { History, Skips }
 import ./nesting { Nesting }
-import ./sweep { half_of, repeats }
+import ./sweep { repeats }
 
 // `list` is where the list that's being cut starts, and `at` is how far its runs of `count` items
 // have come. There's no count until the list has been begun.

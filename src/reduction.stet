@@ -1,16 +1,13 @@
 // A reduction under way: the trials so far, and the cut that the tester is being asked about.
 part proofs/reduction
 
-import ./document { Grain, Span, Unit, keeps_protected, restores, without }
-import ./groups { keeps_nesting }
-import ./history { History, Skips, Trial, Verdict, every_trial_is_true, is_trial_of }
-import ./item_sweep { ItemSweep, are_items_passed_over, are_items_tried }
+import ./cut_order { are_only_skips_left, is_exhausted, recheck }
+import ./document { Span, Unit, keeps_protected, restores, without }
+import ./history { History, Trial, Verdict, every_trial_is_true, is_trial_of }
+import ./item_sweep { are_items_tried }
 import ./pieces { is_free_part, is_whole }
 import ./session { Session, are_answers }
-import ./sweep { Sweep, are_passed_over }
-
-// So many kept cuts in a row suggest that a late cut has freed much more than these can take.
-const crashes_to_start_big = 8
+import ./sweep { Sweep }
 
 pub type Reduction {
   pub readonly history: History,
@@ -48,86 +45,6 @@ spec fn has_tried_everything(history: History) -> Bool {
   }
 }
 
-// The same, of the pieces that the code draws.
-spec fn is_exhausted(history: History) -> Bool {
-  are_passed_over(history, :no_skips, :line, history.text.bytes.size)
-    and are_passed_over(history, :no_skips, :character, history.text.bytes.size)
-}
-
-// Every line, character and, with nesting, item that has no verdict has been skipped.
-spec fn are_only_skips_left(history: History, is_nested: Bool) -> Bool {
-  are_passed_over(history, :all_skips, :line, history.text.bytes.size)
-    and are_passed_over(history, :all_skips, :character, history.text.bytes.size)
-    and (not is_nested or are_items_passed_over(history, :all_skips))
-}
-
-fn recheck(unit: Unit) -> Sweep { Sweep { grain: Grain { unit, count: 1 }, is_recheck: true } }
-
-// Moves the sweep on to the next cut that has no verdict, and returns that cut. Skipped candidates
-// are passed over, unless the reduction can't finish without them.
-fn propose(history: History, is_nested: Bool, edit sweep: Sweep) -> Span? {
-  claim if result is some(cut) { history.can_ask(cut) } else { is_exhausted(history) }
-
-  claim if result is none and is_nested { are_items_tried(history) }
-
-  // A skipped candidate comes back only when nothing else is left.
-  claim if result is some(cut) and history.is_passed_over(cut, :all_skips) {
-    are_only_skips_left(history, is_nested)
-  }
-
-  // A cut by nesting takes both brackets of a pair or neither, and all of a string or none of it.
-  claim if result is some(cut) and sweep.items is not none {
-    keeps_nesting(history.text.bytes, cut)
-  }
-
-  // So a finished reduction is still finished when it's resumed.
-  claim if result is none { sweep == recheck(:character) }
-  claim if is_exhausted(history)
-      and (not is_nested or are_items_tried(history))
-      and old sweep == recheck(:character) {
-    result is none
-  }
-
-  sweep.is_retry = false
-  loop {
-    invariant if is_exhausted(history) and old sweep == recheck(:character) { sweep == old sweep }
-
-    if sweep.advance(history, :all_skips) is some(cut) { return cut }
-    sweep = sweep.narrower(history.text) else break
-  }
-
-  // Whatever the sweeps did, only these searches of the whole text can end the reduction. The first
-  // passes over no skip, since a skip isn't a try.
-  var cut = try search(history, is_nested, :no_skips, edit sweep)
-
-  // A skipped piece waits for those that haven't been skipped, and for those skipped before it.
-  while history.last_skip(cut) is some(skip) {
-    var further = sweep
-    cut = search(history, is_nested, :skips_since(skip), edit further) else {
-      sweep.is_retry = true
-      break
-    }
-
-    sweep = further
-  }
-
-  cut
-}
-
-// Returns the first single item, line or character that has no verdict, and none of these skips.
-// The sweep is left there.
-fn search(history: History, is_nested: Bool, skips: Skips, edit sweep: Sweep) -> Span? {
-  if is_nested {
-    sweep = Sweep { ..recheck(:line), items: ItemSweep {} }
-    if sweep.advance(history, skips) is some(cut) { return cut }
-  }
-
-  sweep = recheck(:line)
-  if sweep.advance(history, skips) is some(cut) { return cut }
-  sweep = recheck(:character)
-  sweep.advance(history, skips)
-}
-
 // Returns the cut that's wanted if it can be asked about, and otherwise the sweep's next one.
 fn prefer(wanted: Span?, history: History, is_nested: Bool, edit sweep: Sweep) -> Span? {
   claim if result is some(cut) { history.can_ask(cut) } else { is_exhausted(history) }
@@ -136,16 +53,8 @@ fn prefer(wanted: Span?, history: History, is_nested: Bool, edit sweep: Sweep) -
   if wanted is some(cut) and history.can_ask(cut) {
     cut
   } else {
-    propose(history, is_nested, edit sweep)
+    cut_order.propose(history, is_nested, edit sweep)
   }
-}
-
-// Returns the sweep to start again with. The reason for that outlasts an undo, so the sweeps which
-// an undo returns to start again as well.
-fn start_big(history: History, is_nested: Bool, edit earlier_sweeps: List<Sweep>) -> Sweep {
-  first = Sweep.first(history.text, is_nested)
-  for edit earlier in earlier_sweeps { earlier.restart(first) }
-  first
 }
 
 pub fn Reduction.new(take original: List<u8>, is_nested: Bool = false) -> Reduction {
@@ -154,8 +63,8 @@ pub fn Reduction.new(take original: List<u8>, is_nested: Bool = false) -> Reduct
   claim result.is_nested == is_nested
 
   history = History.new(original)
-  var sweep = Sweep.first(history.text, is_nested)
-  question = propose(history, is_nested, edit sweep)
+  var sweep = cut_order.first_sweep(history.text, is_nested)
+  question = cut_order.propose(history, is_nested, edit sweep)
   Reduction { history, is_nested, question, sweep }
 }
 
@@ -232,16 +141,9 @@ pub fn Reduction.judge(edit self, verdict: Verdict, is_flagged: Bool = false) {
   cut = @question else panic("a finished reduction has nothing to judge")
   @earlier_sweeps.push(@sweep)
   @history.record(cut, verdict, is_flagged)
-  if verdict is :same_crash {
-    @sweep.follow_removal(cut)
-
-    // Unlike `start_big`, this leaves the earlier sweeps alone, so it's undone with the verdict.
-    if @history.crashes_in_a_row() % crashes_to_start_big == 0 {
-      @sweep = Sweep.first(@history.text, @is_nested)
-    }
-  }
-
-  @question = propose(@history, @is_nested, edit @sweep)
+  if verdict is :same_crash { @sweep.follow_removal(cut) }
+  cut_order.start_big_after_row(@history, @is_nested, edit @sweep)
+  @question = cut_order.propose(@history, @is_nested, edit @sweep)
 }
 
 // Forgets the last verdict or skip, and asks its question again unless that text is now protected.
@@ -274,7 +176,7 @@ pub fn Reduction.set_protected(edit self, passage: Span, is_protected: Bool) {
 
   // What's been set free may be large.
   if not is_protected {
-    @sweep = start_big(@history, @is_nested, edit @earlier_sweeps)
+    cut_order.start_big_for_good(@history, @is_nested, edit @sweep, edit @earlier_sweeps)
   }
 
   @question = prefer(@question, @history, @is_nested, edit @sweep)
@@ -289,7 +191,7 @@ pub fn Reduction.set_nested(edit self, is_nested: Bool) {
   if is_nested == @is_nested { return }
 
   @is_nested = is_nested
-  @sweep = start_big(@history, @is_nested, edit @earlier_sweeps)
+  cut_order.start_big_for_good(@history, @is_nested, edit @sweep, edit @earlier_sweeps)
   @question = prefer(@question, @history, @is_nested, edit @sweep)
 }
 

@@ -1,73 +1,18 @@
-// The order in which cuts are proposed. Each sweep goes through the text once, with cuts half the
-// size of the last one's: blocks of lines, single lines, runs of characters and single characters.
-import ./document { Count, Document, Grain, Span, Unit }
+// One pass through the text, with cuts of one kind. cut_order.stet says which sweep comes when.
+import ./document { Document, Grain, Span, Unit }
 import ./history { History, Skips }
 import ./item_sweep { ItemSweep }
 
-// `at` is how far the sweep has come. A cut that's kept can free a piece that was needed before,
-// so the last sweeps are rechecks, of single lines and characters only.
 pub data Sweep {
   grain: Grain,
+  // How far the cuts of this grain have come.
   at: Size = 0,
+  // Whether it's going over single items, lines or characters once more, after the smallest cuts.
   is_recheck: Bool = false,
   // Whether this recheck has come back to a skipped piece, since nothing else was left.
   is_retry: Bool = false,
   // The cuts by nesting, while they last. Lines and characters wait for them.
   items: ItemSweep? = none,
-}
-
-// Returns about half. It's a power of two, so each block is two whole blocks of the next sweep.
-// If the first of those goes, the second then needs no trial, since the whole block has had one.
-pub fn half_of(pieces: Size) -> Count {
-  var half = 1
-  while half * 4 <= pieces + 1 { half *= 2 }
-  half
-}
-
-// Returns how many unprotected lines there are, and the size of the longest.
-fn measure_lines(text: Document) -> (Size, Size) {
-  var lines = 0, longest = 0, at = 0
-  while at < text.bytes.size {
-    if text.is_protected[at] {
-      at += 1
-      continue
-    }
-
-    line = text.cut_from(at, Grain { unit: :line, count: 1 })
-    (lines, longest, at) = (lines + 1, max(longest, line.size()), line.end)
-  }
-
-  (lines, longest)
-}
-
-pub fn Sweep.first(text: Document, is_nested: Bool) -> Sweep {
-  (lines, _) = measure_lines(text)
-  items = if is_nested { ItemSweep {} } else { none }
-  Sweep { grain: Grain { unit: :line, count: half_of(lines) }, items }
-}
-
-// Returns the sweep that follows this one, or none after single characters.
-pub fn Sweep.narrower(self, text: Document) -> Sweep? {
-  if @items is not none {
-    return if @is_recheck { Sweep { ..self, items: none } } else { Sweep.first(text, false) }
-  }
-
-  grain = match @grain {
-    Grain { unit: :character, count: 1 } => return none
-    Grain { unit: :line, count: 1 } => {
-      (_, longest) = measure_lines(text)
-      Grain { unit: :character, count: if @is_recheck { 1 } else { half_of(longest) } }
-    }
-    Grain { unit, count } => Grain { unit, count: half_of(count) }
-  }
-
-  Sweep { grain, is_recheck: @is_recheck, is_retry: false, items: none }
-}
-
-// Goes back to `first`, though blocks that are bigger than its own stay, as they'll come to it.
-pub fn Sweep.restart(edit self, first: Sweep) {
-  if @grain.unit is :character or @grain.count <= first.grain.count { self = first }
-  @items = first.items
 }
 
 // Keeps the sweep's place when a cut is removed from the text.

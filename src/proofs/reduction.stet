@@ -2,7 +2,7 @@
 part of reduction
 
 proof fn exhausted_is_everything(history: History) {
-  about is_exhausted(history)
+  about has_tried_everything(history)
 
   require is_exhausted(history)
 

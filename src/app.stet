@@ -170,7 +170,7 @@ fn App.record(edit self, verdict: Verdict, is_flagged: Bool = false) {
 
 // Takes the tester's verdict, even if the file no longer has the candidate, since the program under
 // test may rewrite its input. Such a verdict is flagged.
-pub fn App.judge(edit self, verdict: Verdict, is_file_intact: Bool) {
+pub fn App.judge(edit self, verdict: Verdict, is_flagged: Bool) {
   proved require verdict is not :skipped
 
   // No verdict is taken on a candidate that hasn't been written.
@@ -181,17 +181,17 @@ pub fn App.judge(edit self, verdict: Verdict, is_file_intact: Bool) {
       and receipt.reduction.candidate() is some(written) {
     @reduction.history.trials.last() is some(trial)
       and trial.verdict == verdict
-      and trial.is_flagged != is_file_intact
+      and trial.is_flagged == is_flagged
       and trial.candidate == history.fingerprint(written)
   }
 
-  // A verdict that's taken leaves a notice just if its file had changed.
-  claim if @reduction != old @reduction { @notice.is_empty() == is_file_intact }
+  // A verdict that's taken leaves a notice just if it's flagged.
+  claim if @reduction != old @reduction { is_flagged == not @notice.is_empty() }
 
   if not @check_ready() { return }
 
-  @record(verdict, is_flagged: not is_file_intact)
-  if not is_file_intact {
+  @record(verdict, is_flagged)
+  if is_flagged {
     trial = @reduction.history.trials.size
     @notice = "Trial {trial}'s file was changed. If you ran it after that, press u and try again."
   }

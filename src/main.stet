@@ -91,7 +91,8 @@ fn run_saved(edit app: App, edit work: WorkFolder, folder: Path) -> ui.Ending {
   app.set_saving(:done(receipt))
   app.set_edits(work.edits())
   ending = run_on_screen((edit provider) => with ui.View = edit provider {
-    view.show(edit app, shown => work.is_candidate_intact(shown))
+    view.show(edit app)
+    view.handle_verdicts(edit app, shown => work.was_candidate_changed(shown))
     keep_saved(edit app, edit work)
   })
 
@@ -138,8 +139,7 @@ fn practice_with(parser: Parser, seed: u64, is_nested: Bool) -> ui.Ending {
   var app =
     App.new("{parser.name} practice, seed {seed}", :practice(Practice.new(parser)), reduction)
 
-  // Practice has no candidate file, and its verdict keys are off.
-  run_on_screen((edit provider) => with ui.View = edit provider { view.show(edit app, _ => false) })
+  run_on_screen((edit provider) => with ui.View = edit provider { view.show(edit app) })
 }
 
 fn main() -> u8 {

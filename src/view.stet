@@ -30,8 +30,7 @@ const help = """
 
 // This runs again after every key or timer, so change the state only inside a handler, such as
 // `if ui.is_pressed(…)` or `if ui.every(…)`.
-// At each verdict, `is_candidate_intact` says whether the tester's file has stayed as written.
-pub fn show(edit app: App, is_candidate_intact: fn(Reduction) -> Bool) {
+pub fn show(edit app: App) {
   status.show_heading(app)
   overview.show(app)
   match app.page {
@@ -44,20 +43,24 @@ pub fn show(edit app: App, is_candidate_intact: fn(Reduction) -> Bool) {
   status.show_question(app)
   show_keys(app)
 
-  if app.reduction.question is not none {
-    if app.mode is :practice(_) {
-      handle_timer(edit app)
-    } else {
-      handle_verdicts(edit app, is_candidate_intact)
-    }
-  }
-
+  if app.mode is :practice(_) and app.reduction.question is not none { handle_timer(edit app) }
   if ui.is_pressed(:char('u')) { app.take_back() }
   if app.page is :text { handle_steering(edit app) }
   if app.page is not :text and ui.is_pressed(:escape) { app.page = :text }
   if ui.is_pressed(:char('h')) { app.toggle_page(:trials) }
   if ui.is_pressed(:char('?')) { app.toggle_page(:help) }
   if ui.is_pressed(:char('q')) { ui.quit() }
+}
+
+// Takes the tester's verdicts and skips. Call it after `show`, except in practice. A verdict is
+// flagged if `was_changed` says so of the candidate's file.
+pub fn handle_verdicts(edit app: App, was_changed: fn(Reduction) -> Bool) {
+  if app.reduction.question is none { return }
+
+  if ui.is_pressed(:char('s')) { app.judge(:same_crash, was_changed(app.reduction)) }
+  if ui.is_pressed(:char('d')) { app.judge(:different_failure, was_changed(app.reduction)) }
+  if ui.is_pressed(:char('p')) { app.judge(:pass, was_changed(app.reduction)) }
+  if ui.is_pressed(:char('x')) { app.skip() }
 }
 
 // Shows one row of keys, each with what it does.
@@ -100,16 +103,6 @@ fn show_keys(app: App) {
   } else {
     legend([("Esc", "back to the text"), ("q", "quit")])
   }
-}
-
-fn handle_verdicts(edit app: App, is_candidate_intact: fn(Reduction) -> Bool) {
-  if ui.is_pressed(:char('s')) { app.judge(:same_crash, is_candidate_intact(app.reduction)) }
-  if ui.is_pressed(:char('d')) {
-    app.judge(:different_failure, is_candidate_intact(app.reduction))
-  }
-
-  if ui.is_pressed(:char('p')) { app.judge(:pass, is_candidate_intact(app.reduction)) }
-  if ui.is_pressed(:char('x')) { app.skip() }
 }
 
 fn handle_timer(edit app: App) {

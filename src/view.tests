@@ -16,12 +16,13 @@ fn open(text: [u8]) -> Screen {
   Screen { app, session: ui.Session.new((80, 24)) }
 }
 
-// Types the keys, and returns what's then drawn. Every save succeeds.
+// Types the keys, and returns what's then drawn. Every save succeeds, and no file is changed.
 fn Screen.press(edit self, keys: Str) -> Frame {
   @session.send_keys(keys, uses_alt: false)
   @session.render((edit provider) => with ui.View = edit provider {
     @app.set_saving(:done(work_folder.pretend_to_save(@app.reduction)))
-    show(edit @app, _ => true)
+    show(edit @app)
+    handle_verdicts(edit @app, _ => false)
   })
 }
 
@@ -341,7 +342,7 @@ test "the whole help fits beside a warning, the count of flags and a kept edit" 
   var screen = open(four_lines)
   _ = screen.press("")
   screen.app.set_edits(["edited-1.txt"])
-  screen.app.judge(:different_failure, is_file_intact: false)
+  screen.app.judge(:different_failure, is_flagged: true)
   shown = screen.text_after("?")
   expect shown.contains("1 verdict is flagged. Your edit is kept as edited-1.txt.")
   expect shown.contains("press u and try again.") and help.lines().all(line => shown.contains(line))

@@ -169,9 +169,9 @@ fn WorkFolder.reopen(edit self) {
   (@folder, @_lock) = (folder, lock)
 }
 
-// Returns whether the file that the tester was told to try has just this reduction's candidate, and
-// no save has had to put that right while it waited.
-pub fn WorkFolder.is_candidate_intact(self, reduction: Reduction) -> Bool {
+// Returns whether the file that the tester was told to try has anything but this reduction's
+// candidate, or a save has had to put that right while it waited.
+pub fn WorkFolder.was_candidate_changed(self, reduction: Reduction) -> Bool {
   // The tester goes by the path, which may no longer lead to the folder that's open.
   claim before io.Folder.read(folder, _) {
     any io.Folder.open_to_read(path) returned opened {
@@ -179,17 +179,14 @@ pub fn WorkFolder.is_candidate_intact(self, reduction: Reduction) -> Bool {
     }
   }
 
-  claim if result {
-    any io.Folder.read(_, name) returned bytes {
-      name == @candidate_file.name and reduction.candidate() == bytes
-    }
-  }
+  claim result
+    or reduction.candidate() is some(asked) and copies.was_found(@candidate_file.name, asked)
+  claim if @candidate_file.was_changed { result }
 
-  claim if @candidate_file.was_changed { not result }
-
-  if @candidate_file.was_changed { return false }
-  folder = io.Folder.open_to_read(@path) catch _ { return false }
-  reduction.candidate() is some(bytes) and copies.holds(folder, @candidate_file.name, bytes)
+  if @candidate_file.was_changed { return true }
+  folder = io.Folder.open_to_read(@path) catch _ { return true }
+  candidate = reduction.candidate() else return true
+  not copies.holds(folder, @candidate_file.name, candidate)
 }
 
 fn WorkFolder.save_session(edit self, reduction: Reduction) {

@@ -81,8 +81,8 @@ pub spec fn Mode.is_true_of(self, reduction: Reduction) -> Bool {
   if self is :real(Files { saving: :done(receipt), .. }) { receipt.reduction == reduction }
 }
 
-fn Mode.set_saving(edit self, take saving: Saving) {
-  if edit self is :real(files) { files.saving = saving }
+fn Mode.ask_for_save(edit self) {
+  if edit self is :real(files) { files.saving = :due }
 }
 
 pub fn App.new(title: Str, take mode: Mode, take reduction: Reduction) -> App {
@@ -125,14 +125,11 @@ fn App.follow_text_change(edit self) {
   @passages = @text().passages()
 }
 
-pub fn App.set_saving(edit self, take saving: Saving) {
+// Notes how a save went, and all the edits that have been kept so far.
+pub fn App.note_save(edit self, take saving: Saving, take edits: List<Text>) {
   proved require if saving is :done(receipt) { receipt.reduction == @reduction }
 
-  @mode.set_saving(saving)
-}
-
-pub fn App.set_edits(edit self, take edits: List<Text>) {
-  if edit @mode is :real(files) { files.edits = edits }
+  if edit @mode is :real(files) { (files.saving, files.edits) = (saving, edits) }
 }
 
 pub fn App.change_timer(edit self, change: TimerChange) {
@@ -164,7 +161,7 @@ fn App.record(edit self, verdict: Verdict, is_flagged: Bool = false) {
 
   @return_to_cut()
   @reduction.judge(verdict, is_flagged)
-  @mode.set_saving(:due)
+  @mode.ask_for_save()
   if verdict is :same_crash { @follow_text_change() }
 }
 
@@ -230,7 +227,7 @@ pub fn App.take_back(edit self) {
   @pause()
   @return_to_cut()
   trial = @reduction.take_back() else return @notice.add("There's no verdict to take back.")
-  @mode.set_saving(:due)
+  @mode.ask_for_save()
   @notice.add("Took back \"{trial.verdict.words}\" on trial {@reduction.history.trials.size + 1}.")
   if trial.verdict is :same_crash { @follow_text_change() }
 }
@@ -281,7 +278,7 @@ pub fn App.toggle_protection(edit self) {
   question = @reduction.question
   (@moved_cursor, @anchor, @item) = (@cursor(), none, none)
   @reduction.set_protected(passage, is_protecting)
-  @mode.set_saving(:due)
+  @mode.ask_for_save()
   @passages = @text().passages()
   @notice = if is_protecting { "Protected." } else { "No longer protected." }
   if @reduction.question is not none and @reduction.question != question {
@@ -305,7 +302,7 @@ pub fn App.aim(edit self) {
     return
   }
 
-  @mode.set_saving(:due)
+  @mode.ask_for_save()
   @return_to_cut()
   @notice.add("Aimed.")
   if @reduction.question != passage { @notice.add(" The cut stops at protected text.") }

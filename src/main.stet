@@ -7,12 +7,12 @@ import io
 import screen_io { ScreenIo }
 import terminal
 import extra/term_ui as ui
-import ./app { App, Files, Saving }
+import ./app { App, Files }
+import ./closing
 import ./keyboard
 import ./parsers/parser { Parser }
 import ./practice { Practice }
 import ./reduction { Reduction }
-import ./status
 import ./view
 import ./work_folder { WorkFolder }
 
@@ -62,14 +62,22 @@ fn run_on_screen(show: fn(edit ui.ViewProvider)) -> ui.Ending {
   ending
 }
 
+// Saves, and tells the app how that went. Even a save that fails may have kept an edit.
+fn save(edit app: App, edit work: WorkFolder) {
+  receipt = work.save(app.reduction) catch e {
+    app.note_save(:failed("{e}"), work.edits())
+    fail e
+  }
+
+  app.note_save(:done(receipt), work.edits())
+}
+
 // The view calls this after its keys, so a trial is on disk before it's on the screen.
 fn keep_saved(edit app: App, edit work: WorkFolder) {
   :real(files) = app.mode else return
   is_retrying = files.saving is :failed(_) and ui.every("retry", save_retry_interval)
   if files.saving is :due or is_retrying {
-    saving = Saving.done(work.save(app.reduction)) catch e { :failed("{e}") }
-    app.set_saving(saving)
-    app.set_edits(work.edits())
+    save(edit app, edit work) catch _ {}  // The screen shows the failure.
   }
 }
 
@@ -87,31 +95,18 @@ fn explain<T: Owned>(folder: Path, action: fn() -> T fails io.Error | work_folde
 
 // Runs the screen, with a save before it and another after it.
 fn run_saved(edit app: App, edit work: WorkFolder, folder: Path) -> ui.Ending {
-  receipt = explain(folder, () => work.save(app.reduction))
-  app.set_saving(:done(receipt))
-  app.set_edits(work.edits())
+  explain(folder, () => save(edit app, edit work))
   ending = run_on_screen((edit provider) => with ui.View = edit provider {
     view.show(edit app)
     view.handle_verdicts(edit app, shown => work.was_candidate_changed(shown))
     keep_saved(edit app, edit work)
   })
 
-  _ = work.save(app.reduction) catch e {
+  save(edit app, edit work) catch e {
     fail Failure { message: "the last change wasn't saved: {e}" }
   }
 
   ending
-}
-
-// The tester needs this part of the closing message however the run ends.
-fn print_reminders(app: App, work: WorkFolder) {
-  if status.flag_count(app) is some(count) {
-    Console.print("{count} for a changed candidate. The history shows which.")
-  }
-
-  for path in work.edit_paths() {
-    Console.print("Your edit is kept as {status.spelled_out(path)}")
-  }
 }
 
 fn reduce_file(file: cli.File, chosen_folder: cli.File?, is_nested: Bool) -> ui.Ending {
@@ -124,13 +119,11 @@ fn reduce_file(file: cli.File, chosen_folder: cli.File?, is_nested: Bool) -> ui.
 
   var app = App.new(name, :real(Files { paths: work.paths(), saving: :due }), reduction)
   ending = run_saved(edit app, edit work, folder) catch failure {
-    print_reminders(app, work)
+    closing.print(app.reduction.history, work, has_failed: true)
     fail failure
   }
 
-  smallest = status.spelled_out(work.paths().smallest_path)
-  Console.print("{status.byte_count(app.text().bytes.size)} left in {smallest}")
-  print_reminders(app, work)
+  closing.print(app.reduction.history, work, has_failed: false)
   ending
 }
 

@@ -1,5 +1,4 @@
 // The rows above and below the text, which say how far the reduction has come and what it asks.
-import system
 import extra/term_ui as ui
 import ./app { App, Files }
 import ./characters
@@ -8,24 +7,7 @@ import ./practice { Practice }
 import ./styles
 import ./sweep { Sweep }
 import ./trial_list
-
-pub fn byte_count(size: Size) -> Text {
-  if size == 1 { "1 byte" } else { "{size.with_commas()} bytes" }
-}
-
-// Returns a name or a path with its control characters, and its bytes that aren't UTF-8, as `\xe9`.
-pub fn spelled_out(name: Str) -> Text {
-  var spelled = ""
-  for character in name.chars {
-    if character.is_unsafe_to_print() {
-      for byte in system.raw_name_bytes("{character}") { spelled.add("\\x{byte.hex(2)}") }
-    } else {
-      spelled.push_char(character)
-    }
-  }
-
-  spelled
-}
+import ./wording { byte_count, flag_count, spelled_out }
 
 fn stage(sweep: Sweep) -> Text {
   if sweep.is_retry { return "retrying skipped cuts" }
@@ -71,16 +53,10 @@ fn show_files(files: Files, is_finished: Bool) {
   }
 }
 
-// Says how many verdicts are flagged, if any are.
-pub fn flag_count(app: App) -> Text? {
-  flagged = app.reduction.history.trials.count(trial => trial.is_flagged)
-  if flagged == 0 { none } else { "{flagged.with_noun("verdict is", "verdicts are")} flagged" }
-}
-
 // Unlike a notice, this row stays, so that keys which are typed ahead can't hide it.
 fn show_reminders(app: App, edits: [Text]) {
   var reminders = List<Text>()
-  if flag_count(app) is some(count) { reminders.push("{count}.") }
+  if flag_count(app.reduction.history.trials) is some(count) { reminders.push("{count}.") }
   match edits {
     [] => {}
     [name] => reminders.push("Your edit is kept as {spelled_out(name)}.")
@@ -125,5 +101,3 @@ pub fn show_question(app: App) {
 
   if not app.notice.is_empty() { ui.text(app.notice, style: styles.notice) }
 }
-
-expect spelled_out("\{\"e\u{301} \\ \u{fffd}日") == "\{\"e\u{301} \\ \u{fffd}日"

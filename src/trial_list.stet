@@ -3,8 +3,8 @@ import extra/term_ui as ui
 import extra/tui { Run }
 import ./history { Trial, Verdict }
 import ./layout
-import ./status
 import ./styles
+import ./wording
 
 const marks_shown = 24
 const excerpt_columns = 200
@@ -46,7 +46,7 @@ pub fn show_all(trials: [Trial]) {
       Run { text: "{at + 1}".pad_start(5) + "  " },
       Run { text: verdict, style: styles.of_verdict(trial.verdict) },
       Run { text: if trial.is_flagged { flag } else { no_flag }, style: styles.notice },
-      Run { text: status.byte_count(trial.piece.size).pad_start(12) + "  ", style: styles.muted },
+      Run { text: wording.byte_count(trial.piece.size).pad_start(12) + "  ", style: styles.muted },
       Run { text: excerpt(trial.piece) },
     ]
     ui.styled_text(runs, wraps: false)

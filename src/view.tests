@@ -6,7 +6,8 @@ import ./parsers/parser { Parser }
 import ./practice { Practice }
 import ./work_folder { Paths }
 
-type Screen { app: App, session: ui.Session }
+// `edits` has the names that the pretended saves have kept edits under.
+type Screen { app: App, session: ui.Session, edits: List<Text> = [] }
 
 const four_lines = "one\ntwo\nBOOM\nfour\n"
 
@@ -20,7 +21,7 @@ fn open(text: [u8]) -> Screen {
 fn Screen.press(edit self, keys: Str) -> Frame {
   @session.send_keys(keys, uses_alt: false)
   @session.render((edit provider) => with ui.View = edit provider {
-    @app.set_saving(:done(work_folder.pretend_to_save(@app.reduction)))
+    @app.note_save(:done(work_folder.pretend_to_save(@app.reduction)), @edits)
     show(edit @app)
     handle_verdicts(edit @app, _ => false)
   })
@@ -326,7 +327,7 @@ test "i does nothing in an empty text" {
 
 test "the legend and the whole help fit 80 by 24, even with a notice" {
   var screen = open(four_lines)
-  screen.app.set_edits(["edited-1.txt", "edited-2.txt"])
+  screen.edits = ["edited-1.txt", "edited-2.txt"]
   expect screen.text_after("").lines().last()?.trim()
     == "v select   i item   k keep   a aim   h history   ? help   q quit"
   expect screen.text_after("")
@@ -341,7 +342,7 @@ test "the legend and the whole help fit 80 by 24, even with a notice" {
 test "the whole help fits beside a warning, the count of flags and a kept edit" {
   var screen = open(four_lines)
   _ = screen.press("")
-  screen.app.set_edits(["edited-1.txt"])
+  screen.edits = ["edited-1.txt"]
   screen.app.judge(:different_failure, is_flagged: true)
   shown = screen.text_after("?")
   expect shown.contains("1 verdict is flagged. Your edit is kept as edited-1.txt.")

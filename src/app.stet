@@ -4,9 +4,10 @@ import ./cursor { Move }
 import ./document { Document, Span }
 import ./history { Verdict }
 import ./layout { Layout }
-import ./nesting { Item, Nesting }
+import ./nesting { Nesting }
 import ./practice { Practice, TimerChange }
 import ./reduction { Reduction }
+import ./selection { Selection }
 import ./work_folder { Paths, Receipt }
 
 // How many rows to keep in sight above and below the cut or the cursor.
@@ -33,12 +34,7 @@ pub type App {
   pub readonly passages: List<Span>,
   pub readonly top_row: Size = 0,
   pub readonly page_rows: Size = 0,
-  // Until the tester moves it, the cursor is at the start of the cut.
-  moved_cursor: Size? = none,
-  // Where the selection was begun.
-  anchor: Size? = none,
-  // The item that the selection is, until the cursor moves.
-  item: Item? = none,
+  selection: Selection = :at_cut,
   // The answer to the last key, if it needs one.
   pub readonly notice: Text = "",
 }
@@ -97,14 +93,16 @@ pub fn App.text(self) -> read Document { @reduction.history.text }
 
 // Returns what has to be on the screen.
 fn App.focus(self) -> Span {
-  if @moved_cursor is some(at) { return Span { start: at, end: at } }
+  if @selection.cursor() is some(at) { return Span { start: at, end: at } }
   @reduction.question else Span { start: 0, end: 0 }
 }
 
 // A cut can start inside a character that an earlier cut made out of stray bytes.
 pub fn App.cursor(self) -> Size { characters.start_of(@text().bytes, @focus().start) }
 
-pub fn App.selection(self) -> Span? { cursor.between(@text().bytes, try @anchor, @cursor()) }
+pub fn App.selected(self) -> Span? {
+  cursor.between(@text().bytes, try @selection.anchor(), @cursor())
+}
 
 // Wraps the text to the room that the screen has for it, and scrolls to the cut or the cursor. If
 // the cut doesn't all fit, its start is shown.
@@ -141,7 +139,7 @@ fn App.pause(edit self) { @change_timer(:pause) }
 
 pub fn App.return_to_cut(edit self) {
   @notice.clear()
-  (@moved_cursor, @anchor, @item) = (none, none, none)
+  @selection = :at_cut
 }
 
 // Returns whether a trial is waiting for the tester's verdict or skip. If all that's lacking is its
@@ -239,16 +237,14 @@ pub fn App.toggle_page(edit self, page: Page) {
 pub fn App.move_cursor(edit self, move: Move) {
   @pause()
   @notice.clear()
-  @moved_cursor = cursor.moved(@text().bytes, @layout, @cursor(), move)
-  @item = none
+  @selection.move_to(cursor.moved(@text().bytes, @layout, @cursor(), move))
 }
 
 pub fn App.toggle_selection(edit self) {
   @pause()
   @notice.clear()
-  @moved_cursor = @cursor()
-  @anchor = if @anchor is none and not @text().bytes.is_empty() { @cursor() } else { none }
-  @item = none
+  is_starting = @selection.anchor() is none and not @text().bytes.is_empty()
+  @selection = if is_starting { :range(@cursor(), @cursor()) } else { :point(@cursor()) }
 }
 
 // Selects the innermost item at the cursor, or the one around the item that's selected.
@@ -258,14 +254,15 @@ pub fn App.select_item(edit self) {
   @pause()
   @notice.clear()
   nesting = Nesting(@text().bytes)
-  item = if @item is some(inner) { nesting.item_around(inner) } else { nesting.item_at(@cursor()) }
-  last = characters.start_of(@text().bytes, item.body.end - 1)
-  (@moved_cursor, @anchor, @item) = (last, item.body.start, item)
+  @selection = match @selection {
+    :item(inner) => :item(nesting.item_around(inner))
+    else => :item(nesting.item_at(@cursor()))
+  }
 }
 
 // Returns what protecting or aiming applies to.
 fn App.passage(self) -> Span {
-  @selection() else cursor.line_around(@text().bytes, @cursor())
+  @selected() else cursor.line_around(@text().bytes, @cursor())
 }
 
 // Protects the passage, or sets it free if it's all protected already.
@@ -276,7 +273,7 @@ pub fn App.toggle_protection(edit self) {
 
   is_protecting = @text().first_unprotected(passage) is not none
   question = @reduction.question
-  (@moved_cursor, @anchor, @item) = (@cursor(), none, none)
+  @selection = :point(@cursor())
   @reduction.set_protected(passage, is_protecting)
   @mode.ask_for_save()
   @passages = @text().passages()
@@ -288,10 +285,10 @@ pub fn App.toggle_protection(edit self) {
 
 pub fn App.aim(edit self) {
   @pause()
-  passage = @item?.cut else @passage()
+  passage = if @selection is :item(item) { item.cut } else { @passage() }
   question = @reduction.question
   {
-    if @item is none { @reduction.aim(passage) } else { @reduction.aim_whole(passage) }
+    if @selection is :item(_) { @reduction.aim_whole(passage) } else { @reduction.aim(passage) }
   } catch refusal {
     @notice = match refusal {
       :all_protected => "There's nothing unprotected there to cut."

@@ -20,7 +20,7 @@ pub fn show(edit app: App) {
 fn style_at(app: App, at: Size, glyph: Glyph) -> Style {
   end = at + glyph.size
   is_protected = app.text().is_protected[at..end].has(true)
-  if app.selection() is some(selection) and selection.has(at) {
+  if app.selected() is some(selected) and selected.has(at) {
     return Style { ..styles.selection, underline: is_protected }
   }
 

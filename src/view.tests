@@ -272,7 +272,7 @@ fn go_to(column: Size) -> Text { "g" + right.repeat(column) }
 
 fn Screen.selected_after(edit self, keys: Str) -> Text? {
   _ = @press(keys)
-  selection = try @app.selection()
+  selection = try @app.selected()
   @app.text().bytes[selection.start..selection.end].utf8_lossy()
 }
 
@@ -322,7 +322,7 @@ test "once the selection has ended, i starts again from the cursor" {
 test "i does nothing in an empty text" {
   var screen = open("a")
   before = screen.text_after("s")
-  expect screen.text_after("i") == before and screen.app.selection() is none
+  expect screen.text_after("i") == before and screen.app.selected() is none
 }
 
 test "the legend and the whole help fit 80 by 24, even with a notice" {

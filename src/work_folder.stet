@@ -5,7 +5,6 @@ import file_details
 import io
 import ./candidate_file { CandidateFile }
 import ./copies
-import ./history { Fingerprint, fingerprint }
 import ./reduction { Reduction }
 import ./session
 import ./smallest_file { SmallestFile }
@@ -56,7 +55,10 @@ pub type WorkFolder {
 }
   claim @candidate_file.name != @smallest_file.name
   claim every method {
-    @original_mode == old @original_mode and @extension == old @extension
+    @original_mode == old @original_mode
+      and @extension == old @extension
+      and @candidate_file.name == old @candidate_file.name
+      and @smallest_file.name == old @smallest_file.name
   }
 
 // Shows that the files were brought up to date for this reduction. No other module can make one.

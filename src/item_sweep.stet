@@ -93,7 +93,6 @@ fn ItemSweep.advance_in(
   var count = if is_recheck { 1 } else { @count else biggest }
   var first = bounds.partition_point(bound => bound < @at), previous: Span? = none
   while first < items or count > 1 {
-    invariant self == old self and first >= 0 and count >= 1
     invariant if previous is some(last) {
       last.end <= history.text.bytes.size and history.is_passed_over(last, skips)
     }

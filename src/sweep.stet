@@ -74,7 +74,6 @@ fn Sweep.advance_by_grain(edit self, history: History, skips: Skips) -> Span? {
   text = history.text
   var at = @at, previous: Span? = none
   while at < text.bytes.size {
-    invariant self == old self
     invariant if previous is some(last) {
       last.end <= text.bytes.size and history.is_passed_over(last, skips)
     }

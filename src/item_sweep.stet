@@ -130,8 +130,8 @@ fn ItemSweep.advance_in(
   none
 }
 
-// Moves on to the next cut that can be asked about and has none of these skips, and
-// returns it. A recheck takes single items.
+// Moves on to the next cut that can be asked about and has none of these skips, and returns it.
+// A recheck takes single items.
 pub fn ItemSweep.advance(edit self, history: History, skips: Skips, is_recheck: Bool) -> Span? {
   claim if result is some(cut) {
     history.can_ask(cut)
@@ -139,7 +139,7 @@ pub fn ItemSweep.advance(edit self, history: History, skips: Skips, is_recheck: 
       and keeps_nesting(history.text.bytes, cut)
   }
 
-  // A recheck from the start finds nothing just when every item has been tried.
+  // A recheck from the start finds nothing just when every item is passed over.
   claim if is_recheck and old self == ItemSweep {} and result is none {
     are_items_passed_over(history, skips)
   }
